@@ -2,6 +2,9 @@
 import cli
 import io
 import ./factory { Factory }
+import ./follower { Follower }
+import ./machine { Machine }
+import ./report
 
 // Delivers revised knitting programs so that all panels of a garment match.
 data Options { command: Command }
@@ -12,9 +15,13 @@ type Command =
 Options is cli.Cli { command as "COMMAND" }
 
 fn print_status(top: Path) -> u8 {
-  for style in Factory.open(top).styles {
+  mill = Factory.open(top)
+  for style in mill.styles {
     for panel in style.panels {
-      Console.print("{style.name}: {panel.name} on {panel.machine}")
+      var follower = Follower.new(style.name)
+      machine = Machine.visit(mill.machine_folder(panel), edit follower)
+      place = report.describe_reading(machine.reading)
+      Console.print("{style.name}: {panel.name} on {panel.machine}: {place}")
     }
   }
 

@@ -4,9 +4,15 @@ import ./mill { status, with_mill }
 
 with scenarios
 
-test "status lists each panel's machine" {
+test "status says where each machine is" {
   with_mill(() => {
-    expect status() == "aran: front on m1\naran: back on m2\naran: sleeves on m3\n"
+    write_file("mill/machines/m1/log", "started aran 4\n")
+    write_file("mill/machines/m2/log", "started aran 2\nfinished aran 2\n")
+    expect status().lines() == [
+      "aran: front on m1: knitting garment 4",
+      "aran: back on m2: ready for garment 3",
+      "aran: sleeves on m3: position unknown, since its log can't be read (no such file or folder)",
+    ]
   })
 }
 

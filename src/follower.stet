@@ -1,0 +1,58 @@
+// Follows a machine's log as it grows, and starts over if it's replaced, cut or edited.
+import io
+import ./panel_log { Begun, PanelLog, Reading }
+
+// How much of what was last read is compared with the file, to tell that it has only grown.
+const overlap = 4096
+
+pub type Follower {
+  style: Text,
+  log: PanelLog,
+  seen: io.Stat? = none,
+  offset: Size = 0,
+  tail: List<u8> = [],          // the bytes just before `offset`
+  partial_line: List<u8> = [],  // what follows the last newline
+}
+
+pub fn Follower.new(style: Str) -> Follower { Follower { style, log: PanelLog.new(style) } }
+
+// Half a line may turn out to be a `started`, so it leaves the position unknown.
+pub fn Follower.reading(self) -> Reading {
+  if @partial_line.is_empty() { @log.reading } else { :unknown(:unfinished_line) }
+}
+
+pub fn Follower.begun(self) -> Begun { @log.begun }
+
+// Reads what's new in the log, and returns its state on the disk from before that.
+pub fn Follower.catch_up(edit self, file: io.File) -> io.Stat {
+  stat = file.stat()
+  if not @is_continued_by(file, stat) { self = Follower.new(@style) }
+
+  @seen = none  // If the read fails, the next one starts over.
+  file.read_with(at: @offset, max_bytes: stat.size - @offset, chunk => @add(chunk))
+  @seen = stat
+  stat
+}
+
+// The bytes are compared even if the stat is the same, since a rewrite can keep the size and time.
+fn Follower.is_continued_by(self, file: io.File, stat: io.Stat) -> Bool {
+  seen = @seen else return false
+  (stat == seen or (stat.is_same_file(seen) and stat.size > @offset))
+    and file.read_exact(@offset - @tail.size, @tail.size) == @tail
+}
+
+fn Follower.add(edit self, chunk: [u8]) {
+  @offset += chunk.size
+  @tail.extend(chunk.last_items(overlap))
+  @tail = copy @tail.last_items(overlap)
+
+  var rest = chunk
+  while rest.cut('\n') is (line, some(after)) {
+    @partial_line.extend(line)
+    @log.add_line(@partial_line)
+    @partial_line.clear()
+    rest = after
+  }
+
+  @partial_line.extend(rest)
+}

@@ -1,0 +1,86 @@
+// Works out where a machine is from the lines of its log, such as `started aran 41`.
+
+pub type Garment = Int where 1 <= it
+
+// Garments up to this number count as begun. There's always a number for the one after it.
+pub type Begun = Int where 0 <= it < Int.max_value()
+
+// The garment whose panel is in progress, or else the one that the machine will start next.
+pub data Position { garment: Garment, is_knitting: Bool }
+
+// Why a machine's position is unknown.
+pub type Doubt =
+  | no_entries
+  | unreadable_line(number: Int)
+  | other_style(number: Int)
+  | not_in_progress(number: Int)
+  | unfinished_line
+  | unavailable(reason: Text)
+
+pub type Reading = known(Position) | unknown(Doubt)
+
+type Event = ready | started | finished | aborted
+type LoggedGarment = Int where 1 <= it < Int.max_value()
+data Entry { event: Event, style: Str, garment: LoggedGarment }
+
+pub type PanelLog {
+  style: Text,
+  line_count: Int = 0,
+  pub readonly reading: Reading = :unknown(:no_entries),
+  pub readonly begun: Begun = 0,  // It stays put when the machine goes back to an earlier garment.
+}
+  claim if @reading is :known(position) { position.last_begun() <= @begun }
+
+pub fn Position.last_begun(self) -> Begun {
+  if @is_knitting { @garment } else { @garment - 1 }
+}
+
+pub fn PanelLog.new(style: Str) -> PanelLog { PanelLog { style } }
+
+// A time may come before the entry. Nothing may follow it, or a line that a crash cut short could
+// swallow a `started` that was written after it.
+fn parse_entry(line: Str) -> Entry? {
+  words = line.words().list()
+  if words.size is not 3 | 4 { return none }
+  [event, style, number] = words.last_items(3) else return none
+  garment = try LoggedGarment.of(try number.parse_digits(10))
+  Entry { event: try Event.from_name(event), style, garment }
+}
+
+pub fn PanelLog.add_line(edit self, line: [u8]) {
+  claim @begun >= old @begun
+
+  @line_count += 1
+  if line.trim().is_empty() { return }
+  entry = (if line.utf8() is some(text) { parse_entry(text) } else { none }) else {
+    @reading = :unknown(:unreadable_line(@line_count))
+    return
+  }
+
+  if entry.style != @style {
+    @reading = :unknown(:other_style(@line_count))
+    return
+  }
+
+  @apply(entry.event, entry.garment)
+}
+
+fn PanelLog.apply(edit self, event: Event, garment: LoggedGarment) {
+  claim @begun == max(old @begun, if event is :ready { garment - 1 } else { garment })
+  claim if event is :started { @reading == :known(Position { garment, is_knitting: true }) }
+
+  // A machine is only taken to be idle if it says so, or ends the very panel that it started.
+  claim if @reading is :known(now) and not now.is_knitting {
+    event is :ready or old @reading == :known(Position { garment, is_knitting: true })
+  }
+
+  in_progress = Reading.known(Position { garment, is_knitting: true })
+  @begun = max(@begun, if event is :ready { garment - 1 } else { garment })
+  @reading = match event {
+    :started => in_progress
+    :ready => :known(Position { garment, is_knitting: false })
+    :finished | :aborted if @reading != in_progress => :unknown(:not_in_progress(@line_count))
+    :finished => :known(Position { garment: garment + 1, is_knitting: false })
+    :aborted => :known(Position { garment, is_knitting: false })
+  }
+}

@@ -1,0 +1,58 @@
+fn replay(text: Str) -> PanelLog {
+  var log = PanelLog.new("aran")
+  for line in text.split('\n') { log.add_line(line) }
+  log
+}
+
+fn idle(garment: Garment) -> Reading { :known(Position { garment, is_knitting: false }) }
+fn knitting(garment: Garment) -> Reading { :known(Position { garment, is_knitting: true }) }
+
+test "each entry moves the machine" {
+  expect replay("ready aran 7").reading == idle(7)
+  expect replay("started aran 7").reading == knitting(7)
+  expect replay("started aran 7\nfinished aran 7").reading == idle(8)
+  expect replay("started aran 7\naborted aran 7").reading == idle(7)
+}
+
+test "a time, CR LF and blank lines are allowed" {
+  expect replay("2027-01-08T09:00:00Z started aran 7\r\n\r\n\n").reading == knitting(7)
+}
+
+test "an empty log says nothing" { expect replay("").reading == :unknown(:no_entries) }
+
+test "a line that can't be read loses the position, until the machine gives it again" {
+  line = each(
+    "finished aran",
+    "finished aran 0",
+    "finished aran -7",
+    "finished aran 9223372036854775807",
+    "finished aran 99999999999999999999",
+    "finished aran 7 09:0started aran 8",
+    "paused aran 7",
+  )
+  expect replay("started aran 7\n{line}").reading == :unknown(:unreadable_line(2))
+  expect replay("started aran 7\n{line}\nready aran 8").reading == idle(8)
+  expect replay("started aran 7\n{line}\nstarted aran 8").reading == knitting(8)
+}
+
+test "only the panel in progress can end" {
+  event = each("finished", "aborted")
+  expect replay("started aran 7\n{event} aran 6").reading == :unknown(:not_in_progress(2))
+  expect replay("ready aran 7\n{event} aran 7").reading == :unknown(:not_in_progress(2))
+}
+
+test "another style's garments aren't ours" {
+  log = replay("ready aran 3\nstarted polo 90")
+  expect log.reading == :unknown(:other_style(2)) and log.begun == 2
+}
+
+test "a garment stays begun when it's aborted, or the machine goes back" {
+  expect replay("started aran 7\naborted aran 7").begun == 7
+  expect replay("started aran 7\nfinished aran 7\nready aran 2").begun == 7
+}
+
+test "any bytes can be read" (lines: List<List<u8>>) {
+  var log = PanelLog.new("aran")
+  for line in lines { log.add_line(line) }
+  expect log.line_count == lines.size
+}
