@@ -1,0 +1,96 @@
+// What a knitting program has to match, and which edits can go into a revision together.
+
+// A program is known by the SHA-256 of its bytes, in hex.
+pub type Digest = Text where it.size == 64
+
+// `terms` are what it has to agree on with the other panels, such as "armhole" and "84 rows".
+pub data Program { digest: Digest, terms: Map<Text, Text> }
+
+// The programs for a garment, by the name of their panel.
+pub type Programs = Map<Text, Program>
+
+pub data Conflict { term: Text, panel: Text, value: Text, other_panel: Text, other_value: Text }
+
+// `programs` is none unless the edits that weren't held back make a new, whole and matching design.
+pub data Grouping { programs: Programs?, conflicts: List<Conflict> }
+
+pub data BadTerm { line_number: Int }
+
+// Reads the lines of the form `;;Match armhole: 84 rows`, which knitout takes for comments. A line
+// that can't be read, or that contradicts an earlier one, fails, since skipping it would let a
+// mismatch through.
+pub fn read_terms(source: [u8]) -> Map<Text, Text> {
+  var terms = Map<Text, Text>(), line_number = 0
+  for line in (source.strip_prefix([0xef, 0xbb, 0xbf]) else source).split('\n') {
+    line_number += 1
+    comment = line.trim().strip_prefix(";;") else continue
+    if not (comment.words().first() else continue).equals_no_case_ascii("match") { continue }
+    (name, value) = parse_term(comment.trim()["match".size..]) else fail BadTerm { line_number }
+    if terms.get(name) is some(earlier) and earlier != value { fail BadTerm { line_number } }
+    terms[name] = value
+  }
+
+  terms
+}
+
+fn parse_term(declaration: [u8]) -> (Text, Text)? {
+  (name, some(value)) = (try declaration.utf8()).cut(':') else return none
+  if name.is_blank() or value.is_blank() { return none }
+  (name.words().list().join(" ").lower_ascii(), value.words().list().join(" "))
+}
+
+pub spec fn all_match(programs: Programs) -> Bool {
+  every _, one in programs {
+    every _, other in programs {
+      every term, value in one.terms {
+        if other.terms.get(term) is some(theirs) { theirs == value }
+      }
+    }
+  }
+}
+
+fn first_conflict(programs: Programs) -> Conflict? {
+  claim if result is none { all_match(programs) }
+
+  for panel, program in programs {
+    for other_panel, other in programs {
+      for term, value in program.terms {
+        if other.terms.get(term) is some(other_value) and other_value != value {
+          return Conflict { term, panel, value, other_panel, other_value }
+        }
+      }
+    }
+  }
+
+  none
+}
+
+// Groups the drafts that agree into a new design. Of two that conflict, each one that changed the
+// term goes back to its current program, which may in turn hold back others that depend on it.
+pub fn group(panels: [Text], current: Programs, drafts: Programs) -> Grouping {
+  claim if result.programs is some(programs) {
+    all_match(programs) and every panel in panels { programs.has(panel) }
+  }
+
+  var programs = Programs(), conflicts = List<Conflict>()
+  for panel in panels {
+    if (drafts.get(panel) else current.get(panel)) is some(program) { programs[panel] = program }
+  }
+
+  while first_conflict(programs) is some(conflict) {
+    conflicts.push(conflict)
+    culprits = [conflict.panel, conflict.other_panel].filter(panel => {
+      programs[panel].terms.get(conflict.term) != current.get(panel)?.terms.get(conflict.term)
+    })
+
+    // With no culprit, the programs that the machines came with are in conflict.
+    if culprits.is_empty() { return Grouping { programs: none, conflicts } }
+    for panel in culprits {
+      programs[panel] = current.get(panel) else return Grouping { programs: none, conflicts }
+    }
+  }
+
+  is_whole = panels.all(panel => programs.has(panel))
+  is_new = programs.any((panel, program) => current.get(panel)?.digest != program.digest)
+  Grouping { programs: if is_whole and is_new { programs } else { none }, conflicts }
+}
