@@ -1,0 +1,123 @@
+// Which revision each garment of a style is assigned. The answer depends only on the garment's
+// number, so it's the same for all of its panels.
+import json { Json }
+import ./design { Programs }
+import ./panel_log { Begun, Garment, Position, Reading }
+
+// A revision's number is its place in the ledger. It lasts until the next one's first garment, so
+// one that's overtaken before anyone begins it has no garments at all.
+pub data Revision { first_garment: Garment, programs: Programs }
+
+pub type Ledger {
+  pub readonly begun: Begun,  // This is saved so that it outlasts a log that's started afresh.
+  pub readonly revisions: List<Revision>,
+}
+  claim @revisions.size > 0 and @revisions[0].first_garment == 1
+  claim every i in 1..@revisions.size {
+    @revisions[i - 1].first_garment <= @revisions[i].first_garment
+  }
+  claim every revision in @revisions { revision.first_garment - 1 <= @begun }
+  claim every method { keeps_what_is_begun(old self, self) }
+
+pub Ledger is Json { is_saved = true }
+
+// The garments that a revision's programs may be used for. The newest revision has no last one.
+pub data Ticket { revision: Size, first: Garment, last: Int? }
+
+pub spec fn Ledger.assigns(self, garment: Int, number: Int) -> Bool {
+  0 <= number < @revisions.size
+    and @revisions[number].first_garment <= garment
+    and every later in number + 1..@revisions.size { garment < @revisions[later].first_garment }
+}
+
+// A garment that has been begun stays begun, and keeps its revision and that revision's programs.
+spec fn keeps_what_is_begun(was: Ledger, now: Ledger) -> Bool {
+  was.begun <= now.begun
+    and was.revisions.size <= now.revisions.size
+    and (every i in 0..was.revisions.size { identical(now.revisions[i], was.revisions[i]) })
+    and every i in was.revisions.size..now.revisions.size {
+      now.revisions[i].first_garment > was.begun
+    }
+}
+
+pub spec fn Ticket.covers(self, garment: Int) -> Bool {
+  @first <= garment and if @last is some(last) { garment <= last } else { true }
+}
+
+// Revision 0 is whatever the machines had when they were first seen.
+pub fn Ledger.new(take found: Programs) -> Ledger {
+  Ledger { begun: 0, revisions: [Revision { first_garment: 1, programs: found }] }
+}
+
+pub fn Ledger.newest(self) -> read Revision { @revisions[@revisions.size - 1] }
+
+pub fn Ledger.revision_for(self, garment: Garment) -> Size {
+  claim @assigns(garment, result)
+
+  @revisions.find_last_where(revision => revision.first_garment <= garment)
+    else panic("revision 0 starts at garment 1")
+}
+
+pub fn Ledger.ticket_for(self, garment: Garment) -> Ticket {
+  claim result.covers(garment)
+  claim every other: Garment { result.covers(other) == @assigns(other, result.revision) }
+
+  number = @revision_for(garment)
+  Ticket {
+    revision: number,
+    first: @revisions[number].first_garment,
+    last: @revisions.get(number + 1).map(next => next.first_garment - 1),
+  }
+}
+
+// Whatever garments two machines have reached, their tickets can't disagree about any garment.
+pub proof fn tickets_agree(ledger: Ledger, here: Garment, there: Garment, garment: Garment) {
+  claim if ledger.ticket_for(here).covers(garment) and ledger.ticket_for(there).covers(garment) {
+    ledger.ticket_for(here).revision == ledger.ticket_for(there).revision
+  }
+}
+
+pub fn Ledger.note_begun(edit self, begun: Begun) {
+  claim @begun == max(old @begun, begun)
+  claim identical(@revisions, old @revisions)
+
+  @begun = max(@begun, begun)
+}
+
+// Adds a revision at the first garment that no machine has begun.
+pub fn Ledger.schedule(edit self, take programs: Programs, positions: [Position]) {
+  claim @revisions.size == old @revisions.size + 1
+  claim identical(@newest().programs, old programs)
+  claim @newest().first_garment == @begun + 1
+  claim every position in positions { position.last_begun() <= @begun }
+  claim @begun == old @begun or any position in positions { position.last_begun() == @begun }
+
+  // No garment that a machine has reached changes its revision.
+  claim every position in positions {
+    every garment: Garment {
+      if garment < position.garment or (garment == position.garment and position.is_knitting) {
+        @revision_for(garment) == (old self).revision_for(garment)
+      }
+    }
+  }
+
+  @begun = max(@begun, positions.map(position => position.last_begun()).max() else 0)
+  @revisions.push(Revision { first_garment: @begun + 1, programs })
+}
+
+// A changeover needs every machine's position.
+pub fn known_positions(readings: [Reading]) -> List<Position>? {
+  claim (result is none) == readings.any(reading => reading is :unknown(_))
+  claim if result is some(positions) {
+    positions.size == readings.size
+      and every i in 0..readings.size { readings[i] == :known(positions[i]) }
+  }
+
+  var positions = List<Position>()
+  for reading in readings {
+    :known(position) = reading else return none
+    positions.push(position)
+  }
+
+  positions
+}
