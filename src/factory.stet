@@ -1,7 +1,7 @@
 // What the factory knits and on which machines, as factory.json says, and where its files are.
 import io
 import json { Json }
-import system
+import ./trouble { Trouble }
 
 // A name is used for a folder, and as one word of a log or a ticket.
 pub type Name = Text where is_name(it), "must be one word with no slash, and not begin with a dot"
@@ -17,11 +17,6 @@ data Config { styles: List<Style> }
 Config is Json
 
 pub type Factory { top: Path, pub readonly styles: List<Style> }
-pub data BadConfig { message: Text }
-
-BadConfig is Shown {
-  fn text(self) -> LogLine { "{system.unquoted_line(@message)}" }
-}
 
 fn is_file_name(text: Str) -> Bool {
   text is not "" | "." | ".." and text.chars.all(c => c != '/' and not c.is_unsafe_to_print())
@@ -32,13 +27,13 @@ fn is_name(text: Str) -> Bool {
 }
 
 pub fn Factory.open(top: Path) -> Factory {
-  source = io.read("{top}/factory.json") catch e { fail BadConfig { message: e.unquoted() } }
+  source = io.read("{top}/factory.json") catch e { fail Trouble { message: e.unquoted() } }
   Factory { top, styles: parse_styles(source) }
 }
 
 fn parse_styles(source: [u8]) -> List<Style> {
   config = json.decode_strict<Config>(source) catch e {
-    fail BadConfig { message: "factory.json: {e}" }
+    fail Trouble { message: "factory.json: {e}" }
   }
 
   refuse_repeats("style", config.styles.map(style => style.name))
@@ -54,7 +49,7 @@ fn refuse_repeats(kind: Str, names: [Name]) {
   var seen = Set<Text>()
   for name in names {
     if seen.has(name) {
-      fail BadConfig { message: "factory.json: {kind} {name} is listed twice" }
+      fail Trouble { message: "factory.json: {kind} {name} is listed twice" }
     }
 
     seen.add(name)
@@ -62,3 +57,12 @@ fn refuse_repeats(kind: Str, names: [Name]) {
 }
 
 pub fn Factory.machine_folder(self, panel: Panel) -> Path { "{@top}/machines/{panel.machine}" }
+pub fn Factory.records_folder(self, style: Style) -> Path { "{@top}/records/{style.name}" }
+
+// Only one process delivers to a factory at a time. The system releases the lock however it ends.
+pub fn Factory.lock(self) -> io.Lock {
+  io.make_folders("{@top}/records")
+  io.lock("{@top}/records/.lock", 0s) catch io.Error { reason: :busy, .. } {
+    fail Trouble { message: "another watcher is using {@top.display()}" }
+  }
+}

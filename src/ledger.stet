@@ -1,7 +1,7 @@
 // Which revision each garment of a style is assigned. The answer depends only on the garment's
 // number, so it's the same for all of its panels.
 import json { Json }
-import ./design { Programs }
+import ./design { Digest, Programs }
 import ./panel_log { Begun, Garment, Position, Reading }
 
 // A revision's number is its place in the ledger. It lasts until the next one's first garment, so
@@ -56,6 +56,11 @@ pub fn Ledger.revision_for(self, garment: Garment) -> Size {
 
   @revisions.find_last_where(revision => revision.first_garment <= garment)
     else panic("revision 0 starts at garment 1")
+}
+
+// Returns none if the garment's revision has no program for that panel.
+pub fn Ledger.digest_for(self, garment: Garment, panel: Str) -> Digest? {
+  @revisions[@revision_for(garment)].programs.get(panel)?.digest
 }
 
 pub fn Ledger.ticket_for(self, garment: Garment) -> Ticket {

@@ -2,34 +2,118 @@
 // what was read from the log stays true.
 import file_details
 import io
+import ./design { Digest }
+import ./factory { Panel }
 import ./follower { Follower }
+import ./ledger { Ticket }
 import ./panel_log { Begun, Reading }
+import ./program_file { Cache, digest_of, read_if_present }
 
 // A machine only needs the lock for a moment, and the style's other machines wait meanwhile.
 const lock_wait = 250ms
 
+// What's remembered about a machine between visits.
+pub type Station { style: Text, panel: Panel, folder: Path, log: Follower, program: Cache<Digest> }
+
 pub type Machine {
+  style: Text,
   folder: Path,
-  locked_log: LockedLog?,
+  locked_log: LockedLog? = none,
+  pub readonly panel: Panel,
   pub readonly reading: Reading,
   pub readonly begun: Begun,
+  pub readonly program: Digest? = none,
+  pub readonly ticket: Text? = none,
 }
 
 type LockedLog { file: io.File, stat: io.Stat }
 
-// Locks and reads the machine's log. If that fails, its position is unknown.
-pub fn Machine.visit(folder: Path, edit follower: Follower) -> Machine {
-  locked_log = lock_and_read("{folder}/log", edit follower) catch e {
-    reading = Reading.unknown(:unavailable("{e.reason}"))
-    return Machine { folder, locked_log: none, reading, begun: follower.begun() }
-  }
-
-  Machine { folder, locked_log, reading: follower.reading(), begun: follower.begun() }
+pub fn Station.new(style: Str, panel: Panel, folder: Path) -> Station {
+  Station { style, panel, folder, log: Follower.new(style), program: Cache.new() }
 }
 
-fn lock_and_read(path: Path, edit follower: Follower) -> LockedLog {
-  file = file_details.open_regular_file(path)
+// Locks the machine's log and reads its folder. If that fails, its position is unknown.
+pub fn Station.visit(edit self) -> Machine {
+  @lock_and_read() catch e {
+    reading = Reading.unknown(:unavailable(e.unquoted()))
+    Machine { style: @style, folder: @folder, panel: @panel, reading, begun: @log.begun() }
+  }
+}
+
+fn Station.lock_and_read(edit self) -> Machine {
+  file = file_details.open_regular_file("{@folder}/log")
   file.lock(lock_wait, shared: true)
-  stat = follower.catch_up(file)
-  LockedLog { file, stat }
+  stat = @log.catch_up(file)
+  Machine {
+    style: @style,
+    folder: @folder,
+    locked_log: LockedLog { file, stat },
+    panel: @panel,
+    reading: @log.reading(),
+    begun: @log.begun(),
+    program: program_file.summary(edit @program, "{@folder}/program", digest_of),
+    ticket: read_if_present("{@folder}/ticket").map(text => text.utf8_lossy()),
+  }
+}
+
+pub fn Machine.read_program(self) -> List<u8>? { read_if_present("{@folder}/program") }
+
+fn Machine.ticket_text(self, ticket: Ticket) -> Text {
+  end = if ticket.last is some(last) { " to {last}" } else { "" }
+  "{@style} revision {ticket.revision} from {ticket.first}{end}\n"
+}
+
+pub fn Machine.has_ticket(self, ticket: Ticket) -> Bool { @ticket == @ticket_text(ticket) }
+
+// Returns the revision that the machine's ticket names, if that's for this style.
+pub fn Machine.ticketed_revision(self) -> Int? {
+  rest = try (try @ticket).strip_prefix("{@style} revision ")
+  rest.cut(' ').0.to_int()
+}
+
+pub fn Machine.issue_ticket(edit self, ticket: Ticket) {
+  text = @ticket_text(ticket)
+  io.sync(@folder)  // A run that died may have replaced the program without syncing.
+  io.save("{@folder}/ticket", text)
+  @ticket = text
+}
+
+// The machine starts no panel until it has a ticket again.
+pub fn Machine.withdraw_ticket(edit self) {
+  @ticket = none
+  io.remove("{@folder}/ticket")
+  io.sync(@folder)  // A run that died may have removed it without syncing.
+}
+
+fn Machine.staged_path(self, revision: Size) -> Path { "{@folder}/staged/revision-{revision}" }
+
+pub fn Machine.stage(self, revision: Size, source: [u8]) {
+  io.make_folders("{@folder}/staged")
+  io.save(@staged_path(revision), source)
+}
+
+pub fn Machine.has_staged(self, revision: Size, digest: Digest) -> Bool {
+  read_if_present(@staged_path(revision)) is some(source) and digest_of(source) == digest
+}
+
+// The lock doesn't stop a machine that ignores it, so this is asked just before each step that
+// relies on its position.
+pub fn Machine.confirm_position(self) {
+  path: Path = "{@folder}/log"
+  is_unchanged = @locked_log is some(log) and io.stat(path) == log.stat
+  if not is_unchanged { fail io.error(path, :changed) }
+}
+
+// Moves a staged program into place. The old ticket goes first, so that a crash can't leave it
+// beside the new program.
+pub fn Machine.replace_program(edit self, revision: Size, digest: Digest) {
+  proved require @reading is :known(position) and not position.is_knitting
+  claim before io.rename(_, _, _) {
+    Machine.withdraw_ticket returned _ and Machine.confirm_position returned _
+  }
+
+  @withdraw_ticket()
+  @confirm_position()
+  io.rename(@staged_path(revision), "{@folder}/program")
+  @program = digest
 }

@@ -1,36 +1,41 @@
+// sweater once FACTORY
 // sweater status FACTORY
 import cli
 import io
+import printf
 import ./factory { Factory }
-import ./follower { Follower }
-import ./machine { Machine }
-import ./report
+import ./line { Line }
+import ./report { Report }
 
 // Delivers revised knitting programs so that all panels of a garment match.
 data Options { command: Command }
 
 type Command =
+  | once(factory: cli.File)    // deliver what can be delivered now, report, and exit
   | status(factory: cli.File)  // report on each style, and change nothing
 
 Options is cli.Cli { command as "COMMAND" }
 
-fn print_status(top: Path) -> u8 {
-  mill = Factory.open(top)
+fn print_reports(mill: Factory, make_report: fn(edit Line) -> Report) -> u8 {
+  var exit_code: u8 = 0
   for style in mill.styles {
-    for panel in style.panels {
-      var follower = Follower.new(style.name)
-      machine = Machine.visit(mill.machine_folder(panel), edit follower)
-      place = report.describe_reading(machine.reading)
-      Console.print("{style.name}: {panel.name} on {panel.machine}: {place}")
-    }
+    var line = Line.new(mill, style)
+    outcome = make_report(edit line)
+    for text in outcome.lines { Console.print(printf.replace_control_chars(text)) }
+    if outcome.has_failed { exit_code = 1 }
   }
 
-  0
+  exit_code
 }
 
 fn run(command: Command) -> u8 {
   match command {
-    :status(top) => print_status(top.path())
+    :once(top) => {
+      mill = Factory.open(top.path())
+      _lock = mill.lock()
+      print_reports(mill, (edit line) => line.run_round())
+    }
+    :status(top) => print_reports(Factory.open(top.path()), (edit line) => line.survey())
   }
 }
 

@@ -1,5 +1,5 @@
 // A small factory on a simulated disk, for the tests that run the real main.
-import server/scenarios { run_command }
+import server/scenarios { read_file, run_command, write_file }
 import ./main
 
 const config = """
@@ -10,12 +10,36 @@ const config = """
   ]}]}
   """
 
+pub const machines: List<Text> = ["m1", "m2", "m3"]
+
+// The machines start out idle at garment 1, and have the same programs as the design folder.
 pub fn with_mill(scene: fn()) {
-  scenarios.run(main.main, autostart: false, files: [("mill/factory.json", config)], scene)
+  scenarios.run(main.main, autostart: false, files: [("mill/factory.json", config)], () => {
+    for machine in machines { write_file("mill/machines/{machine}/log", "ready aran 1\n") }
+    for (machine, file) in [("m1", "front"), ("m2", "back"), ("m3", "sleeve")] {
+      write_file("mill/machines/{machine}/program", "{file} 0")
+      write_file("mill/designs/aran/{file}.k", "{file} 0")
+    }
+
+    scene()
+  })
 }
 
-pub fn status() -> Text {
-  outcome = run_command("status mill")
-  expect outcome.exit_code == 0 and outcome.stderr == ""
-  outcome.stdout
+pub fn report_of(command: Str, exit_code: Int = 0) -> List<Text> {
+  outcome = run_command("{command} mill")
+  expect (outcome.exit_code, outcome.stderr) == (exit_code, "")
+  outcome.stdout.lines().map(line => copy line.trim_prefix("aran: "))
+}
+
+pub fn once() { _ = report_of("once") }
+
+pub fn log(machine: Str, entry: Str) {
+  path = "mill/machines/{machine}/log"
+  write_file(path, "{read_file(path) else ""}{entry}\n")
+}
+
+pub fn program(machine: Str) -> Text? { read_file("mill/machines/{machine}/program") }
+
+pub fn ticket(machine: Str) -> Text? {
+  read_file("mill/machines/{machine}/ticket").map(text => copy text.trim())
 }

@@ -1,5 +1,37 @@
-// The words of a report.
-import ./panel_log { Doubt, Reading }
+// What a round found and did, in lines that each make sense alone.
+import ./ledger { Ledger }
+import ./machine { Machine }
+import ./panel_log { Doubt, Position }
+
+pub type Report {
+  style: Text,
+  pub readonly lines: List<Text> = [],
+  pub readonly has_failed: Bool = false,
+}
+
+pub fn Report.new(style: Str) -> Report { Report { style } }
+
+fn Report.add(edit self, line: Str) { @lines.push("{@style}: {line}") }
+
+pub fn Report.add_failure(edit self, message: Str) {
+  @add("error: {message}")
+  @has_failed = true
+}
+
+pub fn Report.add_machines(edit self, ledger: Ledger?, machines: [Machine]) {
+  for machine in machines {
+    state = match machine.reading {
+      :unknown(doubt) => "position unknown ({describe_doubt(doubt)}), so changeovers wait"
+      :known(position) => {
+        verb = if position.is_knitting { "knitting" } else { "next is" }
+        supply = ledger.map(known => describe_supply(known, machine, position)) else ""
+        "{verb} garment {position.garment}{supply}"
+      }
+    }
+
+    @add("{machine.panel.name} on {machine.panel.machine}: {state}")
+  }
+}
 
 fn describe_doubt(doubt: Doubt) -> Text {
   match doubt {
@@ -8,14 +40,21 @@ fn describe_doubt(doubt: Doubt) -> Text {
     :other_style(number) => "line {number} of its log is for another style"
     :not_in_progress(number) => "line {number} of its log ends a panel that wasn't in progress"
     :unfinished_line => "its log stops in the middle of a line"
-    :unavailable(reason) => "its log can't be read ({reason})"
+    :unavailable(reason) => reason
   }
 }
 
-pub fn describe_reading(reading: Reading) -> Text {
-  match reading {
-    :known(position) if position.is_knitting => "knitting garment {position.garment}"
-    :known(position) => "ready for garment {position.garment}"
-    :unknown(doubt) => "position unknown, since {describe_doubt(doubt)}"
+fn describe_supply(ledger: Ledger, machine: Machine, position: Position) -> Text {
+  ticket = ledger.ticket_for(position.garment)
+  assigned = ledger.digest_for(position.garment, machine.panel.name)
+    else return ", but revision {ticket.revision} has no program for this panel"
+
+  has_program = machine.program == assigned
+  if position.is_knitting and not has_program {
+    ", but its program isn't revision {ticket.revision}'s"
+  } else if position.is_knitting or (has_program and machine.has_ticket(ticket)) {
+    ", on revision {ticket.revision}"
+  } else {
+    ", waiting for revision {ticket.revision}"
   }
 }
