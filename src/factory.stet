@@ -56,6 +56,7 @@ fn refuse_repeats(kind: Str, names: [Name]) {
   }
 }
 
+pub fn Factory.design_folder(self, style: Style) -> Path { "{@top}/designs/{style.name}" }
 pub fn Factory.machine_folder(self, panel: Panel) -> Path { "{@top}/machines/{panel.machine}" }
 pub fn Factory.records_folder(self, style: Style) -> Path { "{@top}/records/{style.name}" }
 

@@ -1,19 +1,22 @@
 // A line is the machines that knit one style. Each round looks at all of them with their logs
 // locked, and brings each one's program and ticket into agreement with the ledger.
-import ./design { Program, Programs }
+import ./design { Grouping, Program, Programs }
+import ./design_folder { DesignFolder }
 import ./factory { Factory, Style }
 import ./ledger { Ledger, known_positions }
 import ./machine { Machine, Station }
+import ./panel_log { Position }
 import ./program_file { digest_of }
 import ./records { Records }
 import ./report { Report }
 import ./trouble { Trouble }
 
-pub type Line { style: Text, stations: List<Station>, records: Records }
+pub type Line { style: Style, designs: DesignFolder, stations: List<Station>, records: Records }
 
 pub fn Line.new(mill: Factory, style: Style) -> Line {
   Line {
-    style: style.name,
+    style,
+    designs: DesignFolder.new(mill.design_folder(style), style.panels),
     stations: style.panels.map(panel => Station.new(style.name, panel, mill.machine_folder(panel))),
     records: Records.new(mill.records_folder(style)),
   }
@@ -23,32 +26,67 @@ pub fn Line.new(mill: Factory, style: Style) -> Line {
 pub fn Line.survey(edit self) -> Report {
   claim never uses files except [files.read, Station.visit]
 
+  @designs.refresh()
   machines = @visit_machines()
-  var found = Report.new(@style)
-  ledger = @load_ledger(machines) catch e {
-    found.add_failure("{e}")
-    none
-  }
-
-  found.add_machines(ledger, machines)
-  found
+  var outcome = Report.new(@style.name)
+  ledger = @load_ledger(machines) catch e { return outcome.stopped_by("{e}", machines) }
+  @describe(edit outcome, ledger, machines)
+  outcome
 }
 
 pub fn Line.run_round(edit self) -> Report {
-  var machines = @visit_machines(), outcome = Report.new(@style)
-  ledger = @update_ledger(machines) catch e {
-    outcome.add_failure("{e}")
-    none
-  }
+  @designs.refresh()
+  var machines = @visit_machines(), outcome = Report.new(@style.name)
+  @begin_changeover(edit machines) catch e { outcome.add_failure("{e}") }
 
-  if ledger is some(saved) and are_all_known(machines) {
+  // This reads the ledger again if a save failed, since the save may still have taken effect.
+  ledger = @update_ledger(machines) catch e { return outcome.stopped_by("{e}", machines) }
+  if ledger is some(saved) and positions_of(machines) is not none {
     for edit machine in machines {
       deliver(edit machine, saved, @records) catch e { outcome.add_failure("{e}") }
     }
   }
 
-  outcome.add_machines(ledger, machines)
+  @describe(edit outcome, ledger, machines)
   outcome
+}
+
+fn Line.describe(self, edit outcome: Report, ledger: Ledger?, machines: [Machine]) {
+  outcome.add_machines(ledger, machines)
+  outcome.add_flaws(@designs.flaws())
+  if ledger is some(known) { outcome.add_edits(known, @group_edits(known)) }
+}
+
+fn Line.group_edits(self, ledger: Ledger) -> Grouping {
+  design.group(@style.panels.map(panel => panel.name), ledger.newest().programs, @designs.drafts())
+}
+
+// Makes a revision of the edits that are ready, if there are any, and stages its programs.
+fn Line.begin_changeover(edit self, edit machines: List<Machine>) {
+  positions = positions_of(machines) else return
+  var ledger = @update_ledger(machines) else return
+  programs = @group_edits(ledger).programs else return
+  if @designs.is_being_written(ledger.newest().programs) { return }
+
+  // A folder that can't take its program stops the changeover here, before anyone depends on it.
+  for machine in machines {
+    digest = programs[machine.panel.name].digest
+    is_edited = ledger.newest().programs.get(machine.panel.name)?.digest != digest
+    if is_edited {
+      @records.keep_program(@designs.read_draft(machine.panel, digest))
+    }
+
+    if is_edited or machine.program != digest {
+      machine.stage(ledger.revisions.size, @records.program(digest))
+    }
+  }
+
+  // The tickets have no end yet. If one outlived the save, and the watcher then died, its machine
+  // would knit past the changeover with the old program.
+  for edit machine in machines { machine.withdraw_ticket() }
+  for machine in machines { machine.confirm_position() }
+  ledger.schedule(programs, positions)
+  @records.save(ledger)
 }
 
 fn Line.visit_machines(edit self) -> List<Machine> {
@@ -57,8 +95,8 @@ fn Line.visit_machines(edit self) -> List<Machine> {
   machines
 }
 
-fn are_all_known(machines: [Machine]) -> Bool {
-  known_positions(machines.map(machine => machine.reading)) is not none
+fn positions_of(machines: [Machine]) -> List<Position>? {
+  known_positions(machines.map(machine => machine.reading))
 }
 
 // A ticket for a revision that the ledger lacks means that the ledger was lost, or restored from a
@@ -79,7 +117,7 @@ fn Line.load_ledger(self, machines: [Machine]) -> Ledger? {
 // Saves how far the machines have got. There's no ledger until all of them have been found.
 fn Line.update_ledger(edit self, machines: [Machine]) -> Ledger? {
   var ledger = @load_ledger(machines) else {
-    if not are_all_known(machines) { return none }
+    if positions_of(machines) is none { return none }
     Ledger.new(@adopt_programs(machines))
   }
 
@@ -123,5 +161,7 @@ fn deliver(edit machine: Machine, ledger: Ledger, records: Records) {
     machine.replace_program(ticket.revision, digest)
   }
 
-  if not machine.has_ticket(ticket) { machine.issue_ticket(ticket) }
+  if machine.has_ticket(ticket) { return }
+  machine.issue_ticket(ticket)
+  machine.clear_staged(ticket.revision)
 }

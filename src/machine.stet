@@ -96,6 +96,17 @@ pub fn Machine.has_staged(self, revision: Size, digest: Digest) -> Bool {
   read_if_present(@staged_path(revision)) is some(source) and digest_of(source) == digest
 }
 
+// Removes what was staged for this revision and earlier ones, such as one that was overtaken.
+pub fn Machine.clear_staged(self, up_to: Size) {
+  names = io.list_names("{@folder}/staged") catch io.Error { reason: :missing, .. } { return }
+  for name in names {
+    number = name.strip_prefix("revision-") else continue
+    if number.to_int() is some(revision) and revision <= up_to {
+      io.remove("{@folder}/staged/{name}", durable: false)
+    }
+  }
+}
+
 // The lock doesn't stop a machine that ignores it, so this is asked just before each step that
 // relies on its position.
 pub fn Machine.confirm_position(self) {

@@ -43,3 +43,13 @@ pub fn program(machine: Str) -> Text? { read_file("mill/machines/{machine}/progr
 pub fn ticket(machine: Str) -> Text? {
   read_file("mill/machines/{machine}/ticket").map(text => copy text.trim())
 }
+
+pub fn knit(machine: Str, garment: Int) {
+  log(machine, "started aran {garment}\nfinished aran {garment}")
+}
+
+pub fn save_design(file: Str, source: Str) { write_file("mill/designs/aran/{file}.k", source) }
+
+pub fn staged(machine: Str, revision: Int) -> Text? {
+  read_file("mill/machines/{machine}/staged/revision-{revision}")
+}

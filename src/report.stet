@@ -1,4 +1,6 @@
 // What a round found and did, in lines that each make sense alone.
+import ./design { Conflict, Grouping }
+import ./design_folder { Flaw }
 import ./ledger { Ledger }
 import ./machine { Machine }
 import ./panel_log { Doubt, Position }
@@ -11,11 +13,43 @@ pub type Report {
 
 pub fn Report.new(style: Str) -> Report { Report { style } }
 
-fn Report.add(edit self, line: Str) { @lines.push("{@style}: {line}") }
+fn Report.add(edit self, line: Str) { @lines.push_unique("{@style}: {line}") }
 
 pub fn Report.add_failure(edit self, message: Str) {
   @add("error: {message}")
   @has_failed = true
+}
+
+// Ends a report that has no ledger to go by.
+pub fn Report.stopped_by(take self, message: Str, machines: [Machine]) -> Report {
+  @add_failure(message)
+  @add_machines(none, machines)
+  self
+}
+
+pub fn Report.add_flaws(edit self, flaws: [(Text, Flaw)]) {
+  for (file, flaw) in flaws {
+    problem = match flaw {
+      :missing => "is missing"
+      :empty => "is empty"
+      :bad_term(line_number) => "has a bad ;;Match on line {line_number}"
+      :unreadable(reason) => "can't be read ({reason})"
+    }
+
+    @add("held back: {file} {problem}")
+  }
+}
+
+pub fn Report.add_edits(edit self, ledger: Ledger, grouping: Grouping) {
+  for Conflict { term, panel, value, other_panel, other_value } in grouping.conflicts {
+    @add("held back: {term} is {value} in the {panel}, but {other_value} in the {other_panel}")
+  }
+
+  if grouping.programs is some(programs) {
+    current = ledger.newest().programs
+    edited = programs.keys().filter(panel => current.get(panel) != programs[panel])
+    @add("edits are waiting to become a revision: {edited.join(", ")}")
+  }
 }
 
 pub fn Report.add_machines(edit self, ledger: Ledger?, machines: [Machine]) {

@@ -1,0 +1,151 @@
+// Changeovers, from the edit to the last machine, through the real main.
+import server/scenarios { remove_file, write_file }
+import ./mill {
+  knit, log, machines, once, program, report_of, save_design, staged, ticket, with_mill,
+}
+
+with scenarios
+
+// The front is at garment 5, the back at 3 and the sleeves at 4. Then two programs are edited.
+fn with_edits(scene: fn()) {
+  with_mill(() => {
+    once()
+    log("m1", "started aran 5")
+    log("m2", "started aran 3")
+    knit("m3", 3)
+    save_design("front", "front 1")
+    save_design("back", "back 1")
+    scene()
+  })
+}
+
+test "each machine changes over at the first garment that none has begun" {
+  with_edits(() => {
+    once()
+    expect machines.all(machine => ticket(machine) == "aran revision 0 from 1 to 5")
+    expect (staged("m1", 1), staged("m2", 1), staged("m3", 1)) == ("front 1", "back 1", none)
+    expect (program("m1"), program("m2")) == ("front 0", "back 0")
+
+    log("m1", "finished aran 5")
+    log("m2", "finished aran 3")
+    once()
+    expect (program("m1"), ticket("m1")) == ("front 1", "aran revision 1 from 6")
+    expect (program("m2"), ticket("m2")) == ("back 0", "aran revision 0 from 1 to 5")
+
+    for machine in ["m2", "m3"] {
+      for garment in 4..=5 { knit(machine, garment) }
+    }
+
+    once()
+    expect (program("m2"), program("m3")) == ("back 1", "sleeve 0")
+    expect machines.all(m => ticket(m) == "aran revision 1 from 6" and staged(m, 1) is none)
+  })
+}
+
+test "no changeover is chosen while a position is unknown" {
+  with_edits(() => {
+    match each(0..4) {
+      0 => remove_file("mill/machines/m3/log")
+      1 => write_file("mill/machines/m3/log", "")
+      2 => write_file("mill/machines/m3/log", "ready aran 4\nstarted ar")
+      else => log("m3", "needle broke")
+    }
+
+    lines = report_of("once")
+    expect lines.any(line => line.starts_with("sleeves on m3: position unknown"))
+    expect lines.has("edits are waiting to become a revision: front, back")
+    expect machines.all(m => ticket(m) == "aran revision 0 from 1" and staged(m, 1) is none)
+
+    log("m3", "\nready aran 9")
+    once()
+    expect ticket("m1") == "aran revision 0 from 1 to 8"
+  })
+}
+
+test "a changeover that's under way waits while a position is unknown" {
+  with_edits(() => {
+    once()
+    log("m1", "finished aran 5")
+    log("m3", "needle broke")
+    expect report_of("once").has("front on m1: next is garment 6, waiting for revision 1")
+    expect program("m1") == "front 0"
+
+    log("m3", "ready aran 4")
+    once()
+    expect program("m1") == "front 1"
+  })
+}
+
+test "a panel that's knitted again gets its garment's revision" {
+  with_edits(() => {
+    once()
+    log("m1", "finished aran 5")
+    once()
+    log("m1", "ready aran 2")
+    once()
+    expect (program("m1"), ticket("m1")) == ("front 0", "aran revision 0 from 1 to 5")
+
+    log("m1", "ready aran 6")
+    once()
+    expect (program("m1"), ticket("m1")) == ("front 1", "aran revision 1 from 6")
+  })
+}
+
+test "what was begun is remembered when a log is started afresh" {
+  with_mill(() => {
+    knit("m1", 50)
+    once()
+    write_file("mill/machines/m1/log", "ready aran 17\n")
+    save_design("back", "back 1")
+    once()
+    expect ticket("m2") == "aran revision 0 from 1 to 50"
+  })
+}
+
+test "a revision that nobody has begun gives way to the next" {
+  with_edits(() => {
+    once()
+    save_design("front", "front 2")
+    once()
+    expect staged("m2", 2) == "back 1"
+    log("m1", "finished aran 5")
+    once()
+    expect (program("m1"), ticket("m1")) == ("front 2", "aran revision 2 from 6")
+    expect staged("m1", 1) is none
+  })
+}
+
+test "a staged program that's damaged or gone is staged again" {
+  with_edits(() => {
+    once()
+    path = "mill/machines/m1/staged/revision-1"
+    if each(true, false) { write_file(path, "fro") } else { remove_file(path) }
+    save_design("front", "")
+    log("m1", "finished aran 5")
+    expect report_of("once").has("held back: front.k is empty")
+    expect program("m1") == "front 1"
+  })
+}
+
+test "a wider armhole waits for its sleeve" {
+  with_mill(() => {
+    save_design("front", ";;Match armhole: 84")
+    save_design("sleeve", ";;Match armhole: 84")
+    once()
+    save_design("front", ";;Match armhole: 90")
+    expect report_of("once").has("held back: armhole is 90 in the front, but 84 in the sleeves")
+    expect program("m1") == ";;Match armhole: 84"
+
+    save_design("sleeve", ";;Match armhole: 90")
+    once()
+    expect program("m1") == ";;Match armhole: 90" and program("m3") == ";;Match armhole: 90"
+  })
+}
+
+test "a folder that can't take its program stops the changeover, and not the knitting" {
+  with_edits(() => {
+    write_file("mill/machines/m2/staged", "a file in the way")
+    expect report_of("once", 1)[0].starts_with("error: ")
+    expect machines.all(machine => ticket(machine) == "aran revision 0 from 1")
+  })
+}

@@ -1,0 +1,78 @@
+// A style's design folder, where programmers save their edits.
+import io
+import ./design { Digest, Program, Programs }
+import ./factory { Panel }
+import ./program_file { Cache, digest_of }
+
+// Why a file in the design folder can't be used.
+pub type Flaw = missing | empty | bad_term(line_number: Int) | unreadable(reason: Text)
+
+type Draft = usable(Program) | flawed(Flaw)
+type Source { cache: Cache<Draft>, draft: Draft = :flawed(:missing) }
+
+// `sources` is by file, so that panels that share one always see the same draft of it.
+pub type DesignFolder { folder: Path, panels: List<Panel>, sources: Map<Text, Source> }
+
+pub fn DesignFolder.new(folder: Path, panels: [Panel]) -> DesignFolder {
+  var sources = Map<Text, Source>()
+  for panel in panels { sources[panel.file] = Source { cache: Cache.new() } }
+  DesignFolder { folder, panels, sources }
+}
+
+fn parse_draft(source: [u8]) -> Draft {
+  if source.is_empty() { return :flawed(:empty) }
+  terms = design.read_terms(source) catch e { return :flawed(:bad_term(e.line_number)) }
+  :usable(Program { digest: digest_of(source), terms })
+}
+
+fn load_draft(edit cache: Cache<Draft>, path: Path) -> Draft {
+  draft = program_file.summary(edit cache, path, parse_draft) catch e {
+    return :flawed(:unreadable("{e.reason}"))
+  }
+
+  draft else :flawed(:missing)
+}
+
+pub fn DesignFolder.refresh(edit self) {
+  for file, edit source in @sources {
+    source.draft = load_draft(edit source.cache, "{@folder}/{file}")
+  }
+}
+
+pub fn DesignFolder.drafts(self) -> Programs {
+  var programs = Programs()
+  for panel in @panels {
+    if @sources[panel.file].draft is :usable(program) { programs[panel.name] = program }
+  }
+
+  programs
+}
+
+// Lists the files that can't be used, by name.
+pub fn DesignFolder.flaws(self) -> List<(Text, Flaw)> {
+  var found = List<(Text, Flaw)>()
+  for file, source in @sources {
+    if source.draft is :flawed(flaw) { found.push((file, flaw)) }
+  }
+
+  found
+}
+
+// Whether a file that differs from its current program is still open for writing. Linux can't
+// always tell, as on a network disk, and then it counts as closed.
+pub fn DesignFolder.is_being_written(self, current: Programs) -> Bool {
+  @panels.any(panel => match @sources[panel.file].draft {
+    :usable(program) if current.get(panel.name) == program => false
+    :usable(_) | :flawed(:empty | :bad_term(_)) =>
+      io.is_open_for_writing("{@folder}/{panel.file}") == true
+    :flawed(:missing | :unreadable(_)) => false
+  })
+}
+
+// Fails if the file is no longer the draft that was checked.
+pub fn DesignFolder.read_draft(self, panel: Panel, digest: Digest) -> List<u8> {
+  path: Path = "{@folder}/{panel.file}"
+  source = program_file.read_if_present(path) else fail io.error(path, :missing)
+  if digest_of(source) != digest { fail io.error(path, :changed) }
+  source
+}
