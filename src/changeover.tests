@@ -42,6 +42,39 @@ test "each machine changes over at the first garment that none has begun" {
   })
 }
 
+test "the report counts down the old panels, including those in progress" {
+  with_edits(() => {
+    start = "revision 1 starts at garment 6; old panels still needed:"
+    expect report_of("once") == [
+      "{start} 6 (front 1, back 3, sleeves 2)",
+      "front on m1: knitting garment 5, on revision 0",
+      "back on m2: knitting garment 3, on revision 0",
+      "sleeves on m3: next is garment 4, on revision 0",
+    ]
+
+    log("m1", "finished aran 5")
+    log("m2", "aborted aran 3")
+    expect report_of("status")[0] == "{start} 5 (back 3, sleeves 2)"
+
+    log("m3", "needle broke")
+    expect report_of("status")[0] == "{start} at least 3 (back 3, sleeves unknown)"
+
+    for machine in ["m2", "m3"] { knit(machine, 5) }
+    expect report_of("once")[0] == "{start} 0"
+  })
+}
+
+test "the largest garment numbers are counted exactly" {
+  with_mill(() => {
+    log("m1", "started aran 9223372036854775806")
+    save_design("front", "front 1")
+    expect report_of("once")[0].contains("still needed: 18446744073709551613 (front 1, ")
+    log("m1", "finished aran 9223372036854775806")
+    once()
+    expect ticket("m1") == "aran revision 1 from 9223372036854775807"
+  })
+}
+
 test "no changeover is chosen while a position is unknown" {
   with_edits(() => {
     match each(0..4) {

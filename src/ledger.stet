@@ -82,6 +82,19 @@ pub proof fn tickets_agree(ledger: Ledger, here: Garment, there: Garment, garmen
   }
 }
 
+// Counts the panels that a machine has yet to finish before it reaches the newest revision. One
+// that's in progress is among them.
+pub fn Ledger.old_panels(self, position: Position) -> Int {
+  claim result >= 0
+  claim every garment: Garment {
+    if garment >= position.garment {
+      (garment < position.garment + result) == (@revision_for(garment) != @revisions.size - 1)
+    }
+  }
+
+  max(@newest().first_garment - position.garment, 0)
+}
+
 pub fn Ledger.note_begun(edit self, begun: Begun) {
   claim @begun == max(old @begun, begun)
   claim identical(@revisions, old @revisions)

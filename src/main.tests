@@ -26,6 +26,7 @@ test "the programs that the machines came with are revision 0" {
   with_mill(() => {
     log("m1", "started aran 4")
     expect report_of("once") == [
+      "revision 0, which the machines came with, is the newest",
       "front on m1: knitting garment 4, on revision 0",
       "back on m2: next is garment 1, on revision 0",
       "sleeves on m3: next is garment 1, on revision 0",

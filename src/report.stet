@@ -52,7 +52,34 @@ pub fn Report.add_edits(edit self, ledger: Ledger, grouping: Grouping) {
   }
 }
 
+fn describe_changeover(ledger: Ledger, machines: [Machine]) -> Text {
+  if ledger.revisions.size == 1 {
+    return "revision 0, which the machines came with, is the newest"
+  }
+
+  var total: i128 = 0, shares = List<Text>(), is_exact = true
+  for machine in machines {
+    match machine.reading {
+      :known(position) => {
+        count = ledger.old_panels(position)
+        total += count
+        if count > 0 { shares.push("{machine.panel.name} {count}") }
+      }
+      :unknown(_) => {
+        is_exact = false
+        shares.push("{machine.panel.name} unknown")
+      }
+    }
+  }
+
+  start = "revision {ledger.revisions.size - 1} starts at garment {ledger.newest().first_garment}"
+  bound = if is_exact { "" } else { "at least " }
+  detail = if shares.is_empty() { "" } else { " ({shares.join(", ")})" }
+  "{start}; old panels still needed: {bound}{total}{detail}"
+}
+
 pub fn Report.add_machines(edit self, ledger: Ledger?, machines: [Machine]) {
+  if ledger is some(known) { @add(describe_changeover(known, machines)) }
   for machine in machines {
     state = match machine.reading {
       :unknown(doubt) => "position unknown ({describe_doubt(doubt)}), so changeovers wait"
