@@ -11,12 +11,19 @@ type Draft = usable(Program) | flawed(Flaw)
 type Source { cache: Cache<Draft>, draft: Draft = :flawed(:missing) }
 
 // `sources` is by file, so that panels that share one always see the same draft of it.
-pub type DesignFolder { folder: Path, panels: List<Panel>, sources: Map<Text, Source> }
+pub type DesignFolder {
+  folder: Path,
+  panels: List<Panel>,
+  sources: Map<Text, Source>,
+  settle: Duration,
+  last_edit: MonotonicTime,
+  pub readonly is_settled: Bool = false,  // No file has changed for `settle`, as of the last look.
+}
 
-pub fn DesignFolder.new(folder: Path, panels: [Panel]) -> DesignFolder {
+pub fn DesignFolder.new(folder: Path, panels: [Panel], settle: Duration) -> DesignFolder {
   var sources = Map<Text, Source>()
   for panel in panels { sources[panel.file] = Source { cache: Cache.new() } }
-  DesignFolder { folder, panels, sources }
+  DesignFolder { folder, panels, sources, settle, last_edit: Clock.monotonic() }
 }
 
 fn parse_draft(source: [u8]) -> Draft {
@@ -33,10 +40,15 @@ fn load_draft(edit cache: Cache<Draft>, path: Path) -> Draft {
   draft else :flawed(:missing)
 }
 
+// Edits are timed from when they're seen, since a file's own times may come from another clock.
 pub fn DesignFolder.refresh(edit self) {
   for file, edit source in @sources {
-    source.draft = load_draft(edit source.cache, "{@folder}/{file}")
+    draft = load_draft(edit source.cache, "{@folder}/{file}")
+    if draft != source.draft { @last_edit = Clock.monotonic() }
+    source.draft = draft
   }
+
+  @is_settled = Clock.monotonic() - @last_edit >= @settle
 }
 
 pub fn DesignFolder.drafts(self) -> Programs {

@@ -16,7 +16,7 @@ data Config { styles: List<Style> }
 
 Config is Json
 
-pub type Factory { top: Path, pub readonly styles: List<Style> }
+pub type Factory { pub readonly top: Path, pub readonly styles: List<Style> }
 
 fn is_file_name(text: Str) -> Bool {
   text is not "" | "." | ".." and text.chars.all(c => c != '/' and not c.is_unsafe_to_print())

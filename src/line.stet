@@ -13,10 +13,11 @@ import ./trouble { Trouble }
 
 pub type Line { style: Style, designs: DesignFolder, stations: List<Station>, records: Records }
 
-pub fn Line.new(mill: Factory, style: Style) -> Line {
+// Edits become a revision once the design folder has been left alone for `settle`.
+pub fn Line.new(mill: Factory, style: Style, settle: Duration) -> Line {
   Line {
     style,
-    designs: DesignFolder.new(mill.design_folder(style), style.panels),
+    designs: DesignFolder.new(mill.design_folder(style), style.panels, settle),
     stations: style.panels.map(panel => Station.new(style.name, panel, mill.machine_folder(panel))),
     records: Records.new(mill.records_folder(style)),
   }
@@ -63,6 +64,7 @@ fn Line.group_edits(self, ledger: Ledger) -> Grouping {
 
 // Makes a revision of the edits that are ready, if there are any, and stages its programs.
 fn Line.begin_changeover(edit self, edit machines: List<Machine>) {
+  if not @designs.is_settled { return }
   positions = positions_of(machines) else return
   var ledger = @update_ledger(machines) else return
   programs = @group_edits(ledger).programs else return

@@ -1,25 +1,34 @@
+// sweater watch FACTORY [--settle DURATION]
 // sweater once FACTORY
 // sweater status FACTORY
 import cli
 import io
 import printf
+import sockets
 import ./factory { Factory }
 import ./line { Line }
 import ./report { Report }
+import ./watcher
 
 // Delivers revised knitting programs so that all panels of a garment match.
 data Options { command: Command }
 
 type Command =
-  | once(factory: cli.File)    // deliver what can be delivered now, report, and exit
-  | status(factory: cli.File)  // report on each style, and change nothing
+  | watch(factory: cli.File, Watching)  // deliver revisions until a signal stops it
+  | once(factory: cli.File)             // deliver what can be delivered now, report, and exit
+  | status(factory: cli.File)           // report on each style, and change nothing
+
+data Watching {
+  settle: Duration = 10s,  // how long a design folder is left alone before its edits are grouped
+}
 
 Options is cli.Cli { command as "COMMAND" }
+Watching is cli.Cli { settle as "--settle DURATION" }
 
 fn print_reports(mill: Factory, make_report: fn(edit Line) -> Report) -> u8 {
   var exit_code: u8 = 0
   for style in mill.styles {
-    var line = Line.new(mill, style)
+    var line = Line.new(mill, style, settle: 0s)
     outcome = make_report(edit line)
     for text in outcome.lines { Console.print(printf.replace_control_chars(text)) }
     if outcome.has_failed { exit_code = 1 }
@@ -30,6 +39,15 @@ fn print_reports(mill: Factory, make_report: fn(edit Line) -> Report) -> u8 {
 
 fn run(command: Command) -> u8 {
   match command {
+    :watch(top, watching) => {
+      mill = Factory.open(top.path())
+      _lock = mill.lock()
+      sockets.receive_signals([:int, :term, :hup], signals => {
+        watcher.run(mill, watching.settle, signals)
+      })
+
+      0
+    }
     :once(top) => {
       mill = Factory.open(top.path())
       _lock = mill.lock()

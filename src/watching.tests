@@ -1,0 +1,73 @@
+// The watch command, through the real main.
+import io
+import server/scenarios {
+  CommandResult, HostProcess, becomes_true, consistently, main_host, run_command, start_command,
+  wait, write_file,
+}
+import ./mill { log, machines, program, save_design, ticket, with_mill }
+
+with scenarios
+
+fn with_watcher(scene: fn(HostProcess)) {
+  with_mill(() => {
+    watcher = start_command("watch mill --settle 10s")
+    wait(15s)
+    scene(watcher)
+    watcher.signal(:term)
+    expect watcher.wait_for_exit(2s) == 0 and watcher.stderr() == ""
+  })
+}
+
+test "edits that follow each other closely make one revision" {
+  with_watcher(_ => {
+    for file in ["front", "back", "sleeve"] {
+      save_design(file, "{file} 1")
+      expect consistently(8s, () => ticket("m1") == "aran revision 0 from 1")
+    }
+
+    wait(4s)
+    expect machines.map(machine => program(machine) else "") == ["front 1", "back 1", "sleeve 1"]
+    expect machines.all(machine => ticket(machine) == "aran revision 1 from 1")
+  })
+}
+
+test "a program is replaced as soon as its panel is finished, and not before" {
+  with_watcher(_ => {
+    log("m1", "started aran 1")
+    save_design("front", "front 1")
+    expect consistently(1m, () => program("m1") == "front 0")
+    log("m1", "finished aran 1")
+    expect becomes_true(1100ms, () => program("m1") == "front 1")
+  })
+}
+
+test "each line is printed when it changes" {
+  with_watcher(watcher => {
+    before = watcher.stdout().size
+    log("m2", "started aran 1")
+    wait(1m)
+    expect watcher.stdout()[before..].cut(' ').1
+      == "aran: back on m2: knitting garment 1, on revision 0\n"
+  })
+}
+
+test "a file that's still open for writing isn't taken" {
+  with_watcher(_ => {
+    main_host().run_function(() => {
+      file = io.open_to_write("mill/designs/aran/front.k")
+      file.add(" and the first half of more")
+      expect consistently(30s, () => program("m1") == "front 0")
+      file.close()
+    })
+
+    expect becomes_true(2s, () => program("m1") != "front 0")
+  })
+}
+
+test "only one process delivers at a time, and status works beside it" {
+  with_watcher(_ => {
+    expect run_command(each("once mill", "watch mill"))
+      == CommandResult { exit_code: 2, stderr: "sweater: another watcher is using mill\n" }
+    expect run_command("status mill").exit_code == 0
+  })
+}
