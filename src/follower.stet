@@ -1,6 +1,6 @@
 // Follows a machine's log as it grows, and starts over if it's replaced, cut or edited.
 import io
-import ./panel_log { Begun, PanelLog, Reading }
+import ./panel_log { Begun, PanelLog, Reading, Run }
 
 // How much of what was last read is compared with the file, to tell that it has only grown.
 const overlap = 4096
@@ -22,6 +22,7 @@ pub fn Follower.reading(self) -> Reading {
 }
 
 pub fn Follower.begun(self) -> Begun { @log.begun }
+pub fn Follower.runs(self) -> [Run] { @log.runs }
 
 // Reads what's new in the log, and returns its state on the disk from before that.
 pub fn Follower.catch_up(edit self, file: io.File) -> io.Stat {

@@ -1,8 +1,9 @@
 // Which revision each garment of a style is assigned. The answer depends only on the garment's
 // number, so it's the same for all of its panels.
 import json { Json }
+import ./audit { Audit }
 import ./design { Digest, Programs }
-import ./panel_log { Begun, Garment, Position, Reading }
+import ./panel_log { Begun, Garment, Position, Reading, Run }
 
 // A revision's number is its place in the ledger. It lasts until the next one's first garment, so
 // one that's overtaken before anyone begins it has no garments at all.
@@ -11,6 +12,7 @@ pub data Revision { first_garment: Garment, programs: Programs }
 pub type Ledger {
   pub readonly begun: Begun,  // This is saved so that it outlasts a log that's started afresh.
   pub readonly revisions: List<Revision>,
+  pub readonly audits: Map<Text, Audit> = Map(),  // by panel
 }
   claim @revisions.size > 0 and @revisions[0].first_garment == 1
   claim every i in 1..@revisions.size {
@@ -100,6 +102,17 @@ pub fn Ledger.note_begun(edit self, begun: Begun) {
   claim identical(@revisions, old @revisions)
 
   @begun = max(@begun, begun)
+}
+
+// `program` is the one in the folder of the machine whose log has these runs.
+pub fn Ledger.audit_panel(edit self, panel: Str, runs: [Run], program: Digest?) {
+  var findings = copy @audits.get(panel) else Audit.new(runs)
+  findings.catch_up(runs, garment => {
+    assigned = @digest_for(garment, panel) else return true
+    program == assigned
+  })
+
+  @audits[panel] = findings
 }
 
 // Adds a revision at the first garment that no machine has begun.

@@ -30,7 +30,8 @@ pub fn Line.survey(edit self) -> Report {
   @designs.refresh()
   machines = @visit_machines()
   var outcome = Report.new(@style.name)
-  ledger = @load_ledger(machines) catch e { return outcome.stopped_by("{e}", machines) }
+  var ledger = @load_ledger(machines) catch e { return outcome.stopped_by("{e}", machines) }
+  if edit ledger is some(known) { note_progress(edit known, machines) }
   @describe(edit outcome, ledger, machines)
   outcome
 }
@@ -55,7 +56,9 @@ pub fn Line.run_round(edit self) -> Report {
 fn Line.describe(self, edit outcome: Report, ledger: Ledger?, machines: [Machine]) {
   outcome.add_machines(ledger, machines)
   outcome.add_flaws(@designs.flaws())
-  if ledger is some(known) { outcome.add_edits(known, @group_edits(known)) }
+  known = ledger else return
+  outcome.add_edits(known, @group_edits(known))
+  outcome.add_mismatches(known)
 }
 
 fn Line.group_edits(self, ledger: Ledger) -> Grouping {
@@ -123,9 +126,18 @@ fn Line.update_ledger(edit self, machines: [Machine]) -> Ledger? {
     Ledger.new(@adopt_programs(machines))
   }
 
-  for machine in machines { ledger.note_begun(machine.begun) }
+  note_progress(edit ledger, machines)
   @records.save(ledger)
   ledger
+}
+
+fn note_progress(edit ledger: Ledger, machines: [Machine]) {
+  for machine in machines {
+    ledger.note_begun(machine.begun)
+    if machine.reading is :known(_) {
+      ledger.audit_panel(machine.panel.name, machine.runs, machine.program)
+    }
+  }
 }
 
 fn Line.adopt_programs(self, machines: [Machine]) -> Programs {

@@ -6,7 +6,7 @@ import ./design { Digest }
 import ./factory { Panel }
 import ./follower { Follower }
 import ./ledger { Ticket }
-import ./panel_log { Begun, Reading }
+import ./panel_log { Begun, Reading, Run }
 import ./program_file { Cache, digest_of, read_if_present }
 
 // A machine only needs the lock for a moment, and the style's other machines wait meanwhile.
@@ -22,6 +22,7 @@ pub type Machine {
   pub readonly panel: Panel,
   pub readonly reading: Reading,
   pub readonly begun: Begun,
+  pub readonly runs: List<Run> = [],
   pub readonly program: Digest? = none,
   pub readonly ticket: Text? = none,
 }
@@ -51,6 +52,7 @@ fn Station.lock_and_read(edit self) -> Machine {
     panel: @panel,
     reading: @log.reading(),
     begun: @log.begun(),
+    runs: @log.runs(),
     program: program_file.summary(edit @program, "{@folder}/program", digest_of),
     ticket: read_if_present("{@folder}/ticket").map(text => text.utf8_lossy()),
   }

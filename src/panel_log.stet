@@ -19,14 +19,18 @@ pub type Doubt =
 
 pub type Reading = known(Position) | unknown(Doubt)
 
+// Consecutive garments that a machine started, one after another, from this line of its log on.
+pub data Run { line: Int, first: LoggedGarment, last: LoggedGarment }
+
 type Event = ready | started | finished | aborted
-type LoggedGarment = Int where 1 <= it < Int.max_value()
+pub type LoggedGarment = Int where 1 <= it < Int.max_value()
 data Entry { event: Event, style: Str, garment: LoggedGarment }
 
 pub type PanelLog {
   style: Text,
   line_count: Int = 0,
   pub readonly reading: Reading = :unknown(:no_entries),
+  pub readonly runs: List<Run> = [],
   pub readonly begun: Begun = 0,  // It stays put when the machine goes back to an earlier garment.
 }
   claim if @reading is :known(position) { position.last_begun() <= @begun }
@@ -62,7 +66,16 @@ pub fn PanelLog.add_line(edit self, line: [u8]) {
     return
   }
 
+  if entry.event is :started { @add_to_runs(entry.garment) }
   @apply(entry.event, entry.garment)
+}
+
+fn PanelLog.add_to_runs(edit self, garment: LoggedGarment) {
+  if edit @runs.last() is some(run) and run.last + 1 == garment {
+    run.last = garment
+  } else {
+    @runs.push(Run { line: @line_count, first: garment, last: garment })
+  }
 }
 
 fn PanelLog.apply(edit self, event: Event, garment: LoggedGarment) {

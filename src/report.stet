@@ -52,6 +52,14 @@ pub fn Report.add_edits(edit self, ledger: Ledger, grouping: Grouping) {
   }
 }
 
+pub fn Report.add_mismatches(edit self, ledger: Ledger) {
+  for panel, audit in ledger.audits {
+    if audit.mismatched.is_empty() { continue }
+    noun = if audit.mismatched.size == 1 { "garment" } else { "garments" }
+    @add("knit again: the {panel} had the wrong program for {noun} {audit.describe()}")
+  }
+}
+
 fn describe_changeover(ledger: Ledger, machines: [Machine]) -> Text {
   if ledger.revisions.size == 1 {
     return "revision 0, which the machines came with, is the newest"

@@ -1,0 +1,52 @@
+// Finds the panels that a machine began with the wrong program, because it ignored its ticket.
+// Each round audits before it replaces anything, so the panels that are new in the log were all
+// begun with the program that's now in the machine's folder.
+import ./panel_log { Garment, Run }
+
+pub data Audit {
+  checked: Run?,  // the log's last run, as it was at the last audit
+  mismatched: Set<Garment> = Set(),
+}
+
+// What a log held when it was first seen can't be audited.
+pub fn Audit.new(runs: [Run]) -> Audit { Audit { checked: copy runs.last() } }
+
+pub fn Audit.catch_up(edit self, runs: [Run], has_right_program: fn(Garment) -> Bool) {
+  for (first, last) in new_panels(runs, @checked) {
+    for garment in first..=last {
+      if has_right_program(garment) {
+        _ = @mismatched.swap_remove(garment)
+      } else {
+        @mismatched.add(garment)
+      }
+    }
+  }
+
+  if runs.last() is some(run) { @checked = run }
+}
+
+// Returns the first and last garment of each stretch that was started after `checked`.
+fn new_panels(runs: [Run], checked: Run?) -> List<(Garment, Garment)> {
+  seen = checked else return runs.map(run => (run.first, run.last))
+  if runs.is_empty() { return [] }
+
+  // In a log that was rotated or trimmed, only the end of the last run is surely new.
+  at = runs.find_last_where(run => run.line == seen.line and run.first == seen.first)
+    else runs.size - 1
+  [(max(runs[at].first, seen.last + 1), runs[at].last)]
+    + runs[at + 1..].map(run => (run.first, run.last))
+}
+
+// Lists the mismatched garments as ranges, such as "6-8, 12".
+pub fn Audit.describe(self) -> Text {
+  var ranges = List<(Garment, Garment)>()
+  for garment in @mismatched.keys().sorted() {
+    if edit ranges.last() is some(range) and range.1 == garment - 1 {
+      range.1 = garment
+    } else {
+      ranges.push((garment, garment))
+    }
+  }
+
+  ranges.map(((first, last)) => if first == last { "{first}" } else { "{first}-{last}" }).join(", ")
+}

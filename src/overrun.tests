@@ -1,0 +1,64 @@
+// Machines that ignore their tickets.
+import server/scenarios { write_file }
+import ./mill { knit, log, once, program, report_of, save_design, ticket, with_mill }
+
+with scenarios
+
+// The front's program changes at garment 6.
+fn with_changeover(scene: fn()) {
+  with_mill(() => {
+    for garment in 1..=5 { knit("m1", garment) }
+    once()
+    log("m1", "ready aran 5\nstarted aran 5")
+    save_design("front", "front 1")
+    once()
+    log("m1", "finished aran 5")
+    scene()
+  })
+}
+
+fn mismatches(command: Str) -> List<Text> {
+  report_of(command).filter(line => line.starts_with("knit again"))
+}
+
+test "panels that overran the changeover are listed until they're knitted again" {
+  with_changeover(() => {
+    for garment in 6..=7 { knit("m1", garment) }
+    log("m1", "started aran 8\naborted aran 8\nstarted aran 8")
+    listed: List<Text> = ["knit again: the front had the wrong program for garments 6-8"]
+    expect mismatches("status") == listed and mismatches("once") == listed
+    expect program("m1") == "front 0" and ticket("m1") is none
+
+    log("m1", "finished aran 8")
+    expect mismatches("once") == listed and program("m1") == "front 1"
+
+    for garment in [9, 7] { knit("m1", garment) }
+    expect mismatches("once") == ["knit again: the front had the wrong program for garments 6, 8"]
+    for garment in [6, 8] { knit("m1", garment) }
+    expect mismatches("once") == []
+  })
+}
+
+test "an old panel that's knitted with the new program is listed" {
+  with_changeover(() => {
+    once()
+    knit("m1", 2)
+    expect mismatches("once") == ["knit again: the front had the wrong program for garment 2"]
+  })
+}
+
+test "a panel whose program didn't change is never wrong" {
+  with_changeover(() => {
+    for garment in 1..=9 { knit("m2", garment) }
+    expect mismatches("once") == []
+  })
+}
+
+test "old entries in a log that's trimmed aren't taken for new ones" {
+  with_changeover(() => {
+    once()
+    write_file("mill/machines/m1/log", "")
+    for garment in 3..=7 { knit("m1", garment) }
+    expect mismatches("once") == []
+  })
+}
