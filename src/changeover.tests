@@ -1,5 +1,5 @@
 // Changeovers, from the edit to the last machine, through the real main.
-import server/scenarios { remove_file, write_file }
+import server/scenarios { main_host, remove_file, write_file }
 import ./mill {
   knit, log, machines, once, program, report_of, save_design, staged, ticket, with_mill,
 }
@@ -155,8 +155,23 @@ test "a staged program that's damaged or gone is staged again" {
     if each(true, false) { write_file(path, "fro") } else { remove_file(path) }
     save_design("front", "")
     log("m1", "finished aran 5")
-    expect report_of("once").has("held back: front.k is empty")
+    expect report_of("once").has("all edits held back: front.k is empty")
     expect program("m1") == "front 1"
+  })
+}
+
+test "a file that can't be used holds back the edits that were made with it" {
+  with_edits(() => {
+    path = "mill/designs/aran/front.k"
+    match each(0..4) {
+      0 => remove_file(path)
+      1 => write_file(path, "")
+      2 => write_file(path, ";;Match armhole")
+      else => main_host().edit_disk(disk => disk.denied = [path])
+    }
+
+    expect report_of("once").any(line => line.starts_with("all edits held back: front.k "))
+    expect machines.all(machine => ticket(machine) == "aran revision 0 from 1")
   })
 }
 

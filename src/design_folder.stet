@@ -51,10 +51,12 @@ pub fn DesignFolder.refresh(edit self) {
   @is_settled = Clock.monotonic() - @last_edit >= @settle
 }
 
-pub fn DesignFolder.drafts(self) -> Programs {
+// Returns none if any file can't be used, since it may hold the other half of an edit.
+pub fn DesignFolder.drafts(self) -> Programs? {
   var programs = Programs()
   for panel in @panels {
-    if @sources[panel.file].draft is :usable(program) { programs[panel.name] = program }
+    :usable(program) = @sources[panel.file].draft else return none
+    programs[panel.name] = program
   }
 
   programs
@@ -73,11 +75,10 @@ pub fn DesignFolder.flaws(self) -> List<(Text, Flaw)> {
 // Whether a file that differs from its current program is still open for writing. Linux can't
 // always tell, as on a network disk, and then it counts as closed.
 pub fn DesignFolder.is_being_written(self, current: Programs) -> Bool {
-  @panels.any(panel => match @sources[panel.file].draft {
-    :usable(program) if current.get(panel.name) == program => false
-    :usable(_) | :flawed(:empty | :bad_term(_)) =>
-      io.is_open_for_writing("{@folder}/{panel.file}") == true
-    :flawed(:missing | :unreadable(_)) => false
+  @panels.any(panel => {
+    @sources[panel.file].draft is :usable(program)
+      and current.get(panel.name) != program
+      and io.is_open_for_writing("{@folder}/{panel.file}") == true
   })
 }
 

@@ -62,7 +62,8 @@ fn Line.describe(self, edit outcome: Report, ledger: Ledger?, machines: [Machine
 }
 
 fn Line.group_edits(self, ledger: Ledger) -> Grouping {
-  design.group(@style.panels.map(panel => panel.name), ledger.newest().programs, @designs.drafts())
+  drafts = @designs.drafts() else return Grouping { programs: none, conflicts: [] }
+  design.group(@style.panels.map(panel => panel.name), ledger.newest().programs, drafts)
 }
 
 // Makes a revision of the edits that are ready, if there are any, and stages its programs.

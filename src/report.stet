@@ -36,7 +36,7 @@ pub fn Report.add_flaws(edit self, flaws: [(Text, Flaw)]) {
       :unreadable(reason) => "can't be read ({reason})"
     }
 
-    @add("held back: {file} {problem}")
+    @add("all edits held back: {file} {problem}")
   }
 }
 

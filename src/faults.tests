@@ -1,0 +1,140 @@
+// Crashes, a failing disk and races, with machines that keep to their tickets.
+import io
+import sim
+import server/scenarios { check_concurrent, main_host, power_loss, run_command }
+import ./mill { knit, log, machines, once, program, report_of, save_design, ticket, with_mill }
+
+with scenarios
+
+// Returns the revision that the machine's ticket lets it knit this garment with.
+fn allowed_revision(machine: Str, garment: Int) -> Text? {
+  text = try ticket(machine)
+  words = text.words().list()
+  first = try words[4].to_int()
+  last = words.get(6)?.to_int() else garment
+  if first <= garment <= last { words[2] } else { none }
+}
+
+// Whatever the machines do next, even with no watcher, no garment can come out mixed. A program's
+// text ends with its revision's number.
+fn expect_tickets_agree() {
+  for garment in 1..=9 {
+    var revisions = Set<Text>()
+    for machine in machines {
+      revision = allowed_revision(machine, garment) else continue
+      expect program(machine) is some(text) and text.ends_with(" {revision}")
+      expect garment > 5 or revision == "0"
+      revisions.add(revision)
+    }
+
+    expect revisions.size <= 1
+  }
+}
+
+// The front has finished garment 5 and the back is knitting it, and every program is edited.
+fn with_edits(scene: fn()) {
+  with_mill(() => {
+    once()
+    knit("m1", 5)
+    log("m2", "started aran 5")
+    knit("m3", 5)
+    for file in ["front", "back", "sleeve"] { save_design(file, "{file} 1") }
+    scene()
+  })
+}
+
+test "no garment can be mixed, whatever fails during a changeover" {
+  set_time_limit(120s)
+  with_edits(() => {
+    _ = simulate(() => run_command("once mill"))
+    expect_tickets_agree()
+    expect program("m2") == "back 0"
+
+    // A machine that's allowed to carries on before the watcher is back.
+    revision = allowed_revision("m3", 6)
+    if revision is not none { log("m3", "started aran 6") }
+    once()
+    power_loss()
+    expect_tickets_agree()
+
+    once()  // The power cut may have lost a ticket whose sync had failed.
+    expect report_of("status")[0]
+      .starts_with("revision 1 starts at garment {if revision == "0" { 7 } else { 6 }};")
+    expect allowed_revision("m3", 6) == (revision else "1")
+    expect program("m2") == "back 0" and allowed_revision("m2", 5) == "0"
+  })
+}
+
+test "the machines' own programs survive whatever fails in the first round" {
+  set_time_limit(120s)
+  with_mill(() => {
+    knit("m1", 5)
+    save_design("front", "front 1")
+    _ = simulate(() => run_command("once mill"))
+    once()
+    power_loss()
+    log("m1", "ready aran 5")
+    once()
+    expect program("m1") == "front 0" and ticket("m1") == "aran revision 0 from 1 to 5"
+  })
+}
+
+// Starts a panel as a machine should, and returns the program that it loaded.
+fn try_to_start(machine: Str, garment: Int) -> Text? {
+  main_host()
+    .run_function(
+      () => {
+        file = io.open_to_write("mill/machines/{machine}/log")
+        file.lock(0s) catch io.Error { reason: :busy, .. } { return none }
+        _ = try allowed_revision(machine, garment)
+        log(machine, "started aran {garment}")
+        program(machine)
+      } catch e {
+        panic("the machine couldn't open its log: {e}")
+      }
+    )
+}
+
+test "a machine that starts a panel at any point of a round keeps its program" {
+  set_time_limit(120s)
+  with_edits(() => {
+    operation = each(1..=400)
+    (_, turn) = sim.pause_at_file_operation(
+      operation,
+      1m,
+      () => run_command("once mill"),
+      _ => try_to_start("m3", 6),
+    )
+
+    if operation == 400 { expect turn is none }  // So no operation was left out.
+    expect_tickets_agree()
+    if turn is some(some(loaded)) {
+      expect program("m3") == loaded
+      expect allowed_revision("m1", 6) == loaded.last_bytes(1)
+    }
+  })
+}
+
+test "a machine that ignores the lock but starts on a ticket keeps its program" {
+  set_time_limit(120s)
+  with_edits(() => {
+    operation = each(1..=400)
+    (_, turn) = sim.pause_at_file_operation(
+      operation,
+      1m,
+      () => run_command("once mill"),
+      _ => {
+        log("m3", "started aran 6")
+        (program("m3"), ticket("m3"))
+      },
+    )
+
+    if operation == 400 { expect turn is none }
+    if turn is some((loaded, some(_))) { expect program("m3") == loaded }
+  })
+}
+
+test "two rounds at once act as if one ran after the other" {
+  set_time_limit(120s)
+  with_edits(() => check_concurrent("once mill", "once mill", busy: ["another watcher"]))
+}
