@@ -5,7 +5,7 @@ import ./design_folder { DesignFolder }
 import ./factory { Factory, Style }
 import ./ledger { Ledger, known_positions }
 import ./machine { Machine, Station }
-import ./panel_log { Position }
+import ./panel_log { Garment, Position }
 import ./program_file { digest_of }
 import ./records { Records }
 import ./report { Report }
@@ -43,12 +43,7 @@ pub fn Line.run_round(edit self) -> Report {
 
   // This reads the ledger again if a save failed, since the save may still have taken effect.
   ledger = @update_ledger(machines) catch e { return outcome.stopped_by("{e}", machines) }
-  if ledger is some(saved) and positions_of(machines) is not none {
-    for edit machine in machines {
-      deliver(edit machine, saved, @records) catch e { outcome.add_failure("{e}") }
-    }
-  }
-
+  if ledger is some(saved) { @deliver_all(edit machines, saved, edit outcome) }
   @describe(edit outcome, ledger, machines)
   outcome
 }
@@ -68,6 +63,10 @@ fn Line.group_edits(self, ledger: Ledger) -> Grouping {
 
 // Makes a revision of the edits that are ready, if there are any, and stages its programs.
 fn Line.begin_changeover(edit self, edit machines: List<Machine>) {
+  claim if (old machines).any(machine => machine.reading is :unknown(_)) {
+    Ledger.schedule never called and Machine.stage never called
+  }
+
   if not @designs.is_settled { return }
   positions = positions_of(machines) else return
   var ledger = @update_ledger(machines) else return
@@ -159,9 +158,31 @@ fn Line.adopt_programs(self, machines: [Machine]) -> Programs {
   programs
 }
 
+fn Line.deliver_all(self, edit machines: List<Machine>, ledger: Ledger, edit outcome: Report) {
+  claim if (old machines).any(machine => machine.reading is :unknown(_)) {
+    Machine.replace_program never called and Machine.issue_ticket never called
+  }
+
+  if positions_of(machines) is none { return }
+  for edit machine in machines {
+    deliver(edit machine, ledger, @records) catch e { outcome.add_failure("{e}") }
+  }
+}
+
 // Gives the machine the program that its garment is assigned, and the ticket that goes with it. If
 // it can't have that program now, it's left with no ticket.
 fn deliver(edit machine: Machine, ledger: Ledger, records: Records) {
+  // A ticket only goes to a machine that has the program for every garment that it covers.
+  claim before Machine.issue_ticket(holder, issued) {
+    holder.program is not none and every garment: Garment {
+      if issued.covers(garment) {
+        ledger.assigns(garment, issued.revision)
+          and holder.program
+            == ledger.revisions[issued.revision].programs.get(holder.panel.name)?.digest
+      }
+    }
+  }
+
   :known(position) = copy machine.reading else return
   ticket = ledger.ticket_for(position.garment)
   assigned = ledger.digest_for(position.garment, machine.panel.name)

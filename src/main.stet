@@ -7,8 +7,12 @@ import printf
 import sockets
 import ./factory { Factory }
 import ./line { Line }
+import ./machine { Machine }
 import ./report { Report }
 import ./watcher
+
+// A program only goes into place there, where its machine has to be idle.
+claim never uses io.rename except [Machine.replace_program]
 
 // Delivers revised knitting programs so that all panels of a garment match.
 data Options { command: Command }
