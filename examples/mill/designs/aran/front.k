@@ -1,0 +1,4 @@
+;!knitout-2
+;;Match gauge: 7
+;;Match armhole: 84 rows
+; The stitches of the front go here.
