@@ -1,5 +1,6 @@
 // Changeovers, from the edit to the last machine, through the real main.
-import server/scenarios { main_host, remove_file, write_file }
+import io
+import server/scenarios { main_host, read_file, remove_file, write_file }
 import ./mill {
   knit, log, machines, once, program, report_of, save_design, staged, ticket, with_mill,
 }
@@ -195,5 +196,34 @@ test "a folder that can't take its program stops the changeover, and not the kni
     write_file("mill/machines/m2/staged", "a file in the way")
     expect report_of("once", 1)[0].starts_with("error: ")
     expect machines.all(machine => ticket(machine) == "aran revision 0 from 1")
+  })
+}
+
+test "a machine that keeps its log locked has no known position" {
+  with_edits(() => main_host().run_function(() => {
+    _lock = io.lock("mill/machines/m2/log")
+    expect report_of("once").any(line => line.starts_with("back on m2: position unknown"))
+    expect machines.all(machine => ticket(machine) == "aran revision 0 from 1")
+  }))
+}
+
+test "one style's unknown machine doesn't hold up another style" {
+  with_mill(() => {
+    polo = `{"name": "polo", "panels": [{"name": "front", "machine": "m9", "file": "front.k"}]}`
+    aran = polo.replace("polo", "aran").replace("m9", "m1")
+    write_file("mill/factory.json", "\{\"styles\": [{polo}, {aran}]}")
+    save_design("front", "front 1")
+    expect report_of("once")[0].starts_with("polo: front on m9: position unknown")
+    expect program("m1") == "front 1"
+  })
+}
+
+test "a machine that takes over a panel gets its garment's revision" {
+  with_edits(() => {
+    once()
+    write_file("mill/factory.json", (read_file("mill/factory.json") else "").replace("m2", "m7"))
+    log("m7", "ready aran 3")
+    once()
+    expect (program("m7"), ticket("m7")) == ("back 0", "aran revision 0 from 1 to 5")
   })
 }
