@@ -13,3 +13,21 @@
 4. If a machine's position is unknown, the changeover waits.
 5. Programs that disagree about a seam or the gauge never go out in the same revision.
 6. The report says exactly how many old panels are still needed.
+
+## Other rules that a user would notice
+- A position is unknown if the log is missing, empty, unreadable, locked for over 250 ms or stops in the middle of a line. It's also unknown after a line that isn't an entry, names another style or ends a panel that wasn't in progress, until the next `ready` or `started`. So begin a fresh log with one of those.
+- A garment counts as begun for good once any log has named it, even if it's aborted. `ready aran 41` counts 1 to 40 as begun. So a number that's mistyped too high delays later revisions. To undo that before a revision is made, stop the watcher, mend the log, and lower `begun` in ledger.json.
+- A machine that goes back to an earlier garment gets that garment's revision again. Its old panels are then counted from there.
+- A revision that nobody has begun gives way to the next one, which starts at the same garment.
+- Of edits that are saved together, those that conflict are held back and the others go ahead. Give panels a shared `;;Match` if they have to change together.
+- A design file that's missing, empty, unreadable or has a bad `;;Match` holds back all of its style's edits. So does an edited file that's still open for writing, where Linux can tell.
+- Names of terms ignore case, and values don't. Both ignore extra spaces.
+- A program that's changed at the machine loses its ticket, and is put back between panels.
+- A machine whose garment's revision has no program for its panel gets no ticket. That happens to one that had no program at first, or came with another style's ticket, and to a panel that was added later. It can say `ready` at the changeover.
+- A `knit again` line stays until the machine starts that garment again with the right program, or the garment is taken out of `mismatched` in ledger.json while the watcher is stopped. Overruns in a log that was rotated before the watcher read it can be missed.
+- If the ledger is damaged, or lacks a revision that a ticket names, nothing is delivered for that style until it's restored.
+- Machines go on to the end of their tickets while the watcher is down. If it dies or can't save its ledger in the middle of scheduling, they have no tickets until it's working again.
+- factory.json is read at the start, so restart the watcher after a change. A machine that's taken out of it keeps its ticket, so remove that by hand.
+- Only one `watch` or `once` runs on a factory at a time.
+- The folders may be mounts, which are polled each second, but a link can't lead out of the factory's folder.
+- Old programs are never removed from records/.
