@@ -37,6 +37,11 @@ pub fn Line.survey(edit self) -> Report {
 }
 
 pub fn Line.run_round(edit self) -> Report {
+  // Each of these is only reached through the function that checks the positions.
+  claim never uses Ledger.schedule except [Line.begin_changeover]
+  claim never uses Machine.replace_program except [Line.deliver_all]
+  claim never uses Machine.issue_ticket except [Line.deliver_all]
+
   @designs.refresh()
   var machines = @visit_machines(), outcome = Report.new(@style.name)
   @begin_changeover(edit machines) catch e { outcome.add_failure("{e}") }
