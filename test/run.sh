@@ -22,6 +22,15 @@ save_edition() {
   done
 }
 
+wait_for_edition() {
+  tries=0
+  until [ "$(cat mill/machines/*/program 2> /dev/null | grep -cx "edition-$1")" = 4 ]; do
+    tries=$((tries + 1))
+    [ $tries -lt 300 ] || { echo "edition $1 wasn't delivered"; exit 1; }
+    sleep 0.1
+  done
+}
+
 save_edition 0
 start_watcher
 for pace in m1:0.05 m2:0.09 m3:0.07 m4:0.12; do
@@ -30,6 +39,7 @@ for pace in m1:0.05 m2:0.09 m3:0.07 m4:0.12; do
   machines="$machines $!"
 done
 
+wait_for_edition 0
 for edition in $(seq 1 12); do
   save_edition "$edition"
   sleep "0.$((edition % 4 + 1))"
@@ -44,12 +54,7 @@ for machine in $machines; do wait "$machine"; done
 machines=
 
 # The last edition goes out even if the machines have finished by then.
-tries=0
-until [ "$(cat mill/machines/*/program | grep -c edition-12)" = 4 ]; do
-  tries=$((tries + 1))
-  [ $tries -lt 300 ] || { echo "the last edition wasn't delivered"; exit 1; }
-  sleep 0.1
-done
+wait_for_edition 12
 
 kill -TERM "$watcher"
 wait "$watcher"
