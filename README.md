@@ -31,7 +31,7 @@ Build it with `stet build`, which writes tmp/main. This runs four pretend machin
 | factory.json | you | Each style's panels, with a machine and a design file for each, as in [examples/mill](examples/mill/factory.json) |
 | designs/STYLE/FILE | programmers | The programs, in any format |
 | machines/NAME/log | the machine | Its started and finished panels |
-| machines/NAME/program | the watcher | What the machine knits. One that's there at first becomes revision 0 |
+| machines/NAME/program | the watcher | What the machine knits. One that's there at first becomes revision 0, which gets no tickets if its programs disagree |
 | machines/NAME/ticket | the watcher | The garments that program is for, as in `aran revision 1 from 1 to 5`. The newest revision has no `to` |
 | machines/NAME/staged/ | the watcher | Programs that are waiting for their changeover |
 | records/STYLE/ | the watcher | The ledger of revisions, and a copy of every program. Back this up |

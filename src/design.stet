@@ -49,8 +49,8 @@ pub spec fn all_match(programs: Programs) -> Bool {
   }
 }
 
-fn first_conflict(programs: Programs) -> Conflict? {
-  claim if result is none { all_match(programs) }
+pub fn first_conflict(programs: Programs) -> Conflict? {
+  claim (result is none) == all_match(programs)
 
   for panel, program in programs {
     for other_panel, other in programs {

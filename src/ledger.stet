@@ -2,7 +2,7 @@
 // number, so it's the same for all of its panels.
 import json { Json }
 import ./audit { Audit }
-import ./design { Digest, Programs }
+import ./design { Digest, Programs, all_match, first_conflict }
 import ./panel_log { Begun, Garment, Position, Reading, Run }
 
 // A revision's number is its place in the ledger. It lasts until the next one's first garment, so
@@ -44,6 +44,15 @@ spec fn keeps_what_is_begun(was: Ledger, now: Ledger) -> Bool {
 
 pub spec fn Ticket.covers(self, garment: Int) -> Bool {
   @first <= garment and if @last is some(last) { garment <= last } else { true }
+}
+
+// Returns the program that a machine may knit this panel with. If the revision's programs disagree,
+// as those that the machines came with may, there's none for any panel.
+pub fn Revision.usable_program(self, panel: Str) -> Digest? {
+  claim result == if all_match(@programs) { @programs.get(panel)?.digest } else { none }
+
+  if first_conflict(@programs) is not none { return none }
+  @programs.get(panel)?.digest
 }
 
 // Revision 0 is whatever the machines had when they were first seen.
@@ -117,6 +126,7 @@ pub fn Ledger.audit_panel(edit self, panel: Str, runs: [Run], program: Digest?) 
 
 // Adds a revision at the first garment that no machine has begun.
 pub fn Ledger.schedule(edit self, take programs: Programs, positions: [Position]) {
+  proved require all_match(programs)
   claim @revisions.size == old @revisions.size + 1
   claim identical(@newest().programs, old programs)
   claim @newest().first_garment == @begun + 1

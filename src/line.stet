@@ -1,6 +1,6 @@
 // A line is the machines that knit one style. Each round looks at all of them with their logs
 // locked, and brings each one's program and ticket into agreement with the ledger.
-import ./design { Grouping, Program, Programs }
+import ./design { Grouping, Program, Programs, all_match }
 import ./design_folder { DesignFolder }
 import ./factory { Factory, Style }
 import ./ledger { Ledger, known_positions }
@@ -188,9 +188,18 @@ fn deliver(edit machine: Machine, ledger: Ledger, records: Records) {
     }
   }
 
+  // No ticket is for programs that disagree, and no such program is moved into place.
+  claim before Machine.issue_ticket(_, issued) {
+    ledger.revisions.get(issued.revision) is some(revision) and all_match(revision.programs)
+  }
+
+  claim before Machine.replace_program(_, number, _) {
+    ledger.revisions.get(number) is some(revision) and all_match(revision.programs)
+  }
+
   :known(position) = copy machine.reading else return
   ticket = ledger.ticket_for(position.garment)
-  assigned = ledger.digest_for(position.garment, machine.panel.name)
+  assigned = ledger.revisions[ticket.revision].usable_program(machine.panel.name)
   if assigned is none or assigned != machine.program {
     if machine.ticket is not none { machine.withdraw_ticket() }
     digest = assigned else return

@@ -1,5 +1,5 @@
 // What a round found and did, in lines that each make sense alone.
-import ./design { Conflict, Grouping }
+import ./design { Conflict, Grouping, first_conflict }
 import ./design_folder { Flaw }
 import ./ledger { Ledger }
 import ./machine { Machine }
@@ -40,10 +40,13 @@ pub fn Report.add_flaws(edit self, flaws: [(Text, Flaw)]) {
   }
 }
 
+fn describe_conflict(conflict: Conflict) -> Text {
+  Conflict { term, panel, value, other_panel, other_value } = conflict
+  "{term} is {value} in the {panel}, but {other_value} in the {other_panel}"
+}
+
 pub fn Report.add_edits(edit self, ledger: Ledger, grouping: Grouping) {
-  for Conflict { term, panel, value, other_panel, other_value } in grouping.conflicts {
-    @add("held back: {term} is {value} in the {panel}, but {other_value} in the {other_panel}")
-  }
+  for conflict in grouping.conflicts { @add("held back: {describe_conflict(conflict)}") }
 
   if grouping.programs is some(programs) {
     current = ledger.newest().programs
@@ -115,6 +118,10 @@ fn describe_doubt(doubt: Doubt) -> Text {
 
 fn describe_supply(ledger: Ledger, machine: Machine, position: Position) -> Text {
   ticket = ledger.ticket_for(position.garment)
+  if first_conflict(ledger.revisions[ticket.revision].programs) is some(conflict) {
+    return ", but revision {ticket.revision}'s programs disagree: {describe_conflict(conflict)}"
+  }
+
   assigned = ledger.digest_for(position.garment, machine.panel.name)
     else return ", but revision {ticket.revision} has no program for this panel"
 

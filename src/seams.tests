@@ -1,0 +1,69 @@
+// Machines that come with programs that disagree about a seam.
+import server/scenarios { write_file }
+import ./mill { knit, log, machines, once, program, report_of, save_design, ticket, with_mill }
+
+with scenarios
+
+const disagreement =
+  "revision 0's programs disagree: armhole is 84 in the front, but 85 in the back"
+
+// The design folder has the same files as the machines.
+fn with_three_armholes(scene: fn()) {
+  with_mill(() => {
+    for (machine, file, rows) in [("m1", "front", 84), ("m2", "back", 85), ("m3", "sleeve", 86)] {
+      write_file("mill/machines/{machine}/program", ";;Match armhole: {rows}")
+      save_design(file, ";;Match armhole: {rows}")
+    }
+
+    scene()
+  })
+}
+
+fn mend_design() {
+  for file in ["back", "sleeve"] { save_design(file, ";;Match armhole: 84") }
+}
+
+test "programs that were found in conflict get no tickets until the design is mended" {
+  with_three_armholes(() => {
+    expect report_of("once") == [
+      "revision 0, which the machines came with, is the newest",
+      "front on m1: next is garment 1, but {disagreement}",
+      "back on m2: next is garment 1, but {disagreement}",
+      "sleeves on m3: next is garment 1, but {disagreement}",
+      "held back: armhole is 84 in the front, but 85 in the back",
+    ]
+    expect machines.all(machine => ticket(machine) is none)
+
+    mend_design()
+    once()
+    expect machines.all(machine => program(machine) == ";;Match armhole: 84")
+    expect machines.all(machine => ticket(machine) == "aran revision 1 from 1")
+  })
+}
+
+test "garments that were begun with programs in conflict are neither continued nor reassigned" {
+  with_three_armholes(() => {
+    knit("m1", 3)
+    log("m2", "started aran 2")
+    mend_design()
+    expect report_of("once").has("back on m2: knitting garment 2, but {disagreement}")
+    expect machines.map(machine => ticket(machine)) == [some("aran revision 1 from 4"), none, none]
+    expect program("m2") == ";;Match armhole: 85"
+
+    log("m2", "finished aran 2\nready aran 4")
+    once()
+    expect (program("m2"), ticket("m2")) == (";;Match armhole: 84", "aran revision 1 from 4")
+  })
+}
+
+test "tickets that an earlier release gave to programs in conflict are withdrawn" {
+  with_three_armholes(() => {
+    once()
+    for machine in machines {
+      write_file("mill/machines/{machine}/ticket", "aran revision 0 from 1\n")
+    }
+
+    once()
+    expect machines.all(machine => ticket(machine) is none)
+  })
+}
