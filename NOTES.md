@@ -23,7 +23,7 @@
 - Of edits that are saved together, those that conflict are held back and the others go ahead. Give panels a shared `;;Match` if they have to change together.
 - A design file that's missing, empty, unreadable or has a bad `;;Match` holds back all of its style's edits. So does an edited file that's still open for writing, where Linux can tell.
 - Names of terms ignore case, and values don't. Both ignore extra spaces.
-- A program that's changed at the machine loses its ticket, and is put back between panels.
+- A program that's changed at the machine loses its ticket, even while a position is unknown, and is put back between panels.
 - A machine whose garment's revision has no program for its panel gets no ticket. That happens to one that had no program at first, or came with another style's ticket, and to a panel that was added later. It can say `ready` at the changeover.
 - A `knit again` line stays until the machine starts that garment again with the right program, or the garment is taken out of `mismatched` in ledger.json while the watcher is stopped. Overruns in a log that was rotated before the watcher read it can be missed.
 - If the ledger is damaged, or lacks a revision that a ticket names, nothing is delivered for that style until it's restored.

@@ -168,10 +168,25 @@ fn Line.deliver_all(self, edit machines: List<Machine>, ledger: Ledger, edit out
     Machine.replace_program never called and Machine.issue_ticket never called
   }
 
-  if positions_of(machines) is none { return }
+  is_paused = positions_of(machines) is none
   for edit machine in machines {
-    deliver(edit machine, ledger, @records) catch e { outcome.add_failure("{e}") }
+    {
+      if is_paused {
+        withdraw_unfit_ticket(edit machine, ledger)
+      } else {
+        deliver(edit machine, ledger, @records)
+      }
+    } catch e {
+      outcome.add_failure("{e}")
+    }
   }
+}
+
+// This can't wait for every position, since the machine would go on knitting the wrong program.
+fn withdraw_unfit_ticket(edit machine: Machine, ledger: Ledger) {
+  number = machine.ticketed_revision() else return
+  usable = ledger.revisions.get(number)?.usable_program(machine.panel.name)
+  if usable is none or usable != machine.program { machine.withdraw_ticket() }
 }
 
 // Gives the machine the program that its garment is assigned, and the ticket that goes with it. If

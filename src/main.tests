@@ -51,6 +51,17 @@ test "a program that was changed at the machine is put back, but not during a pa
   })
 }
 
+test "a program that was changed at the machine loses its ticket while a position is unknown" {
+  with_mill(() => {
+    once()
+    log(each("m1", "m3"), "needle broke")
+    write_file("mill/machines/m1/program", "tweaked")
+    once()
+    expect program("m1") == "tweaked" and ticket("m1") is none
+    expect ticket("m2") == "aran revision 0 from 1" and ticket("m3") == "aran revision 0 from 1"
+  })
+}
+
 test "a program that came with another style's ticket isn't adopted" {
   with_mill(() => {
     log("m2", "ready aran 3")

@@ -63,6 +63,7 @@ test "tickets that an earlier release gave to programs in conflict are withdrawn
       write_file("mill/machines/{machine}/ticket", "aran revision 0 from 1\n")
     }
 
+    if each(false, true) { log("m3", "needle broke") }
     once()
     expect machines.all(machine => ticket(machine) is none)
   })
