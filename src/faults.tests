@@ -115,7 +115,7 @@ test "a machine that starts a panel at any point of a round keeps its program" {
   })
 }
 
-test "a machine that ignores the lock but starts on a ticket keeps its program" {
+test "a machine that ignores the lock but starts on a ticket keeps its program and revision" {
   set_time_limit(120s)
   with_edits(() => {
     operation = each(1..=400)
@@ -125,12 +125,13 @@ test "a machine that ignores the lock but starts on a ticket keeps its program" 
       () => run_command("once mill"),
       _ => {
         log("m3", "started aran 6")
-        (program("m3"), ticket("m3"))
+        (program("m3"), ticket("m3"), allowed_revision("m3", 6))
       },
     )
 
     if operation == 400 { expect turn is none }
-    if turn is some((loaded, some(_))) { expect program("m3") == loaded }
+    if turn is some((loaded, some(_), _)) { expect program("m3") == loaded }
+    if turn is some((_, _, some(revision))) { expect allowed_revision("m1", 6) == revision }
   })
 }
 

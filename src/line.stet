@@ -41,6 +41,14 @@ pub fn Line.run_round(edit self) -> Report {
   claim never uses Ledger.schedule except [Line.begin_changeover]
   claim never uses Machine.replace_program except [Line.deliver_all]
   claim never uses Machine.issue_ticket except [Line.deliver_all]
+  claim never uses Records.save except [Line.update_ledger, Line.begin_changeover]
+
+  // Deliveries come last, and go by the ledger that the round has saved.
+  claim before Line.deliver_all(_, _, used, _) {
+    last Records.save(_, saved) returned _ and identical(saved, used)
+  }
+
+  claim before Records.save(_, _) { Line.deliver_all never called }
 
   @designs.refresh()
   var machines = @visit_machines(), outcome = Report.new(@style.name)
@@ -66,10 +74,40 @@ fn Line.group_edits(self, ledger: Ledger) -> Grouping {
   design.group(@style.panels.map(panel => panel.name), ledger.newest().programs, drafts)
 }
 
+spec fn is_withdrawn(machine: Machine) -> Bool {
+  any Machine.withdraw_ticket(holder) returned _ { holder.folder == machine.folder }
+}
+
+spec fn is_confirmed(machine: Machine) -> Bool {
+  any Machine.confirm_position(checked) returned _ { checked.folder == machine.folder }
+}
+
 // Makes a revision of the edits that are ready, if there are any, and stages its programs.
 fn Line.begin_changeover(edit self, edit machines: List<Machine>) {
   claim if (old machines).any(machine => machine.reading is :unknown(_)) {
     Ledger.schedule never called and Machine.stage never called
+  }
+
+  // Every ticket is withdrawn, then every log is looked at again, and only then is the revision
+  // scheduled. So no machine can start a garment that the ledger takes to be free.
+  claim before Machine.confirm_position(_) {
+    every machine in old machines { is_withdrawn(machine) }
+  }
+
+  claim before Ledger.schedule(_, _, _) {
+    every machine in old machines { is_withdrawn(machine) and is_confirmed(machine) }
+  }
+
+  // It's scheduled for where the machines are, and after all that their logs have named.
+  claim before Ledger.schedule(ledger, _, positions) {
+    positions.size == (old machines).size and every i, machine in old machines {
+      machine.reading == :known(positions[i]) and machine.begun <= ledger.begun
+    }
+  }
+
+  // A revision that's scheduled is saved, or else this fails.
+  claim after Ledger.schedule(scheduled, _, _) returned _ {
+    fails or last Records.save(_, saved) returned _ and identical(saved, scheduled)
   }
 
   if not @designs.is_settled { return }
@@ -126,6 +164,18 @@ fn Line.load_ledger(self, machines: [Machine]) -> Ledger? {
 
 // Saves how far the machines have got. There's no ledger until all of them have been found.
 fn Line.update_ledger(edit self, machines: [Machine]) -> Ledger? {
+  claim if succeeds and result is some(updated) {
+    every machine in machines { machine.begun <= updated.begun }
+  }
+
+  // What's saved carries on from what was loaded, so a ledger is never begun a second time.
+  claim before Records.save(_, now) {
+    last Records.load(_) returned loaded
+      and if loaded is some(was) {
+        identical(now.revisions, was.revisions) and was.begun <= now.begun
+      }
+  }
+
   var ledger = @load_ledger(machines) else {
     if positions_of(machines) is none { return none }
     Ledger.new(@adopt_programs(machines))
@@ -137,6 +187,11 @@ fn Line.update_ledger(edit self, machines: [Machine]) -> Ledger? {
 }
 
 fn note_progress(edit ledger: Ledger, machines: [Machine]) {
+  claim identical(ledger.revisions, old ledger.revisions) and ledger.begun >= old ledger.begun
+  claim every machine in machines { machine.begun <= ledger.begun }
+  claim ledger.begun == old ledger.begun
+    or any machine in machines { machine.begun == ledger.begun }
+
   for machine in machines {
     ledger.note_begun(machine.begun)
     if machine.reading is :known(_) {

@@ -17,7 +17,7 @@ pub type Station { style: Text, panel: Panel, folder: Path, log: Follower, progr
 
 pub type Machine {
   style: Text,
-  folder: Path,
+  pub readonly folder: Path,
   locked_log: LockedLog? = none,
   pub readonly panel: Panel,
   pub readonly reading: Reading,
@@ -57,6 +57,8 @@ fn Station.lock_and_read(edit self) -> Machine {
     ticket: read_if_present("{@folder}/ticket").map(text => text.utf8_lossy()),
   }
 }
+
+fn Machine.log_path(self) -> Path { "{@folder}/log" }
 
 pub fn Machine.read_program(self) -> List<u8>? { read_if_present("{@folder}/program") }
 
@@ -112,9 +114,13 @@ pub fn Machine.clear_staged(self, up_to: Size) {
 // The lock doesn't stop a machine that ignores it, so this is asked just before each step that
 // relies on its position.
 pub fn Machine.confirm_position(self) {
-  path: Path = "{@folder}/log"
-  is_unchanged = @locked_log is some(log) and io.stat(path) == log.stat
-  if not is_unchanged { fail io.error(path, :changed) }
+  claim if succeeds {
+    @locked_log is some(log)
+      and any io.stat(looked_at) returned now { looked_at == @log_path() and now == log.stat }
+  }
+
+  is_unchanged = @locked_log is some(log) and io.stat(@log_path()) == log.stat
+  if not is_unchanged { fail io.error(@log_path(), :changed) }
 }
 
 // Moves a staged program into place. The old ticket goes first, so that a crash can't leave it
@@ -124,6 +130,8 @@ pub fn Machine.replace_program(edit self, revision: Size, digest: Digest) {
   claim before io.rename(_, _, _) {
     Machine.withdraw_ticket returned _ and Machine.confirm_position returned _
   }
+
+  claim before Machine.confirm_position(_) { Machine.withdraw_ticket returned _ }
 
   @withdraw_ticket()
   @confirm_position()
