@@ -4,6 +4,7 @@ import server/scenarios { main_host, read_file, remove_file, write_file }
 import ./mill {
   knit, log, machines, once, program, report_of, save_design, staged, ticket, with_mill,
 }
+import ./program_file { digest_of }
 
 with scenarios
 
@@ -158,6 +159,22 @@ test "a staged program that's damaged or gone is staged again" {
     log("m1", "finished aran 5")
     expect report_of("once").has("all edits held back: front.k is empty")
     expect program("m1") == "front 1"
+  })
+}
+
+test "a copy that's damaged in the records never goes to a machine" {
+  with_edits(() => {
+    once()
+    copy_path = "mill/records/aran/programs/{digest_of("front 1")}"
+    write_file(copy_path, "fro")
+    remove_file("mill/machines/m1/staged/revision-1")
+    log("m1", "finished aran 5")
+    expect report_of("once", 1)[0] == "error: {copy_path} is damaged"
+    expect program("m1") == "front 0" and staged("m1", 1) is none and ticket("m1") is none
+
+    write_file(copy_path, "front 1")
+    once()
+    expect (program("m1"), ticket("m1")) == ("front 1", "aran revision 1 from 6")
   })
 }
 

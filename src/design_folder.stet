@@ -84,6 +84,8 @@ pub fn DesignFolder.is_being_written(self, current: Programs) -> Bool {
 
 // Fails if the file is no longer the draft that was checked.
 pub fn DesignFolder.read_draft(self, panel: Panel, digest: Digest) -> List<u8> {
+  claim if succeeds { digest_of(result) == digest }
+
   path: Path = "{@folder}/{panel.file}"
   source = program_file.read_if_present(path) else fail io.error(path, :missing)
   if digest_of(source) != digest { fail io.error(path, :changed) }

@@ -267,6 +267,12 @@ fn deliver(edit machine: Machine, ledger: Ledger, records: Records) {
     ledger.revisions.get(number) is some(revision) and all_match(revision.programs)
   }
 
+  // What's moved into place was just found, or just staged, with the digest that it should have.
+  claim before Machine.replace_program(_, number, digest) {
+    last Machine.has_staged(_, number, digest) returned true
+      or last Machine.stage(_, number, source) returned _ and digest_of(source) == digest
+  }
+
   :known(position) = copy machine.reading else return
   ticket = ledger.ticket_for(position.garment)
   assigned = ledger.revisions[ticket.revision].usable_program(machine.panel.name)

@@ -97,6 +97,11 @@ pub fn Machine.stage(self, revision: Size, source: [u8]) {
 }
 
 pub fn Machine.has_staged(self, revision: Size, digest: Digest) -> Bool {
+  claim if succeeds and result {
+    last read_if_present(@staged_path(revision)) returned some(source)
+      and digest_of(source) == digest
+  }
+
   read_if_present(@staged_path(revision)) is some(source) and digest_of(source) == digest
 }
 

@@ -38,6 +38,8 @@ pub fn Records.keep_program(self, source: [u8]) {
 }
 
 pub fn Records.program(self, digest: Digest) -> List<u8> {
+  claim if succeeds { digest_of(result) == digest }
+
   path = @program_path(digest)
   source = io.read(path)
   if digest_of(source) != digest { fail Trouble { message: "{path.display()} is damaged" } }
