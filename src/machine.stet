@@ -59,6 +59,7 @@ fn Station.lock_and_read(edit self) -> Machine {
 }
 
 fn Machine.log_path(self) -> Path { "{@folder}/log" }
+fn Machine.ticket_path(self) -> Path { "{@folder}/ticket" }
 
 pub fn Machine.read_program(self) -> List<u8>? { read_if_present("{@folder}/program") }
 
@@ -76,16 +77,21 @@ pub fn Machine.ticketed_revision(self) -> Int? {
 }
 
 pub fn Machine.issue_ticket(edit self, ticket: Ticket) {
+  claim before io.save(_, _, _) { io.sync((old self).folder) returned _ }
+
   text = @ticket_text(ticket)
   io.sync(@folder)  // A run that died may have replaced the program without syncing.
-  io.save("{@folder}/ticket", text)
+  io.save(@ticket_path(), text)
   @ticket = text
 }
 
 // The machine starts no panel until it has a ticket again.
 pub fn Machine.withdraw_ticket(edit self) {
+  claim if succeeds { io.remove(@ticket_path(), _) returned _ }
+  claim after io.remove(_, _) returned _ { fails or io.sync(@folder) returned _ }
+
   @ticket = none
-  io.remove("{@folder}/ticket")
+  io.remove(@ticket_path(), durable: false)
   io.sync(@folder)  // A run that died may have removed it without syncing.
 }
 

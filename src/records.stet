@@ -25,6 +25,12 @@ pub fn Records.load(self) -> Ledger? {
 // A ledger that was only loaded is saved again, since the run that wrote it may have died before it
 // was synced.
 pub fn Records.save(edit self, ledger: Ledger) {
+  // A save that fails may still have taken effect, so nothing is remembered after it.
+  claim if succeeds { @saved == ledger } else { @saved is none }
+  claim if succeeds {
+    old @saved == ledger or io.save(@ledger_path(), _, true) returned _
+  }
+
   if @saved == ledger { return }
   @saved = none
   io.make_folders(@folder)
