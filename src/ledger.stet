@@ -4,6 +4,7 @@ import json { Json }
 import ./audit { Audit }
 import ./design { Digest, Programs, all_match, first_conflict }
 import ./panel_log { Begun, Garment, Position, Reading, Run }
+import ./ticket { Ticket, revision_allowed }
 
 // A revision's number is its place in the ledger. It lasts until the next one's first garment, so
 // one that's overtaken before anyone begins it has no garments at all.
@@ -23,9 +24,6 @@ pub type Ledger {
 
 pub Ledger is Json { is_saved = true }
 
-// The garments that a revision's programs may be used for. The newest revision has no last one.
-pub data Ticket { revision: Size, first: Garment, last: Int? }
-
 pub spec fn Ledger.assigns(self, garment: Int, number: Int) -> Bool {
   0 <= number < @revisions.size
     and @revisions[number].first_garment <= garment
@@ -40,10 +38,6 @@ spec fn keeps_what_is_begun(was: Ledger, now: Ledger) -> Bool {
     and every i in was.revisions.size..now.revisions.size {
       now.revisions[i].first_garment > was.begun
     }
-}
-
-pub spec fn Ticket.covers(self, garment: Int) -> Bool {
-  @first <= garment and if @last is some(last) { garment <= last } else { true }
 }
 
 // Returns the program that a machine may knit this panel with. If the revision's programs disagree,
@@ -90,6 +84,15 @@ pub fn Ledger.ticket_for(self, garment: Garment) -> Ticket {
 pub proof fn tickets_agree(ledger: Ledger, here: Garment, there: Garment, garment: Garment) {
   claim if ledger.ticket_for(here).covers(garment) and ledger.ticket_for(there).covers(garment) {
     ledger.ticket_for(here).revision == ledger.ticket_for(there).revision
+  }
+}
+
+// Wherever a machine was when it got its ticket, the text only lets it knit a garment with that
+// garment's one revision.
+pub proof fn text_keeps_to_ledger(ledger: Ledger, style: Str, reached: Garment, garment: Garment) {
+  claim if revision_allowed(ledger.ticket_for(reached).line(style), style, garment)
+      is some(number) {
+    number == ledger.revision_for(garment)
   }
 }
 

@@ -273,6 +273,17 @@ fn deliver(edit machine: Machine, ledger: Ledger, records: Records) {
       or last Machine.stage(_, number, source) returned _ and digest_of(source) == digest
   }
 
+  // No other ticket is left behind, and an idle machine gets its own if there's a program for it.
+  claim if succeeds and (old machine).reading is :known(at) {
+    due = ledger.ticket_for(at.garment)
+    usable = ledger.revisions[due.revision].usable_program(machine.panel.name)
+    if usable is not none and (not at.is_knitting or usable == (old machine).program) {
+      machine.program == usable and machine.has_ticket(due)
+    } else {
+      machine.ticket is none
+    }
+  }
+
   :known(position) = copy machine.reading else return
   ticket = ledger.ticket_for(position.garment)
   assigned = ledger.revisions[ticket.revision].usable_program(machine.panel.name)

@@ -5,9 +5,10 @@ import io
 import ./design { Digest }
 import ./factory { Panel }
 import ./follower { Follower }
-import ./ledger { Ticket }
+import ./ledger
 import ./panel_log { Begun, Reading, Run }
 import ./program_file { Cache, digest_of, read_if_present }
+import ./ticket { Ticket, named_revision }
 
 // A machine only needs the lock for a moment, and the style's other machines wait meanwhile.
 const lock_wait = 250ms
@@ -63,23 +64,24 @@ fn Machine.ticket_path(self) -> Path { "{@folder}/ticket" }
 
 pub fn Machine.read_program(self) -> List<u8>? { read_if_present("{@folder}/program") }
 
-fn Machine.ticket_text(self, ticket: Ticket) -> Text {
-  end = if ticket.last is some(last) { " to {last}" } else { "" }
-  "{@style} revision {ticket.revision} from {ticket.first}{end}\n"
-}
+pub fn Machine.has_ticket(self, ticket: Ticket) -> Bool {
+  claim if result { @ticket is some(text) and ticket.is_said_by(text, @style) }
 
-pub fn Machine.has_ticket(self, ticket: Ticket) -> Bool { @ticket == @ticket_text(ticket) }
+  @ticket == ticket.line(@style)
+}
 
 // Returns the revision that the machine's ticket names, if that's for this style.
-pub fn Machine.ticketed_revision(self) -> Int? {
-  rest = try (try @ticket).strip_prefix("{@style} revision ")
-  rest.cut(' ').0.to_int()
-}
+pub fn Machine.ticketed_revision(self) -> Int? { named_revision(try @ticket, @style) }
 
 pub fn Machine.issue_ticket(edit self, ticket: Ticket) {
   claim before io.save(_, _, _) { io.sync((old self).folder) returned _ }
+  claim before io.save(path, written, _) {
+    path == (old self).ticket_path() and ticket.is_said_by(written, old @style)
+  }
 
-  text = @ticket_text(ticket)
+  claim if succeeds { io.save returned _ }
+
+  text = ticket.line(@style)
   io.sync(@folder)  // A run that died may have replaced the program without syncing.
   io.save(@ticket_path(), text)
   @ticket = text
