@@ -62,6 +62,8 @@ pub fn Line.run_round(edit self) -> Report {
 }
 
 fn Line.describe(self, edit outcome: Report, ledger: Ledger?, machines: [Machine]) {
+  claim if ledger is some(saved) { outcome.counts_old_panels(saved, machines) }
+
   outcome.add_machines(ledger, machines)
   outcome.add_flaws(@designs.flaws())
   known = ledger else return

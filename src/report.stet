@@ -63,33 +63,78 @@ pub fn Report.add_mismatches(edit self, ledger: Ledger) {
   }
 }
 
-fn describe_changeover(ledger: Ledger, machines: [Machine]) -> Text {
-  if ledger.revisions.size == 1 {
-    return "revision 0, which the machines came with, is the newest"
+// The old panels of the machines whose positions are known.
+spec fn old_panels_known(ledger: Ledger, machines: [Machine]) -> Int {
+  machines.sum(machine => {
+    if machine.reading is :known(position) { ledger.old_panels(position) } else { 0 }
+  })
+}
+
+// Such as "6", or "at least 3" while a position is unknown.
+fn describe_total(ledger: Ledger, machines: [Machine]) -> Text {
+  claim if machines.all(machine => machine.reading is :known(_)) {
+    result == signed_decimal(old_panels_known(ledger, machines))
+  } else {
+    result == "at least " + signed_decimal(old_panels_known(ledger, machines))
   }
 
-  var total: i128 = 0, shares = List<Text>(), is_exact = true
+  var total: i128 = 0, is_exact = true
+  for machine in machines {
+    match machine.reading {
+      :known(position) => total += ledger.old_panels(position)
+      :unknown(_) => is_exact = false
+    }
+  }
+
+  if is_exact { "{total}" } else { "at least {total}" }
+}
+
+// Such as " (back 3, sleeves unknown)".
+fn describe_shares(ledger: Ledger, machines: [Machine]) -> Text {
+  claim result == "" or result.starts_with(" (")
+
+  var shares = List<Text>()
   for machine in machines {
     match machine.reading {
       :known(position) => {
         count = ledger.old_panels(position)
-        total += count
         if count > 0 { shares.push("{machine.panel.name} {count}") }
       }
-      :unknown(_) => {
-        is_exact = false
-        shares.push("{machine.panel.name} unknown")
-      }
+      :unknown(_) => shares.push("{machine.panel.name} unknown")
     }
   }
 
+  if shares.is_empty() { "" } else { " ({shares.join(", ")})" }
+}
+
+fn describe_changeover(ledger: Ledger, machines: [Machine]) -> Text {
+  claim if ledger.revisions.size > 1 {
+    result.ends_with(
+      "; old panels still needed: "
+        + describe_total(ledger, machines)
+        + describe_shares(ledger, machines)
+    )
+  } else {
+    old_panels_known(ledger, machines) == 0
+  }
+
+  if ledger.revisions.size == 1 {
+    return "revision 0, which the machines came with, is the newest"
+  }
+
   start = "revision {ledger.revisions.size - 1} starts at garment {ledger.newest().first_garment}"
-  bound = if is_exact { "" } else { "at least " }
-  detail = if shares.is_empty() { "" } else { " ({shares.join(", ")})" }
-  "{start}; old panels still needed: {bound}{total}{detail}"
+  "{start}; old panels still needed: {describe_total(ledger, machines)}{describe_shares(ledger, machines)}"
+}
+
+pub spec fn Report.counts_old_panels(self, ledger: Ledger, machines: [Machine]) -> Bool {
+  any line in @lines {
+    line == @style + ": " + describe_changeover(ledger, machines)
+  }
 }
 
 pub fn Report.add_machines(edit self, ledger: Ledger?, machines: [Machine]) {
+  claim if ledger is some(saved) { @counts_old_panels(saved, machines) }
+
   if ledger is some(known) { @add(describe_changeover(known, machines)) }
   for machine in machines {
     state = match machine.reading {
