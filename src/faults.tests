@@ -115,6 +115,33 @@ test "a machine that starts a panel at any point of a round keeps its program" {
   })
 }
 
+// Locks the log and reads the ticket, as a machine does before it writes `started`.
+fn lock_and_read_ticket(machine: Str, garment: Int) -> (io.File, Text, Text?)? {
+  file = io.open_to_write("mill/machines/{machine}/log")
+  file.lock(0s) catch io.Error { reason: :busy, .. } { return none }
+  (file, try allowed_revision(machine, garment), program(machine))
+}
+
+test "a machine that's slow to log its start keeps the program and revision that it saw" {
+  set_time_limit(120s)
+  with_edits(() => {
+    operation = each(1..=400)
+    (_, turn) = sim.pause_at_file_operation(
+      operation,
+      1m,
+      () => run_command("once mill"),
+      _ => main_host().run_function(() => lock_and_read_ticket("m3", 6) catch e {
+        panic("the machine couldn't open its log: {e}")
+      }),
+    )
+
+    if operation == 400 { expect turn is none }
+    if turn is some(some((_locked_log, revision, loaded))) {
+      expect program("m3") == loaded and allowed_revision("m1", 6) == revision
+    }
+  })
+}
+
 test "a machine that ignores the lock but starts on a ticket keeps its program and revision" {
   set_time_limit(120s)
   with_edits(() => {

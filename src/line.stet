@@ -1,5 +1,6 @@
 // A line is the machines that knit one style. Each round looks at all of them with their logs
 // locked, and brings each one's program and ticket into agreement with the ledger.
+import io
 import ./design { Grouping, Program, Programs, all_match }
 import ./design_folder { DesignFolder }
 import ./factory { Factory, Style }
@@ -25,7 +26,7 @@ pub fn Line.new(mill: Factory, style: Style, settle: Duration) -> Line {
 
 // Reports on the line, and changes nothing.
 pub fn Line.survey(edit self) -> Report {
-  claim never uses files except [files.read, Station.visit]
+  claim never uses files except [files.read, io.File.lock]
 
   @designs.refresh()
   machines = @visit_machines()

@@ -43,6 +43,8 @@ pub fn Station.visit(edit self) -> Machine {
 }
 
 fn Station.lock_and_read(edit self) -> Machine {
+  claim before Follower.catch_up(_, _) { io.File.lock returned _ }
+
   file = file_details.open_regular_file("{@folder}/log")
   file.lock(lock_wait, shared: true)
   stat = @log.catch_up(file)
@@ -100,6 +102,8 @@ pub fn Machine.withdraw_ticket(edit self) {
 fn Machine.staged_path(self, revision: Size) -> Path { "{@folder}/staged/revision-{revision}" }
 
 pub fn Machine.stage(self, revision: Size, source: [u8]) {
+  claim before io.save(path, written, _) { path == @staged_path(revision) and written == source }
+
   io.make_folders("{@folder}/staged")
   io.save(@staged_path(revision), source)
 }

@@ -8,11 +8,26 @@ import sockets
 import ./factory { Factory }
 import ./line { Line }
 import ./machine { Machine }
+import ./records { Records }
 import ./report { Report }
 import ./watcher
 
 // A program only goes into place there, where its machine has to be idle.
 claim never uses io.rename except [Machine.replace_program]
+
+// Nothing else writes a file, so new code can't go round the claims on these.
+claim never uses files except [
+  files.read,
+  io.File.lock,
+  Factory.lock,
+  Records.save,
+  Records.keep_program,
+  Machine.stage,
+  Machine.clear_staged,
+  Machine.replace_program,
+  Machine.issue_ticket,
+  Machine.withdraw_ticket,
+]
 
 // Delivers revised knitting programs so that all panels of a garment match.
 data Options { command: Command }
