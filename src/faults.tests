@@ -2,18 +2,11 @@
 import io
 import sim
 import server/scenarios { check_concurrent, main_host, power_loss, run_command }
-import ./mill { knit, log, machines, once, program, report_of, save_design, ticket, with_mill }
+import ./mill {
+  allowed_revision, knit, log, machines, once, program, report_of, save_design, ticket, with_mill,
+}
 
 with scenarios
-
-// Returns the revision that the machine's ticket lets it knit this garment with.
-fn allowed_revision(machine: Str, garment: Int) -> Text? {
-  text = try ticket(machine)
-  words = text.words().list()
-  first = try words[4].to_int()
-  last = words.get(6)?.to_int() else garment
-  if first <= garment <= last { words[2] } else { none }
-}
 
 // Whatever the machines do next, even with no watcher, no garment can come out mixed. A program's
 // text ends with its revision's number.

@@ -44,6 +44,15 @@ pub fn ticket(machine: Str) -> Text? {
   read_file("mill/machines/{machine}/ticket").map(text => copy text.trim())
 }
 
+// Returns the revision that the machine's ticket lets it knit this garment with.
+pub fn allowed_revision(machine: Str, garment: Int) -> Text? {
+  text = try ticket(machine)
+  words = text.words().list()
+  first = try words[4].to_int()
+  last = words.get(6)?.to_int() else garment
+  if first <= garment <= last { words[2] } else { none }
+}
+
 pub fn knit(machine: Str, garment: Int) {
   log(machine, "started aran {garment}\nfinished aran {garment}")
 }
