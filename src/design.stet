@@ -72,12 +72,36 @@ pub fn group(panels: [Text], current: Programs, drafts: Programs) -> Grouping {
     all_match(programs) and every panel in panels { programs.has(panel) }
   }
 
+  // Nothing is held back if the drafts all agree.
+  claim if all_match(drafts) and every panel in panels { drafts.has(panel) } {
+    result.conflicts.is_empty() and every panel in panels {
+      if result.programs is some(programs) {
+        programs.get(panel) == drafts.get(panel)
+      } else {
+        current.get(panel)?.digest == drafts.get(panel)?.digest
+      }
+    }
+  }
+
   var programs = Programs(), conflicts = List<Conflict>()
-  for panel in panels {
+  spec do_agree = all_match(drafts) and every panel in panels { drafts.has(panel) }
+  for at, panel in panels {
+    invariant if do_agree {
+      every name, program in programs { identical(drafts.get(name), some(program)) }
+    }
+
+    invariant if do_agree {
+      every name in panels[..at] { programs.has(name) }
+    }
+
     if (drafts.get(panel) else current.get(panel)) is some(program) { programs[panel] = program }
   }
 
+  prove if do_agree { all_match(programs) }
+  spec chosen = programs
   while first_conflict(programs) is some(conflict) {
+    invariant if do_agree { conflicts.is_empty() and identical(programs, chosen) }
+
     conflicts.push(conflict)
     culprits = [conflict.panel, conflict.other_panel].filter(panel => {
       programs[panel].terms.get(conflict.term) != current.get(panel)?.terms.get(conflict.term)

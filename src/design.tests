@@ -64,6 +64,12 @@ test "the first revision needs a program for every panel" {
   expect group(panels, Programs(), original()).programs == original()
 }
 
+test "a new panel that disagrees with the others makes no revision" {
+  found = design([("front", "side=1 arm=1"), ("back", "side=1")])
+  expect group(panels, found, design([("sleeve", "arm=2")])).programs is none
+  expect group(panels, found, design([("sleeve", "arm=1")])).programs is not none
+}
+
 test "programs that were found in conflict make no revision until they're mended" {
   found = design([("front", "side=1"), ("back", "side=2"), ("sleeve", "plain")])
   expect group(panels, found, design([("sleeve", "ribbed")])).programs is none

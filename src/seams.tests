@@ -68,3 +68,11 @@ test "tickets that an earlier release gave to programs in conflict are withdrawn
     expect machines.all(machine => ticket(machine) is none)
   })
 }
+
+test "a program whose ;;Match can't be read isn't taken to agree with the others" {
+  with_mill(() => {
+    write_file("mill/machines/m2/program", "back 0\n;;Match armhole 85")
+    expect report_of("once", 1)[0] == "error: line 2 of m2's program is a bad ;;Match"
+    expect machines.all(machine => ticket(machine) is none)
+  })
+}

@@ -41,6 +41,17 @@ test "a program is replaced as soon as its panel is finished, and not before" {
   })
 }
 
+test "a watcher that the kernel gives no watches polls" {
+  with_mill(() => {
+    main_host().edit_disk(disk => disk.max_watches = 0)
+    watcher = start_command("watch mill --settle 1s")
+    wait(5s)
+    save_design("front", "front 1")
+    expect becomes_true(4s, () => program("m1") == "front 1")
+    expect watcher.stderr().contains("so it will poll")
+  })
+}
+
 test "each line is printed when it changes" {
   with_watcher(watcher => {
     before = watcher.stdout().size
