@@ -26,7 +26,7 @@
 - A program that's changed at the machine loses its ticket, even while a position is unknown, and is put back between panels.
 - A machine whose garment's revision has no program for its panel gets no ticket. That happens to one that had no program at first, or came with another style's ticket, and to a panel that was added later. It can say `ready` at the changeover.
 - A `knit again` line stays until the machine starts that garment again with the right program, or the garment is taken out of `mismatched` in ledger.json while the watcher is stopped. Overruns in a log that was rotated before the watcher read it can be missed.
-- If the ledger is damaged, or lacks a revision that a ticket names, nothing is delivered for that style until it's restored.
+- If the ledger is damaged, or lacks a revision that a ticket names or ends at, nothing is delivered for that style until it's restored.
 - Machines go on to the end of their tickets while the watcher is down. If it dies or can't save its ledger in the middle of scheduling, they have no tickets until it's working again.
 - factory.json is read at the start, so restart the watcher after a change. A machine that's taken out of it keeps its ticket, so remove that by hand.
 - Only one `watch` or `once` runs on a factory at a time.

@@ -244,3 +244,29 @@ test "a machine that takes over a panel gets its garment's revision" {
     expect (program("m7"), ticket("m7")) == ("back 0", "aran revision 0 from 1 to 5")
   })
 }
+
+test "a ledger that's restored from before the newest revision stops deliveries" {
+  with_edits(() => {
+    path = "mill/records/aran/ledger.json"
+    backup = read_file(path) else panic("the first round saved a ledger")
+    once()
+    log("m1", "finished aran 5")
+    once()
+    log("m1", "started aran 6\nfinished aran 6")
+
+    // A machine that goes back leaves no ticket that names revision 1, though garment 6 has it.
+    has_gone_back = each(false, true)
+    if has_gone_back { log("m1", "ready aran 2") }
+    once()
+    tickets = machines.map(machine => ticket(machine))
+    write_file(path, backup)
+    expect report_of("once", 1)[0]
+      == if has_gone_back {
+        "error: m1 has a ticket that ends at a changeover, which the ledger lacks"
+      } else {
+        "error: m1 has a ticket for revision 1, which the ledger lacks"
+      }
+
+    expect machines.map(machine => ticket(machine)) == tickets and read_file(path) == backup
+  })
+}

@@ -150,15 +150,23 @@ fn positions_of(machines: [Machine]) -> List<Position>? {
   known_positions(machines.map(machine => machine.reading))
 }
 
-// A ticket for a revision that the ledger lacks means that the ledger was lost, or restored from a
-// backup. Carrying on would assign garments a second time.
+// A ticket that's for a revision which the ledger lacks, or ends where one begins, means that the
+// ledger was lost, or restored from a backup. Carrying on would assign garments a second time.
 fn Line.load_ledger(self, machines: [Machine]) -> Ledger? {
   ledger = @records.load()
   for machine in machines {
     number = machine.ticketed_revision() else continue
-    if ledger is some(known) and number < known.revisions.size { continue }
+    newest = (ledger?.revisions.size else 0) - 1
+    lacking = if ledger is none or number > newest {
+      "for revision {number}"
+    } else if number == newest and machine.has_ticket_with_end() {
+      "that ends at a changeover"
+    } else {
+      continue
+    }
+
     fail Trouble {
-      message: "{machine.panel.machine} has a ticket for revision {number}, which the ledger lacks",
+      message: "{machine.panel.machine} has a ticket {lacking}, which the ledger lacks",
     }
   }
 

@@ -75,6 +75,8 @@ pub fn Machine.has_ticket(self, ticket: Ticket) -> Bool {
 // Returns the revision that the machine's ticket names, if that's for this style.
 pub fn Machine.ticketed_revision(self) -> Int? { named_revision(try @ticket, @style) }
 
+pub fn Machine.has_ticket_with_end(self) -> Bool { @ticket is some(text) and text.contains(" to ") }
+
 pub fn Machine.issue_ticket(edit self, ticket: Ticket) {
   claim before io.save(_, _, _) { io.sync((old self).folder) returned _ }
   claim before io.save(path, written, _) {
