@@ -52,3 +52,14 @@ test "a long log is followed past the part that's compared" {
   expect follower.look() == :known(Position { garment: 401, is_knitting: false })
   expect follower.begun() == 400
 }
+
+test "a log that's replaced is read from its start, even if it ends as the old one did" {
+  var follower = Follower.new("aran")
+  ending = "ready aran 2\n".repeat(400)
+  append("started aran 1\n{ending}")
+  _ = follower.look()
+
+  io.save("log", "started aran 9\n{ending}ready aran 3\n")
+  _ = follower.look()
+  expect follower.begun() == 9
+}

@@ -1,4 +1,4 @@
-// What a power cut can leave in a machine's folder, after a run that died before it synced.
+// A machine's folder through power cuts and races, and after a run that died before it synced.
 import system { FakeDisk }
 
 with Fs, Disk, FileInfo, FileControl = FakeDisk.new()
@@ -62,4 +62,17 @@ test "an old ticket is never left beside the new program" {
   if is_replaced or file("program") != "front 0" {
     expect file("program") == "front 1" and file("ticket") is none
   }
+}
+
+test "a program stays if its log grew or was replaced after the visit" {
+  set_up_folder()
+  var machine = visit()
+  if each(true, false) {
+    file_details.append("m1/log", "started aran 6\n", 0o644)
+  } else {
+    io.save("m1/log", "started aran 6\n")
+  }
+
+  expect machine.replace_program(1, digest_of("front 1")) fails io.Error { reason: :changed, .. }
+  expect file("program") == "front 0"
 }

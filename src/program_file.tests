@@ -35,3 +35,15 @@ test "a file that has been left alone is only read once, until it's written or r
   io.remove("file")
   expect look(edit cache) is none
 }
+
+test "a file that's rewritten with its old size and time, as by cp -p, is read again" {
+  var cache = Cache<Text>.new()
+  io.save("file", "old")
+  before = io.open("file").stat()
+  _ = tasks.sleep(3s)
+  expect look(edit cache) == "old"
+
+  io.open_to_write("file").write_at(0, "new")
+  file_details.set_times("file", before.modified, before.modified)
+  expect io.stat("file") == before and look(edit cache) == "new"
+}
