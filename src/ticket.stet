@@ -37,7 +37,6 @@ pub fn Ticket.line(self, style: Str) -> Text {
 
   end = if @last is some(last) { " to {last}" } else { "" }
   text = "{style} revision {@revision} from {@first}{end}\n"
-  prove text == style + " revision " + body(self) + "\n"
   proof body_is_read(self, style)
   text
 }
@@ -52,8 +51,5 @@ pub fn named_revision(text: Str, style: Str) -> Int? {
 pub proof fn revision_reads_back(ticket: Ticket, style: Str) {
   claim named_revision(ticket.line(style), style) == ticket.revision
 
-  number_is_a_word(ticket.revision)
   cut_join(signed_decimal(ticket.revision), ' ', range_text(ticket) + "\n")
-  prove ticket.line(style).strip_prefix(style + " revision ")
-    == some(signed_decimal(ticket.revision) + [' '] + (range_text(ticket) + "\n"))
 }

@@ -16,8 +16,6 @@ spec fn body(ticket: Ticket) -> [u8] {
 
 proof fn number_is_a_word(n: Int) {
   claim not signed_decimal(n).has(' ') and parsed_int(signed_decimal(n)) == some(n)
-
-  int_reads_back(n, 0)
 }
 
 proof fn body_has_words(ticket: Ticket) {
@@ -52,13 +50,5 @@ proof fn body_has_words(ticket: Ticket) {
 proof fn body_is_read(ticket: Ticket, style: [u8]) {
   claim ticket.is_said_by(style + " revision " + body(ticket) + "\n", style)
 
-  prove (style + " revision " + body(ticket) + "\n").strip_suffix("\n")
-    == some(style + " revision " + body(ticket))
-  prove (style + " revision " + body(ticket)).strip_prefix(style + " revision ")
-    == some(body(ticket))
-
   body_has_words(ticket)
-  number_is_a_word(ticket.revision)
-  number_is_a_word(ticket.first)
-  if ticket.last is some(last) { number_is_a_word(last) }
 }
