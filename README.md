@@ -50,14 +50,23 @@ Build it with `stet build`, which writes tmp/main. This runs four pretend machin
 **To start a panel,** a machine takes an exclusive `flock` on its log, checks that its ticket covers the garment, appends and syncs `started`, and unlocks. If the ticket is missing or doesn't cover the garment, it unlocks and tries again later. [examples/machine.sh](examples/machine.sh) does this. A machine that skips these steps can run past a changeover, or start in the instant between the watcher's last look at its log and the swap. The report lists the overrun panels that it finds as `knit again`.
 
 ## What's proved
-These hold for the positions and programs that a round has read. Reading them from the files is only tested.
-- A garment has one revision: two tickets from a ledger never disagree about it, and a ticket is only issued to a machine that has that revision's program.
-- A new revision starts just after the last garment that's known to be begun. No change to a ledger alters the revision or the programs of a garment that's begun.
-- A program is only moved into place when its machine is idle, after its ticket is withdrawn and its log is looked at again. A machine only counts as idle if it said `ready`, or ended the panel that it started.
-- While any of a style's positions is unknown, no revision is scheduled, no program is replaced and no ticket is issued.
-- Each machine's count of old panels is exactly the garments from its position up to the newest revision.
-- `status` writes no file. The compiler checks this, apart from the visit that locks and reads a machine's folder.
+These are about one round, and the positions, programs and ledger that it has read. Reading those from the files is only tested, as is finding a program's `;;Match` lines. The numbers are those of the rules in NOTES.md.
 
-That a revision has a program for every panel, and that they agree on every `;;Match`, is checked on every call. Which edits are held back is only tested.
+1. **A garment has one revision.** The text that's saved as a ticket allows just the garments that the ledger assigns to its revision, and only goes to a machine that has that revision's program. A delivery that succeeds leaves the ticket that's due or none, and an idle machine does get its program and ticket if its revision has a usable program for it. A revision is only scheduled after every ticket is withdrawn, and every log is then found unchanged. Tickets are issued after that, from the ledger that the round last saved. A withdrawal is synced, and so is a machine's folder before a ticket goes in. That these steps are enough across a crash, a power cut or a race is only tested.
+2. **A begun garment keeps its revision.** A new revision starts just after the last garment that the ledger or a log counts as begun. No change to a ledger alters the revision or the programs of a garment that's begun.
+3. **A program is only moved into place when its machine is idle,** after its ticket is withdrawn and its log is then found unchanged. A machine only counts as idle if it said `ready`, or ended the panel that it started. A log is locked before it's read. That it stays locked for the round is only tested.
+4. **While any of a style's positions is unknown,** no revision is scheduled, no program is replaced and no ticket is issued. That a machine with the wrong program still loses its ticket then is only tested.
+5. **Programs that disagree on a `;;Match` never go out together.** No such revision is scheduled, and one that the machines came with gets no ticket and no swap. This holds because the agreement is checked on every call, and that check is proved to be exact. A new revision has a program for every panel, which is checked in the same way. If all the drafts agree, none is held back for a conflict. Otherwise, which ones are is only tested.
+6. **The report's total of old panels is exact.** Each machine's count is the garments from its position up to the newest revision. The number in the report's line is their sum, after `at least` just when a position is unknown. The shares in brackets, and printing the line, are only tested.
 
-The rest is only tested too: that the rules survive a kill, a power cut or a failing disk at each file operation, the locking, following logs, settling, finding overruns, and the report's totals and words. test/run.sh runs the built watcher beside four machines while killing it, and compares what they knitted. Network disks haven't been tried.
+The bytes of a draft, of a copy in records/ and of a staged program are checked against their digest on every use, and it's proved that a swap only follows such a check. Nothing stops someone from changing a staged file between that check and the swap, which the next round would notice.
+
+The compiler checks that `status` writes no file, and that only the functions listed in src/main.stet write any.
+
+## What's only tested
+- src/model.tests runs `once` and `watch` beside a plain model of the six rules, on generated days of knitting, edits, garbled logs and power cuts.
+- src/faults.tests tries a kill, a power cut, a failing disk and a machine that starts a panel, at the file operations of a round. src/machine.tests and src/records.tests cut the power after a run that died before it synced.
+- Other tests cover following logs, noticing that a file has changed, settling, noticing a ledger that was lost or restored, finding overruns, and the rest of the report's words.
+- test/run.sh runs the built watcher beside four copies of examples/machine.sh while killing it, and compares what they knitted. test/large.sh runs a changeover of 200 machines.
+
+Network disks haven't been tried.
