@@ -208,6 +208,35 @@ test "a wider armhole waits for its sleeve" {
   })
 }
 
+test "two panels that share a file are held back together" {
+  with_mill(() => {
+    config = read_file("mill/factory.json") else panic("the mill has one")
+    write_file("mill/factory.json", config.replace("back.k", "sleeve.k"))
+    once()
+    save_design("front", ";;Match cuff: 1")
+    save_design("sleeve", ";;Match cuff: 2")
+    once()
+    expect machines.map(machine => program(machine) else "") == ["front 0", "sleeve 0", "sleeve 0"]
+  })
+}
+
+test "edits that are tied by a new ;;Match go out together" {
+  with_mill(() => {
+    save_design("front", ";;Match armhole: 84")
+    save_design("sleeve", ";;Match armhole: 84")
+    once()
+    save_design("front", ";;Match armhole: 90\n;;Match yoke: cabled")
+    save_design("back", ";;Match yoke: cabled")
+    lines = report_of("once")
+    expect (program("m1"), program("m2")) == (";;Match armhole: 84", "back 0")
+    expect lines.has("held back: yoke is cabled in the back, but not yet named in the front")
+
+    save_design("sleeve", ";;Match armhole: 90")
+    once()
+    expect ["m1", "m2"].all(machine => program(machine)?.ends_with("yoke: cabled") == true)
+  })
+}
+
 test "a folder that can't take its program stops the changeover, and not the knitting" {
   with_edits(() => {
     write_file("mill/machines/m2/staged", "a file in the way")
