@@ -65,12 +65,29 @@ pub fn first_conflict(programs: Programs) -> Conflict? {
   none
 }
 
+// A term only gets a new value if every panel whose draft names it goes out naming it.
+spec fn changes_together(programs: Programs, current: Programs, drafts: Programs) -> Bool {
+  every panel, program in programs {
+    every term, value in program.terms {
+      if current.get(panel)?.terms.get(term) != value {
+        every other_panel, other in programs {
+          if drafts.get(other_panel) is some(draft) and draft.terms.has(term) {
+            other.terms.has(term)
+          }
+        }
+      }
+    }
+  }
+}
+
 // Groups the drafts that agree into a new design. Of two that conflict, each one that changed the
 // term goes back to its current program, which may in turn hold back others that depend on it.
 pub fn group(panels: [Text], current: Programs, drafts: Programs) -> Grouping {
   claim if result.programs is some(programs) {
     all_match(programs) and every panel in panels { programs.has(panel) }
   }
+
+  claim if result.programs is some(programs) { changes_together(programs, current, drafts) }
 
   // Nothing is held back if the drafts all agree.
   claim if all_match(drafts) and every panel in panels { drafts.has(panel) } {

@@ -76,8 +76,11 @@ test "programs that were found in conflict make no revision until they're mended
   expect group(panels, found, design([("back", "side=1")])).programs is not none
 }
 
+const choices: List<Text> = [
+  "x", "side=1", "side=2", "arm=2", "side=1 arm=1 x", "side=2 arm=2", "hem=1", "hem=2",
+]
+
 test "every small design gives matching programs, each a draft or the current one" {
-  choices = ["x", "side=1", "side=2", "arm=2", "side=1 arm=1 x", "side=2 arm=2", "hem=1", "hem=2"]
   for front in choices {
     for back in choices {
       for sleeve in choices {
@@ -95,6 +98,21 @@ test "every small design gives matching programs, each a draft or the current on
         for term in ["side", "arm", "hem"] {
           expect Set.of(panels.filter_map(p => copy programs[p].terms.get(term))).size <= 1
         }
+      }
+    }
+  }
+}
+
+test "a pair of sleeves that share a file never part, whatever else is edited" {
+  current =
+    design([("front", "side=1 arm=1"), ("left", "arm=1"), ("back", "x"), ("right", "arm=1")])
+  order = current.keys()
+  for front in choices {
+    for back in choices {
+      for sleeve in choices {
+        drafts = design([("front", front), ("left", sleeve), ("back", back), ("right", sleeve)])
+        programs = group(order, current, drafts).programs else continue
+        expect programs["left"] == programs["right"]
       }
     }
   }
