@@ -20,7 +20,7 @@
 - A garment counts as begun for good once any log has named it, even if it's aborted. `ready aran 41` counts 1 to 40 as begun. So a number that's mistyped too high delays later revisions. To undo that before a revision is made, stop the watcher, mend the log, and lower `begun` in ledger.json.
 - A machine that goes back to an earlier garment gets that garment's revision again. Its old panels are then counted from there.
 - A revision that nobody has begun gives way to the next one, which starts at the same garment.
-- Of edits that are saved together, those that conflict are held back and the others go ahead. Give panels a shared `;;Match` if they have to change together.
+- Of edits that are saved together, those that conflict are held back and the others go ahead. If panels have to change together, give them a shared `;;Match` that's new or has a new value.
 - A design file that's missing, empty, unreadable or has a bad `;;Match` holds back all of its style's edits. So does an edited file that's still open for writing, where Linux can tell.
 - Names of terms ignore case, and values don't. Both ignore extra spaces.
 - A program that's changed at the machine loses its ticket, even while a position is unknown, and is put back between panels.

@@ -9,7 +9,8 @@ pub data Program { digest: Digest, terms: Map<Text, Text> }
 // The programs for a garment, by the name of their panel.
 pub type Programs = Map<Text, Program>
 
-pub data Conflict { term: Text, panel: Text, value: Text, other_panel: Text, other_value: Text }
+// `other_value` is none if only the other panel's draft names the term, and that's held back.
+pub data Conflict { term: Text, panel: Text, value: Text, other_panel: Text, other_value: Text? }
 
 // `programs` is none unless the edits that weren't held back make a new, whole and matching design.
 pub data Grouping { programs: Programs?, conflicts: List<Conflict> }
@@ -65,19 +66,46 @@ pub fn first_conflict(programs: Programs) -> Conflict? {
   none
 }
 
+spec fn goes_out_everywhere(term: Text, programs: Programs, drafts: Programs) -> Bool {
+  every panel, program in programs {
+    if drafts.get(panel) is some(draft) and draft.terms.has(term) { program.terms.has(term) }
+  }
+}
+
 // A term only gets a new value if every panel whose draft names it goes out naming it.
 spec fn changes_together(programs: Programs, current: Programs, drafts: Programs) -> Bool {
   every panel, program in programs {
     every term, value in program.terms {
-      if current.get(panel)?.terms.get(term) != value {
-        every other_panel, other in programs {
-          if drafts.get(other_panel) is some(draft) and draft.terms.has(term) {
-            other.terms.has(term)
-          }
-        }
-      }
+      current.get(panel)?.terms.get(term) == value or goes_out_everywhere(term, programs, drafts)
     }
   }
+}
+
+// Finds a panel whose draft names the term, and whose program in this design doesn't.
+fn panel_left_behind(term: Text, programs: Programs, drafts: Programs) -> Text? {
+  claim (result is none) == goes_out_everywhere(term, programs, drafts)
+
+  for panel, program in programs {
+    draft = drafts.get(panel) else continue
+    if draft.terms.has(term) and not program.terms.has(term) { return panel }
+  }
+
+  none
+}
+
+// Finds an edit that would change a term without a draft that names it too.
+fn first_left_alone(programs: Programs, current: Programs, drafts: Programs) -> Conflict? {
+  claim (result is none) == changes_together(programs, current, drafts)
+
+  for panel, program in programs {
+    for term, value in program.terms {
+      if current.get(panel)?.terms.get(term) == value { continue }
+      other_panel = panel_left_behind(term, programs, drafts) else continue
+      return Conflict { term, panel, value, other_panel, other_value: none }
+    }
+  }
+
+  none
 }
 
 // Groups the drafts that agree into a new design. Of two that conflict, each one that changed the
@@ -116,7 +144,8 @@ pub fn group(panels: [Text], current: Programs, drafts: Programs) -> Grouping {
 
   prove if do_agree { all_match(programs) }
   spec chosen = programs
-  while first_conflict(programs) is some(conflict) {
+  while (first_conflict(programs) else first_left_alone(programs, current, drafts))
+      is some(conflict) {
     invariant if do_agree { conflicts.is_empty() and identical(programs, chosen) }
 
     conflicts.push(conflict)

@@ -42,7 +42,7 @@ pub fn Report.add_flaws(edit self, flaws: [(Text, Flaw)]) {
 
 fn describe_conflict(conflict: Conflict) -> Text {
   Conflict { term, panel, value, other_panel, other_value } = conflict
-  "{term} is {value} in the {panel}, but {other_value} in the {other_panel}"
+  "{term} is {value} in the {panel}, but {other_value else "not yet named"} in the {other_panel}"
 }
 
 pub fn Report.add_edits(edit self, ledger: Ledger, grouping: Grouping) {
