@@ -76,3 +76,19 @@ test "a program whose ;;Match can't be read isn't taken to agree with the others
     expect machines.all(machine => ticket(machine) is none)
   })
 }
+
+test "a wider armhole is held back, however its ;;Match was typed or saved" {
+  with_mill(() => {
+    for file in ["front", "sleeve"] { save_design(file, ";;Match armhole: 84") }
+    once()
+    wider: List<u8> = match each(0..3) {
+      0 => copy ";;Match: armhole: 90".bytes
+      1 => copy ";!knitout-2\r;;Match armhole: 90\r".bytes
+      else => concat([[0xff, 0xfe], ";;Match armhole: 90".bytes.flat_map(byte => [byte, 0])])
+    }
+
+    write_file("mill/designs/aran/front.k", wider)
+    expect report_of("once").any(line => line.contains("held back: "))
+    expect program("m1") == ";;Match armhole: 84"
+  })
+}
