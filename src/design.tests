@@ -40,6 +40,34 @@ test "a term that can't be read isn't skipped" {
   expect read_terms(";;Match gauge: 12\n{line}") fails BadTerm { line_number: 2 }
 }
 
+// The ways that an editor may save a text.
+type Encoding = utf8 | utf8_with_mark | utf16_little | utf16_big
+
+fn Encoding.save(self, text: Str) -> List<u8> {
+  var units = List<u16>()
+  units.extend_utf16("\u{feff}{text}")
+  match self {
+    :utf8 => copy text.bytes
+    :utf8_with_mark => concat(["\u{feff}", text])
+    :utf16_little => units.flat_map(unit => unit.le_bytes())
+    :utf16_big => units.flat_map(unit => unit.be_bytes())
+  }
+}
+
+test "a file has the same terms and the same bad line, however it's saved" {
+  encoding = each(Encoding.all)
+  end = each("\n", "\r\n", "\r")
+  text = ";;Match gauge: 7{end}{end};;Matches the back{end};;Match yarn: écru{end}"
+  expect read_terms(encoding.save(text)) == Map.of_pairs([("gauge", "7"), ("yarn", "écru")])
+  expect read_terms(encoding.save("{text};;Match{end}")) fails BadTerm { line_number: 5 }
+}
+
+test "a ;;Match is read or refused, whatever follows the word" (gap: Char, encoding: Encoding) {
+  if gap is 'a'..='z' | 'A'..='Z' { return }  // That's another word.
+  terms = read_terms(encoding.save(";;Match{gap}armhole: 90")) catch _ { return }
+  expect terms == Map.of_pairs([("armhole", "90")])
+}
+
 test "edits that agree go together" {
   expect taken([("back", "side=1 striped")]) == ["back"]
   expect taken([("front", "side=1 arm=2"), ("sleeve", "arm=2")]) == ["front", "sleeve"]
