@@ -22,6 +22,7 @@
 - A revision that nobody has begun gives way to the next one, which starts at the same garment.
 - Of edits that are saved together, those that conflict are held back and the others go ahead. If panels have to change together, give them a shared `;;Match` that's new or has a new value.
 - A design file that's missing, empty, unreadable or has a bad `;;Match` holds back all of its style's edits. So does an edited file that's still open for writing, where Linux can tell.
+- A `;;Match` has to begin its line, and is bad if anything but a space or a letter follows the word. It's found in UTF-8, and in UTF-16 that has a byte order mark, with any line endings. A program in a binary format has no terms, so it agrees with every other.
 - Names of terms ignore case, and values don't. Both ignore extra spaces.
 - A program that's changed at the machine loses its ticket, even while a position is unknown, and is put back between panels.
 - A machine whose garment's revision has no program for its panel gets no ticket. That happens to one that had no program at first, or came with another style's ticket, and to a panel that was added later. It can say `ready` at the changeover.

@@ -15,26 +15,53 @@ pub data Conflict { term: Text, panel: Text, value: Text, other_panel: Text, oth
 // `programs` is none unless the edits that weren't held back make a new, whole and matching design.
 pub data Grouping { programs: Programs?, conflicts: List<Conflict> }
 
+const keyword = "match"
+
 pub data BadTerm { line_number: Int }
 
 // Reads the lines of the form `;;Match armhole: 84 rows`, which knitout takes for comments. A line
 // that can't be read, or that contradicts an earlier one, fails, since skipping it would let a
 // mismatch through.
 pub fn read_terms(source: [u8]) -> Map<Text, Text> {
+  match source {
+    [0xef, 0xbb, 0xbf, ..] => read_utf8_terms(source[3..])
+    [0xff, 0xfe, ..] => read_utf8_terms(from_utf16(source[2..], unit => unit.le16(0)))
+    [0xfe, 0xff, ..] => read_utf8_terms(from_utf16(source[2..], unit => unit.be16(0)))
+    else => read_utf8_terms(source)
+  }
+}
+
+fn from_utf16(source: [u8], read_unit: fn([u8]) -> u16?) -> Text {
+  Text.from_utf16(source.chunks(2).filter_map(read_unit))
+}
+
+fn read_utf8_terms(source: [u8]) -> Map<Text, Text> {
   var terms = Map<Text, Text>(), line_number = 0
-  for line in (source.strip_prefix([0xef, 0xbb, 0xbf]) else source).split('\n') {
-    line_number += 1
-    comment = line.trim().strip_prefix(";;") else continue
-    if not (comment.words().first() else continue).equals_no_case_ascii("match") { continue }
-    (name, value) = parse_term(comment.trim()["match".size..]) else fail BadTerm { line_number }
-    if terms.get(name) is some(earlier) and earlier != value { fail BadTerm { line_number } }
-    terms[name] = value
+
+  // A line ends with LF, CR LF or CR.
+  for lines in source.split('\n') {
+    for line in (lines.strip_suffix("\r") else lines).split('\r') {
+      line_number += 1
+      declaration = after_keyword(line) else continue
+      (name, value) = parse_term(declaration) else fail BadTerm { line_number }
+      if terms.get(name) is some(earlier) and earlier != value { fail BadTerm { line_number } }
+      terms[name] = value
+    }
   }
 
   terms
 }
 
+// Returns what follows `;;Match`, unless that's the start of a longer word.
+fn after_keyword(line: [u8]) -> [u8]? {
+  comment = (try line.trim().strip_prefix(";;")).trim()
+  if not comment.first_items(keyword.size).equals_no_case_ascii(keyword) { return none }
+  rest = comment[keyword.size..]
+  if rest.first()?.is_letter() == true { none } else { rest }
+}
+
 fn parse_term(declaration: [u8]) -> (Text, Text)? {
+  if not (try declaration.first()).is_space() { return none }
   (name, some(value)) = (try declaration.utf8()).cut(':') else return none
   if name.is_blank() or value.is_blank() { return none }
   (name.words().list().join(" ").lower_ascii(), value.words().list().join(" "))
