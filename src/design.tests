@@ -35,6 +35,11 @@ test "terms are read wherever they are, whatever their spacing or the case of th
   expect read_terms([0, 255, 10, 59, 59, 255]).is_empty()
 }
 
+test "names that only differ in case or spacing are one term, in any alphabet" {
+  name = each("ÄRMEL loch", "A\u{308}rmel loch", "ärmel\u{a0}loch", "ärmel loch\u{a0}")
+  expect read_terms(";;Match {name}: 84\u{a0}rows") == read_terms(";;Match ärmel loch: 84 rows")
+}
+
 test "a term that can't be read isn't skipped" {
   line = each(";;Match side 3", ";;Match side:", ";;Match : 3", ";;Match", ";;Match gauge: 7")
   expect read_terms(";;Match gauge: 12\n{line}") fails BadTerm { line_number: 2 }
