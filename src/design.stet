@@ -1,4 +1,5 @@
 // What a knitting program has to match, and which edits can go into a revision together.
+import unicode
 
 // A program is known by the SHA-256 of its bytes, in hex.
 pub type Digest = Text where it.size == 64
@@ -63,8 +64,8 @@ fn after_keyword(line: [u8]) -> [u8]? {
 fn parse_term(declaration: [u8]) -> (Text, Text)? {
   if not (try declaration.first()).is_space() { return none }
   (name, some(value)) = (try declaration.utf8()).cut(':') else return none
-  if name.is_blank() or value.is_blank() { return none }
-  (name.words().list().join(" ").lower_ascii(), value.words().list().join(" "))
+  if unicode.trim(name).is_empty() or unicode.trim(value).is_empty() { return none }
+  (unicode.name_key(unicode.words(name).join(" ")), unicode.words(value).join(" "))
 }
 
 pub spec fn all_match(programs: Programs) -> Bool {
