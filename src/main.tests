@@ -1,6 +1,8 @@
 // These tests run the real main on a simulated machine.
 import server/scenarios { CommandResult, read_file, remove_file, run_command, write_file }
-import ./mill { log, machines, once, program, report_of, ticket, with_mill }
+import ./mill {
+  allowed_revision, log, machines, once, program, report_of, save_design, ticket, with_mill,
+}
 
 with scenarios
 
@@ -59,6 +61,32 @@ test "a program that was changed at the machine loses its ticket while a positio
     once()
     expect program("m1") == "tweaked" and ticket("m1") is none
     expect ticket("m2") == "aran revision 0 from 1" and ticket("m3") == "aran revision 0 from 1"
+  })
+}
+
+test "a program that was changed at the machine loses its ticket while its log is missing" {
+  with_mill(() => {
+    once()
+    remove_file("mill/machines/m1/log")
+    write_file("mill/machines/m1/program", "tweaked")
+    once()
+    expect ticket("m1") is none
+  })
+}
+
+test "a machine that missed a changeover loses its ticket while a position is unknown" {
+  with_mill(() => {
+    once()
+    config = read_file("mill/factory.json") else panic("the mill has one")
+    write_file("mill/factory.json", config.replace("m2", "m7"))
+    log("m7", "ready aran 6")
+    save_design("back", "back 1")
+    once()
+
+    write_file("mill/factory.json", config)
+    log("m3", "needle broke")
+    once()
+    expect allowed_revision("m2", 6) is none
   })
 }
 
