@@ -10,6 +10,7 @@ import ./panel_log { Garment, Position }
 import ./program_file { digest_of }
 import ./records { Records }
 import ./report { Report }
+import ./ticket { revision_allowed }
 import ./trouble { Trouble }
 
 pub type Line { style: Style, designs: DesignFolder, stations: List<Station>, records: Records }
@@ -250,6 +251,17 @@ fn Line.deliver_all(self, edit machines: List<Machine>, ledger: Ledger, edit out
 
 // This can't wait for every position, since the machine would go on knitting the wrong program.
 fn withdraw_unfit_ticket(edit machine: Machine, ledger: Ledger) {
+  // A ticket that's left only lets the machine knit garments whose program it has.
+  claim if succeeds and machine.ticket is some(text) {
+    every garment: Garment {
+      if revision_allowed(text, machine.style, garment) is some(number) {
+        ledger.assigns(garment, number)
+          and machine.program is not none
+          and machine.program == ledger.revisions[number].usable_program(machine.panel.name)
+      }
+    }
+  }
+
   number = machine.ticketed_revision() else return
   usable = ledger.revisions.get(number)?.usable_program(machine.panel.name)
   if usable is none or usable != machine.program { machine.withdraw_ticket() }

@@ -17,7 +17,7 @@ const lock_wait = 250ms
 pub type Station { style: Text, panel: Panel, folder: Path, log: Follower, program: Cache<Digest> }
 
 pub type Machine {
-  style: Text,
+  pub readonly style: Text,
   pub readonly folder: Path,
   locked_log: LockedLog? = none,
   pub readonly panel: Panel,
