@@ -16,7 +16,7 @@
 6. The report says exactly how many old panels are still needed.
 
 ## Other rules that a user would notice
-- A position is unknown if the log is missing, empty, unreadable, locked for over 250 ms or stops in the middle of a line. It's also unknown after a line that isn't an entry, names another style or ends a panel that wasn't in progress, until the next `ready` or `started`. So begin a fresh log with one of those.
+- A position is unknown if the log is missing, empty, unreadable, locked for over 250 ms or stops in the middle of a line, or if the program or the ticket can't be read. It's also unknown after a line that isn't an entry, names another style or ends a panel that wasn't in progress, until the next `ready` or `started`. So begin a fresh log with one of those.
 - A garment counts as begun for good once any log has named it, even if it's aborted. `ready aran 41` counts 1 to 40 as begun. So a number that's mistyped too high delays later revisions. To undo that before a revision is made, stop the watcher, mend the log, and lower `begun` in ledger.json.
 - A machine that goes back to an earlier garment gets that garment's revision again. Its old panels are then counted from there.
 - A revision that nobody has begun gives way to the next one, which starts at the same garment.
@@ -24,7 +24,7 @@
 - A design file that's missing, empty, unreadable or has a bad `;;Match` holds back all of its style's edits. So does an edited file that's still open for writing, where Linux can tell.
 - A `;;Match` has to begin its line, and is bad if anything but a space or a letter follows the word. It's found in UTF-8, and in UTF-16 that has a byte order mark, with any line endings. A program in a binary format has no terms, so it agrees with every other.
 - Names of terms ignore case, and values don't. Both ignore extra spaces.
-- A program that's changed at the machine loses its ticket, even while a position is unknown, and is put back between panels.
+- A program that's changed at the machine, or can't be read, loses its ticket, even while a position is unknown. A changed one is put back between panels. A ticket that isn't the ledger's, such as another style's or one from before a changeover, is withdrawn just as promptly.
 - A machine whose garment's revision has no program for its panel gets no ticket. That happens to one that had no program at first, or came with another style's ticket, and to a panel that was added later. It can say `ready` at the changeover.
 - A `knit again` line stays until the machine starts that garment again with the right program, or the garment is taken out of `mismatched` in ledger.json while the watcher is stopped. Overruns in a log that was rotated before the watcher read it can be missed.
 - If the ledger is damaged, or lacks a revision that a ticket names or ends at, nothing is delivered for that style until it's restored.

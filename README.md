@@ -55,7 +55,7 @@ These are about one round, and the positions, programs and ledger that it has re
 1. **A garment has one revision.** The text that's saved as a ticket allows just the garments that the ledger assigns to its revision, and only goes to a machine that has that revision's program. A delivery that succeeds leaves the ticket that's due or none, and an idle machine does get its program and ticket if its revision has a usable program for it. A revision is only scheduled after every ticket is withdrawn, and every log is then found unchanged. Tickets are issued after that, from the ledger that the round last saved. A withdrawal is synced, and so is a machine's folder before a ticket goes in. That these steps are enough across a crash, a power cut or a race is only tested.
 2. **A begun garment keeps its revision.** A new revision starts just after the last garment that the ledger or a log counts as begun. No change to a ledger alters the revision or the programs of a garment that's begun.
 3. **A program is only moved into place when its machine is idle,** after its ticket is withdrawn and its log is then found unchanged. A machine only counts as idle if it said `ready`, or ended the panel that it started. A log is locked before it's read. That it stays locked for the round is only tested.
-4. **While any of a style's positions is unknown,** no revision is scheduled, no program is replaced and no ticket is issued. That a machine with the wrong program still loses its ticket then is only tested.
+4. **While any of a style's positions is unknown,** no revision is scheduled, no program is replaced and no ticket is issued. Each ticket is still checked then, and one that passes only allows garments whose program the machine has. That every ticket is found and checked, and that a right one stays, is only tested.
 5. **Programs that disagree on a `;;Match` never go out together.** No such revision is scheduled, and one that the machines came with gets no ticket and no swap. This holds because the agreement is checked on every call, and that check is proved to be exact. A new revision has a program for every panel, which is checked in the same way. A term only gets a new value if every panel whose draft names it goes out with that value, which is also checked on every call. If all the drafts agree, none is held back for a conflict. Otherwise, that no more are held back than need be is only tested.
 6. **The report's total of old panels is exact.** Each machine's count is the garments from its position up to the newest revision. The number in the report's line is their sum, after `at least` just when a position is unknown. The shares in brackets, and printing the line, are only tested.
 

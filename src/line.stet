@@ -262,9 +262,18 @@ fn withdraw_unfit_ticket(edit machine: Machine, ledger: Ledger) {
     }
   }
 
-  number = machine.ticketed_revision() else return
-  usable = ledger.revisions.get(number)?.usable_program(machine.panel.name)
-  if usable is none or usable != machine.program { machine.withdraw_ticket() }
+  if machine.ticket is not none and not has_fit_ticket(machine, ledger) {
+    machine.withdraw_ticket()
+  }
+}
+
+// Whether its ticket is one that the ledger gives, and it has that revision's program.
+fn has_fit_ticket(machine: Machine, ledger: Ledger) -> Bool {
+  number = machine.ticketed_revision() else return false
+  revision = ledger.revisions.get(number) else return false
+  ticket = ledger.ticket_for(revision.first_garment)
+  usable = ledger.revisions[ticket.revision].usable_program(machine.panel.name)
+  machine.has_ticket(ticket) and usable is not none and usable == machine.program
 }
 
 // Gives the machine the program that its garment is assigned, and the ticket that goes with it. If

@@ -34,15 +34,25 @@ pub fn Station.new(style: Str, panel: Panel, folder: Path) -> Station {
   Station { style, panel, folder, log: Follower.new(style), program: Cache.new() }
 }
 
-// Locks the machine's log and reads its folder. If that fails, its position is unknown.
+// Locks the machine's log and reads its folder. If any of that fails, its position is unknown. The
+// ticket is read even without the log, since the machine can still knit by it.
 pub fn Station.visit(edit self) -> Machine {
-  @lock_and_read() catch e {
+  var machine = @lock_and_read_log() catch e {
     reading = Reading.unknown(:unavailable(e.unquoted()))
     Machine { style: @style, folder: @folder, panel: @panel, reading, begun: @log.begun() }
   }
+
+  {
+    machine.ticket = read_if_present(machine.ticket_path()).map(text => text.utf8_lossy())
+    machine.program = program_file.summary(edit @program, "{@folder}/program", digest_of)
+  } catch e {
+    if machine.reading is :known(_) { machine.reading = :unknown(:unavailable(e.unquoted())) }
+  }
+
+  machine
 }
 
-fn Station.lock_and_read(edit self) -> Machine {
+fn Station.lock_and_read_log(edit self) -> Machine {
   claim before Follower.catch_up(_, _) { io.File.lock returned _ }
 
   file = file_details.open_regular_file("{@folder}/log")
@@ -56,8 +66,6 @@ fn Station.lock_and_read(edit self) -> Machine {
     reading: @log.reading(),
     begun: @log.begun(),
     runs: @log.runs(),
-    program: program_file.summary(edit @program, "{@folder}/program", digest_of),
-    ticket: read_if_present("{@folder}/ticket").map(text => text.utf8_lossy()),
   }
 }
 
