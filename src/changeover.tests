@@ -111,6 +111,15 @@ test "a changeover that's under way waits while a position is unknown" {
   })
 }
 
+test "a machine that says it's not finished keeps its program" {
+  with_edits(() => {
+    once()
+    log("m1", "not finished aran 5")
+    expect report_of("once").any(line => line.starts_with("front on m1: position unknown"))
+    expect program("m1") == "front 0"
+  })
+}
+
 test "a panel that's knitted again gets its garment's revision" {
   with_edits(() => {
     once()
