@@ -18,6 +18,20 @@ test "a time, CR LF and blank lines are allowed" {
   expect replay("2027-01-08T09:00:00Z started aran 7\r\n\r\n\n").reading == knitting(7)
 }
 
+test "a time may be written in any of the usual ways" {
+  time = each("09:00", "[09:00:00.123]", "1799485200", "09/Jan/2027:09:00", "@4000000060")
+  expect replay("{time} started aran 7").reading == knitting(7)
+}
+
+test "an entry that's part of a remark says nothing" (remark: Text, event: Event, is_before: Bool) {
+  words = remark.bytes.filter(byte => not byte.is_digit() and byte != '\n')
+  if words.trim().is_empty() { return }
+  entry = "{event.name} aran 7"
+  var log = replay("started aran 7")
+  log.add_line(if is_before { concat([words, " ", entry]) } else { concat([entry, " ", words]) })
+  expect log.reading == :unknown(:unreadable_line(2))
+}
+
 test "an empty log says nothing" { expect replay("").reading == :unknown(:no_entries) }
 
 test "a line that can't be read loses the position, until the machine gives it again" {
