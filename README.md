@@ -38,7 +38,7 @@ Build it with `stet build`, which writes tmp/main. This runs four pretend machin
 
 **Programmers** say what has to match with lines such as `;;Match armhole: 84 rows`. An edit is held back until every other panel that names `armhole` agrees. Edits become a revision once the design folder has been left alone for `--settle`.
 
-**A log** has a line for each of these, which may begin with one word for the time:
+**A log** has a line for each of these, which may begin with one word for the time. That word has to have a digit in it.
 
 | Line | Meaning |
 |-|-|

@@ -41,11 +41,12 @@ pub fn Position.last_begun(self) -> Begun {
 
 pub fn PanelLog.new(style: Str) -> PanelLog { PanelLog { style } }
 
-// A time may come before the entry. Nothing may follow it, or a line that a crash cut short could
-// swallow a `started` that was written after it.
+// A time may come before the entry, but not a word such as `not`. Nothing may follow it, or a line
+// that a crash cut short could swallow a `started` that was written after it.
 fn parse_entry(line: Str) -> Entry? {
   words = line.words().list()
   if words.size is not 3 | 4 { return none }
+  if words.size == 4 and not words[0].bytes.any(byte => byte.is_digit()) { return none }
   [event, style, number] = words.last_items(3) else return none
   garment = try LoggedGarment.of(try number.parse_digits(10))
   Entry { event: try Event.from_name(event), style, garment }
