@@ -62,3 +62,21 @@ test "old entries in a log that's trimmed aren't taken for new ones" {
     expect mismatches("once") == []
   })
 }
+
+test "panels that are knitted again are audited in a log that was started afresh" {
+  with_changeover(() => {
+    knit("m1", 6)
+    knit("m1", 7)
+    expect mismatches("once") == ["knit again: the front had the wrong program for garments 6-7"]
+
+    write_file("mill/machines/m1/log", "ready aran 6\n")
+    if each(true, false) {
+      once()
+      knit("m1", 6)
+    } else {
+      log("m1", "started aran 6")
+    }
+
+    expect mismatches("once") == ["knit again: the front had the wrong program for garment 7"]
+  })
+}
