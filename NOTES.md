@@ -26,7 +26,7 @@
 - Names of terms ignore case, and values don't. Both ignore extra spaces.
 - A program that's changed at the machine, or can't be read, loses its ticket, even while a position is unknown. A changed one is put back between panels. A ticket that isn't the ledger's, such as another style's or one from before a changeover, is withdrawn just as promptly.
 - A machine whose garment's revision has no program for its panel gets no ticket. That happens to one that had no program at first, or came with another style's ticket, and to a panel that was added later. It can say `ready` at the changeover.
-- A `knit again` line stays until the machine starts that garment again with the right program, or the garment is taken out of `mismatched` in ledger.json while the watcher is stopped. Overruns in a log that was rotated before the watcher read it can be missed.
+- A `knit again` line stays until the machine starts that garment again with the right program, or the garment is taken out of `mismatched` in ledger.json while the watcher is stopped. A start can be missed if its log was rotated before the watcher read it, or if it's in a fresh log and no round saw that log before it or during its panel.
 - If the ledger is damaged, or lacks a revision that a ticket names or ends at, nothing is delivered for that style until it's restored.
 - Machines go on to the end of their tickets while the watcher is down. If it dies or can't save its ledger in the middle of scheduling, they have no tickets until it's working again.
 - factory.json is read at the start, so restart the watcher after a change. A machine that's taken out of it keeps its ticket, so remove that by hand.

@@ -4,15 +4,27 @@
 import ./panel_log { Garment, Run }
 
 pub data Audit {
-  checked: Run?,  // the log's last run, as it was at the last audit
+  checked: Run?,  // the log's last run at the last audit, if it had one
   mismatched: Set<Garment> = Set(),
 }
 
 // What a log held when it was first seen can't be audited.
 pub fn Audit.new(runs: [Run]) -> Audit { Audit { checked: copy runs.last() } }
 
-pub fn Audit.catch_up(edit self, runs: [Run], has_right_program: fn(Garment) -> Bool) {
-  for (first, last) in new_panels(runs, @checked) {
+pub fn Audit.catch_up(
+  edit self,
+  runs: [Run],
+  is_knitting: Bool,
+  has_right_program: fn(Garment) -> Bool,
+) {
+  var stretches = new_panels(runs, @checked)
+
+  // Whatever became of the log, the panel in progress was begun with the program that's there now.
+  if is_knitting and runs.last() is some(run) and run != @checked {
+    stretches.push((run.last, run.last))
+  }
+
+  for (first, last) in stretches {
     for garment in first..=last {
       if has_right_program(garment) {
         _ = @mismatched.swap_remove(garment)
@@ -22,7 +34,7 @@ pub fn Audit.catch_up(edit self, runs: [Run], has_right_program: fn(Garment) -> 
     }
   }
 
-  if runs.last() is some(run) { @checked = run }
+  @checked = runs.last()
 }
 
 // Returns the first and last garment of each stretch that was started after `checked`.

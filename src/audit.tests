@@ -16,13 +16,16 @@ test "a garment is listed just if its last panel was wrong, in any log" (knits: 
 
       // A fresh log that repeats the old one's last start can only be told from it before that.
       is_repeat = audit.checked == Run { line: 2, first: knit.garment, last: knit.garment }
-      if is_repeat or not sees_knitting { audit.catch_up(log.runs, _ => true) }
+      if is_repeat or not sees_knitting { audit.catch_up(log.runs, is_knitting: false, _ => true) }
     }
 
     log.add_line("started aran {knit.garment}")
-    if sees_knitting { audit.catch_up(log.runs, _ => knit.has_right_program) }
+    if sees_knitting {
+      audit.catch_up(log.runs, is_knitting: true, _ => knit.has_right_program)
+    }
+
     log.add_line("finished aran {knit.garment}")
-    audit.catch_up(log.runs, _ => knit.has_right_program)
+    audit.catch_up(log.runs, is_knitting: false, _ => knit.has_right_program)
 
     if knit.has_right_program {
       _ = wrong.swap_remove(knit.garment)

@@ -117,9 +117,9 @@ pub fn Ledger.note_begun(edit self, begun: Begun) {
 }
 
 // `program` is the one in the folder of the machine whose log has these runs.
-pub fn Ledger.audit_panel(edit self, panel: Str, runs: [Run], program: Digest?) {
+pub fn Ledger.audit_panel(edit self, panel: Str, runs: [Run], is_knitting: Bool, program: Digest?) {
   var findings = copy @audits.get(panel) else Audit.new(runs)
-  findings.catch_up(runs, garment => {
+  findings.catch_up(runs, is_knitting, garment => {
     assigned = @digest_for(garment, panel) else return true
     program == assigned
   })

@@ -206,8 +206,8 @@ fn note_progress(edit ledger: Ledger, machines: [Machine]) {
 
   for machine in machines {
     ledger.note_begun(machine.begun)
-    if machine.reading is :known(_) {
-      ledger.audit_panel(machine.panel.name, machine.runs, machine.program)
+    if machine.reading is :known(position) {
+      ledger.audit_panel(machine.panel.name, machine.runs, position.is_knitting, machine.program)
     }
   }
 }
