@@ -47,7 +47,7 @@ Build it with `stet build`, which writes tmp/main. This runs four pretend machin
 | `finished aran 41` | It's done, and 42 is next |
 | `aborted aran 41` | It was given up, and 41 is next |
 
-**To start a panel,** a machine takes an exclusive `flock` on its log, checks that its ticket covers the garment, appends and syncs `started`, and unlocks. If the ticket is missing or doesn't cover the garment, it unlocks and tries again later. [examples/machine.sh](examples/machine.sh) does this. A machine that skips these steps can run past a changeover, or start in the instant between the watcher's last look at its log and the swap. The report lists the overrun panels that it finds as `knit again`.
+**To start a panel,** a machine takes an exclusive `flock` on its log, checks that its ticket covers the garment, appends and syncs `started`, and unlocks. If the ticket is missing or doesn't cover the garment, it unlocks and tries again later. If it can't write or sync the line, it mustn't knit. [examples/machine.sh](examples/machine.sh) does this. A machine that skips these steps can run past a changeover, or start in the instant between the watcher's last look at its log and the swap. The report lists the overrun panels that it finds as `knit again`.
 
 ## What's proved
 These are about one round, and the positions, programs and ledger that it has read. Reading those from the files is only tested, as is finding a program's `;;Match` lines. The numbers are those of the rules in NOTES.md.
@@ -67,6 +67,6 @@ The compiler checks that `status` writes no file, and that only the functions li
 - src/model.tests runs `once` and `watch` beside a plain model of the six rules, on generated days of knitting, edits, garbled logs and power cuts.
 - src/faults.tests tries a kill, a power cut, a failing disk and a machine that starts a panel, at the file operations of a round. src/machine.tests and src/records.tests cut the power after a run that died before it synced.
 - Other tests cover following logs, noticing that a file has changed, settling, noticing a ledger that was lost or restored, finding overruns, and the rest of the report's words.
-- test/run.sh runs the built watcher beside four copies of examples/machine.sh while killing it, and compares what they knitted. test/large.sh runs a changeover of 200 machines.
+- test/run.sh runs the built watcher beside four copies of examples/machine.sh while killing it, and compares what they knitted. test/large.sh runs a changeover of 200 machines, and test/adapter.sh fails the example machine's writes to its log.
 
 Network disks haven't been tried.

@@ -7,14 +7,14 @@ set -eu
 folder=$1 style=$2 garment=$3 last=$4 seconds=$5
 
 # Each of these runs with the log locked, and open for appending as descriptor 9.
+# They check each step, since `set -e` doesn't apply in the condition of an `until`.
 add_entry() {
-  echo "$1 $style $garment" >&9
-  sync "$folder/log"
+  echo "$1 $style $garment" >&9 || exit 1
+  sync "$folder/log" || exit 1
 }
 
 start_if_allowed() {
-  [ -e "$folder/ticket" ] || return 1
-  read -r ticket_style _ revision _ from _ to < "$folder/ticket"
+  read -r ticket_style _ revision _ from _ to 2> /dev/null < "$folder/ticket" || return 1
   [ "$ticket_style" = "$style" ] || return 1
   [ "$from" -le "$garment" ] && [ "$garment" -le "${to:-$garment}" ] || return 1
   add_entry started
