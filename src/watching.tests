@@ -1,10 +1,10 @@
 // The watch command, through the real main.
 import io
 import server/scenarios {
-  CommandResult, HostProcess, becomes_true, consistently, main_host, run_command, start_command,
-  wait, write_file,
+  CommandResult, HostProcess, becomes_true, consistently, main_host, read_file, remove_file,
+  run_command, start_command, wait, write_file,
 }
-import ./mill { log, machines, program, save_design, ticket, with_mill }
+import ./mill { knit, log, machines, once, program, save_design, ticket, with_mill }
 
 with scenarios
 
@@ -49,6 +49,35 @@ test "a watcher that the kernel gives no watches polls" {
     save_design("front", "front 1")
     expect becomes_true(4s, () => program("m1") == "front 1")
     expect watcher.stderr().contains("so it will poll")
+  })
+}
+
+test "a garment stays begun if its log goes before the ledger can be saved" {
+  with_mill(() => {
+    once()
+    path = "mill/records/aran/ledger.json"
+    backup = read_file(path) else panic("the first round saved a ledger")
+    write_file(path, "[")
+    watcher = start_command("watch mill")
+    knit("m1", 50)
+    wait(2s)
+
+    if each(true, false) {
+      write_file("mill/machines/m1/log", "ready aran 17\n")
+    } else {
+      remove_file("mill/machines/m1/log")
+    }
+
+    wait(2s)
+    write_file(path, backup)
+    wait(2s)
+    watcher.signal(:term)
+    expect watcher.wait_for_exit(2s) == 0
+
+    log("m1", "ready aran 17")
+    save_design("back", "back 1")
+    once()
+    expect ticket("m2") == "aran revision 0 from 1 to 50"
   })
 }
 
