@@ -26,6 +26,8 @@ pub fn Follower.runs(self) -> [Run] { @log.runs }
 
 // Reads what's new in the log, and returns its state on the disk from before that.
 pub fn Follower.catch_up(edit self, file: io.File) -> io.Stat {
+  claim @begun() >= (old self).begun()  // This holds whatever became of the log.
+
   stat = file.stat()
   if not @is_continued_by(file, stat) { self = Follower.new(@style) }
 
