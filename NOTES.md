@@ -17,7 +17,7 @@
 
 ## Other rules that a user would notice
 - A position is unknown if the log is missing, empty, unreadable, locked for over 250 ms or stops in the middle of a line, or if the program or the ticket can't be read. It's also unknown after a line that isn't an entry, names another style or ends a panel that wasn't in progress, until the next `ready` or `started`. So begin a fresh log with one of those.
-- A garment counts as begun for good once any log has named it, even if it's aborted. `ready aran 41` counts 1 to 40 as begun. So a number that's mistyped too high delays later revisions. To undo that before a revision is made, stop the watcher, mend the log, and lower `begun` in ledger.json.
+- A garment counts as begun for good once the watcher has read a log that names it, even if it's aborted. While there's no ledger to save that in, it's only remembered until the watcher stops. `ready aran 41` counts 1 to 40 as begun. So a number that's mistyped too high delays later revisions. To undo that before a revision is made, stop the watcher, mend the log, and lower `begun` in ledger.json.
 - A machine that goes back to an earlier garment gets that garment's revision again. Its old panels are then counted from there.
 - A revision that nobody has begun gives way to the next one, which starts at the same garment.
 - Of edits that are saved together, those that conflict are held back and the others go ahead. If panels have to change together, give them a shared `;;Match` that's new or has a new value.

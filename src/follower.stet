@@ -8,6 +8,7 @@ const overlap = 4096
 pub type Follower {
   style: Text,
   log: PanelLog,
+  begun_earlier: Begun = 0,  // by the logs before this one, which may not have reached the ledger
   seen: io.Stat? = none,
   offset: Size = 0,
   tail: List<u8> = [],          // the bytes just before `offset`
@@ -21,7 +22,7 @@ pub fn Follower.reading(self) -> Reading {
   if @partial_line.is_empty() { @log.reading } else { :unknown(:unfinished_line) }
 }
 
-pub fn Follower.begun(self) -> Begun { @log.begun }
+pub fn Follower.begun(self) -> Begun { max(@begun_earlier, @log.begun) }
 pub fn Follower.runs(self) -> [Run] { @log.runs }
 
 // Reads what's new in the log, and returns its state on the disk from before that.
@@ -29,7 +30,9 @@ pub fn Follower.catch_up(edit self, file: io.File) -> io.Stat {
   claim @begun() >= (old self).begun()  // This holds whatever became of the log.
 
   stat = file.stat()
-  if not @is_continued_by(file, stat) { self = Follower.new(@style) }
+  if not @is_continued_by(file, stat) {
+    self = Follower { ..Follower.new(@style), begun_earlier: @begun() }
+  }
 
   @seen = none  // If the read fails, the next one starts over.
   file.read_with(at: @offset, max_bytes: stat.size - @offset, chunk => @add(chunk))
