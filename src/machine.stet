@@ -160,6 +160,10 @@ pub fn Machine.replace_program(edit self, revision: Size, digest: Digest) {
 
   claim before Machine.confirm_position(_) { Machine.withdraw_ticket returned _ }
 
+  // What's moved is the file that was staged for this revision.
+  claim before io.rename(source, _, _) { source == (old self).staged_path(revision) }
+  claim if succeeds { io.rename returned _ }
+
   @withdraw_ticket()
   @confirm_position()
   io.rename(@staged_path(revision), "{@folder}/program")
