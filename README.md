@@ -53,19 +53,20 @@ Build it with `stet build`, which writes tmp/main. This runs four pretend machin
 These are about one round, and the positions, programs and ledger that it has read. Reading those from the files is only tested, as is finding a program's `;;Match` lines. The numbers are those of the rules in NOTES.md.
 
 1. **A garment has one revision.** The text that's saved as a ticket allows just the garments that the ledger assigns to its revision, and only goes to a machine that has that revision's program. A delivery that succeeds leaves the ticket that's due or none, and an idle machine does get its program and ticket if its revision has a usable program for it. A revision is only scheduled after every ticket is withdrawn, and every log is then found unchanged. Tickets are issued after that, from the ledger that the round last saved. A withdrawal is synced, and so is a machine's folder before a ticket goes in. That these steps are enough across a crash, a power cut or a race is only tested.
-2. **A begun garment keeps its revision.** A new revision starts just after the last garment that the ledger or a log counts as begun. No change to a ledger alters the revision or the programs of a garment that's begun.
+2. **A begun garment keeps its revision.** A new revision starts just after the last garment that the ledger or a log counts as begun. Following a log never lowers that count, even if the log is replaced. No change to a ledger alters the revision or the programs of a garment that's begun.
 3. **A program is only moved into place when its machine is idle,** after its ticket is withdrawn and its log is then found unchanged. A machine only counts as idle if it said `ready`, or ended the panel that it started. A log is locked before it's read. That it stays locked for the round is only tested.
-4. **While any of a style's positions is unknown,** no revision is scheduled, no program is replaced and no ticket is issued. Each ticket is still checked then, and one that passes only allows garments whose program the machine has. That every ticket is found and checked, and that a right one stays, is only tested.
+4. **While any of a style's positions is unknown,** no revision is scheduled, no program is replaced and no ticket is issued. A ticket that's checked then, and isn't withdrawn, only allows garments whose program the machine has. That every ticket is found and checked, and that a right one stays, is only tested.
 5. **Programs that disagree on a `;;Match` never go out together.** No such revision is scheduled, and one that the machines came with gets no ticket and no swap. This holds because the agreement is checked on every call, and that check is proved to be exact. A new revision has a program for every panel, which is checked in the same way. A term only gets a new value if every panel whose draft names it goes out with that value, which is also checked on every call. If all the drafts agree, none is held back for a conflict. Otherwise, that no more are held back than need be is only tested.
 6. **The report's total of old panels is exact.** Each machine's count is the garments from its position up to the newest revision. The number in the report's line is their sum, after `at least` just when a position is unknown. The shares in brackets, and printing the line, are only tested.
 
-The bytes of a draft, of a copy in records/ and of a staged program are checked against their digest on every use, and it's proved that a swap only follows such a check. Nothing stops someone from changing a staged file between that check and the swap, which the next round would notice.
+The bytes of a draft, of a copy in records/ and of a staged program are checked against their digest on every use, and it's proved that a swap only moves a file after such a check of it. Nothing stops someone from changing a staged file between that check and the swap, which the next round would notice.
 
-The compiler checks that `status` writes no file, and that only the functions listed in src/main.stet write any.
+The compiler checks that the function which makes the report for `status` writes no file, and that only the functions listed in src/main.stet write any.
 
 ## What's only tested
 - src/model.tests runs `once` and `watch` beside a plain model of the six rules, on generated days of knitting, edits, garbled logs and power cuts.
 - src/faults.tests tries a kill, a power cut, a failing disk and a machine that starts a panel, at the file operations of a round. src/machine.tests and src/records.tests cut the power after a run that died before it synced.
+- src/waiting.tests tries each kind of wrong ticket beside each kind of unknown position, and src/audit.tests compares `knit again` with a plain model across fresh logs.
 - Other tests cover following logs, noticing that a file has changed, settling, noticing a ledger that was lost or restored, finding overruns, and the rest of the report's words.
 - test/run.sh runs the built watcher beside four copies of examples/machine.sh while killing it, and compares what they knitted. test/large.sh runs a changeover of 200 machines, and test/adapter.sh fails the example machine's writes to its log.
 
