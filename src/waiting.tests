@@ -1,7 +1,7 @@
 // The tickets that machines keep while a position is unknown.
 import io
 import server/scenarios { main_host, remove_file, write_file }
-import ./mill { knit, log, once, program, save_design, ticket, with_mill }
+import ./mill { knit, log, machines, once, program, report_of, save_design, ticket, with_mill }
 
 with scenarios
 
@@ -50,5 +50,15 @@ test "a ticket stays just if it's right, whoever's position is unknown and why" 
     expect ticket("m2") == "aran revision 1 from 6"
       and ticket("m3") == "aran revision 0 from 1 to 5"
     if wrong is :changed_program { expect program("m1") == "tweaked" }
+  })
+}
+
+test "a ticket gives away a lost ledger, even if no log can be read" {
+  with_mill(() => {
+    once()
+    for machine in machines { remove_file("mill/machines/{machine}/log") }
+    remove_file("mill/records/aran/ledger.json")
+    expect report_of("once", 1)[0]
+      == "error: m1 has a ticket for revision 0, which the ledger lacks"
   })
 }
