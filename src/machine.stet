@@ -37,6 +37,10 @@ pub fn Station.new(style: Str, panel: Panel, folder: Path) -> Station {
 // Locks the machine's log and reads its folder. If any of that fails, its position is unknown. The
 // ticket is read even without the log, since the machine can still knit by it.
 pub fn Station.visit(edit self) -> Machine {
+  claim if result.reading is :known(_) {
+    read_if_present never failed and program_file.summary never failed
+  }
+
   var machine = @lock_and_read_log() catch e {
     reading = Reading.unknown(:unavailable(e.unquoted()))
     Machine { style: @style, folder: @folder, panel: @panel, reading, begun: @log.begun() }

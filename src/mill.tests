@@ -1,5 +1,5 @@
 // A small factory on a simulated disk, for the tests that run the real main.
-import server/scenarios { read_file, run_command, write_file }
+import server/scenarios { read_file, remove_file, run_command, write_file }
 import ./main
 
 const config = """
@@ -10,6 +10,13 @@ const config = """
   ]}]}
   """
 
+const config_without_sleeves = """
+  \{"styles": [\{"name": "aran", "panels": [
+    \{"name": "front", "machine": "m1", "file": "front.k"},
+    \{"name": "back", "machine": "m2", "file": "back.k"}
+  ]}]}
+  """
+
 pub const machines: List<Text> = ["m1", "m2", "m3"]
 
 // The machines start out idle at garment 1, and have the same programs as the design folder.
@@ -17,12 +24,26 @@ pub fn with_mill(scene: fn()) {
   scenarios.run(main.main, autostart: false, files: [("mill/factory.json", config)], () => {
     for machine in machines { write_file("mill/machines/{machine}/log", "ready aran 1\n") }
     for (machine, file) in [("m1", "front"), ("m2", "back"), ("m3", "sleeve")] {
-      write_file("mill/machines/{machine}/program", "{file} 0")
-      write_file("mill/designs/aran/{file}.k", "{file} 0")
+      install(machine, file, "{file} 0")
     }
 
     scene()
   })
+}
+
+// Takes the sleeves out of factory.json.
+pub fn drop_sleeves() { write_file("mill/factory.json", config_without_sleeves) }
+
+// The machine comes with this program, and its design file is the same.
+pub fn install(machine: Str, file: Str, source: Str) {
+  write_file("mill/machines/{machine}/program", source)
+  save_design(file, source)
+}
+
+// Puts a folder where a file should be.
+pub fn replace_with_folder(path: Str) {
+  remove_file(path)
+  write_file("{path}/stray", "x\n")
 }
 
 pub fn report_of(command: Str, exit_code: Int = 0) -> List<Text> {

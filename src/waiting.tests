@@ -1,7 +1,10 @@
 // The tickets that machines keep while a position is unknown.
 import io
 import server/scenarios { main_host, remove_file, write_file }
-import ./mill { knit, log, machines, once, program, report_of, save_design, ticket, with_mill }
+import ./mill {
+  drop_sleeves, replace_with_folder, knit, log, machines, once, program, report_of, save_design,
+  ticket, with_mill,
+}
 
 with scenarios
 
@@ -60,5 +63,19 @@ test "a ticket gives away a lost ledger, even if no log can be read" {
     remove_file("mill/records/aran/ledger.json")
     expect report_of("once", 1)[0]
       == "error: m1 has a ticket for revision 0, which the ledger lacks"
+  })
+}
+
+test "a position is unknown if the machine's program or ticket can't be read" {
+  with_mill(() => {
+    drop_sleeves()
+    save_design("front", "front 1")
+    path = "mill/machines/m2/{each("program", "ticket")}"
+    replace_with_folder(path)
+    expect report_of(each("once", "status")) == [
+      "front on m1: next is garment 1",
+      "back on m2: position unknown ({path}: it's a folder), so changeovers wait",
+    ]
+    expect program("m1") == "front 0" and ticket("m1") is none
   })
 }
