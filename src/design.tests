@@ -40,6 +40,11 @@ test "names that only differ in case or spacing are one term, in any alphabet" {
   expect read_terms(";;Match {name}: 84\u{a0}rows") == read_terms(";;Match ärmel loch: 84 rows")
 }
 
+test "a term's value keeps its case, in any alphabet" {
+  value = each("Merino", "merino", "12 GG", "Écru", "Straße")
+  expect read_terms(";;Match YARN: {value}")["yarn"] == value
+}
+
 test "a term that can't be read isn't skipped" {
   line = each(";;Match side 3", ";;Match side:", ";;Match : 3", ";;Match", ";;Match gauge: 7")
   expect read_terms(";;Match gauge: 12\n{line}") fails BadTerm { line_number: 2 }

@@ -1,6 +1,9 @@
 // Machines that come with programs that disagree about a seam.
 import server/scenarios { write_file }
-import ./mill { knit, log, machines, once, program, report_of, save_design, ticket, with_mill }
+import ./mill {
+  drop_sleeves, install, knit, log, machines, once, program, report_of, save_design, ticket,
+  with_mill,
+}
 
 with scenarios
 
@@ -90,5 +93,20 @@ test "a wider armhole is held back, however its ;;Match was typed or saved" {
     write_file("mill/designs/aran/front.k", wider)
     expect report_of("once").any(line => line.contains("held back: "))
     expect program("m1") == ";;Match armhole: 84"
+  })
+}
+
+test "values that only differ in case disagree" {
+  with_mill(() => {
+    drop_sleeves()
+    install("m1", "front", ";;Match yarn: merino\nfront A\n")
+    install("m2", "back", ";;Match yarn: merino\nback A\n")
+    save_design("front", ";;Match yarn: Merino\nfront B\n")
+    expect report_of("once") == [
+      "revision 0, which the machines came with, is the newest",
+      "front on m1: next is garment 1, on revision 0",
+      "back on m2: next is garment 1, on revision 0",
+      "held back: yarn is Merino in the front, but merino in the back",
+    ]
   })
 }
