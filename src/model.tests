@@ -1,7 +1,9 @@
 // Runs the real main beside a plain model of the rules in NOTES.md, on generated working days.
 import random
-import server/scenarios { power_loss, start_command, wait, write_file }
-import ./mill { allowed_revision, log, once, program, report_of, save_design, ticket, with_mill }
+import server/scenarios { power_loss, read_file, remove_file, start_command, wait, write_file }
+import ./mill {
+  allowed_revision, ledger_path, log, once, program, report_of, save_design, ticket, with_mill,
+}
 
 with scenarios
 
@@ -242,5 +244,48 @@ test "both agree with the model through a long day" {
     }
 
     expect model.revisions.size > 3 and model.knitted_with.size > 5
+  })
+}
+
+fn deliveries() -> List<(Text?, Text?)> {
+  Part.all.map(part => (program(part.machine), ticket(part.machine)))
+}
+
+// Restores the ledger from between the two lists of turns. Returns whether it was out of date.
+fn Model.restore_backup(edit self, earlier: [Turn], later: [Turn], has_tickets: Bool) -> Bool {
+  @play_with_once(earlier)
+  backup = read_file(ledger_path) else panic("the first round saved a ledger")
+  backed_up = @revisions.size
+  @play_with_once(later)
+  if not has_tickets {
+    for part in Part.all { remove_file("mill/machines/{part.machine}/ticket") }
+  }
+
+  write_file(ledger_path, backup)
+  if @revisions.size == backed_up {
+    once()
+    return false
+  }
+
+  delivered = deliveries()
+  expect report_of("once", 1)[0].ends_with(", which the ledger lacks")
+  expect deliveries() == delivered and read_file(ledger_path) == backup
+  true
+}
+
+test "a restored ledger is refused just if it lacks a revision" (
+  earlier: Turns,
+  later: Turns,
+  has_tickets: Bool,
+) {
+  set_time_limit(120s)
+  with_model((edit model) => { _ = model.restore_backup(earlier, later, has_tickets) })
+}
+
+test "a ledger from the morning of a long day is refused" {
+  set_time_limit(120s)
+  turns = long_day(each(1..=4))
+  with_model((edit model) => {
+    expect model.restore_backup(turns[..40], turns[40..], has_tickets: each(true, false))
   })
 }
