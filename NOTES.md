@@ -19,7 +19,7 @@ None.
 - Programs are compatible when they agree on every `;;Match` that they share. The stitches themselves aren't compared.
 - No machine gets a ticket for a garment that was begun with programs that disagree, and the report says why. Once the design is mended, each machine says `ready` at the changeover. Until it does, the panels that it will skip count as still needed.
 - An unknown position pauses its whole style. No changeover is chosen, and one that's under way goes no further on any machine.
-- A position is unknown if the log is missing, empty, unreadable, locked for over 250 ms or stops in the middle of a line, or if the program or the ticket can't be read. It's also unknown after a line that isn't an entry, names another style or ends a panel that wasn't in progress, until the next `ready` or `started`. So begin a fresh log with one of those.
+- A position is unknown if the log is missing, empty, unreadable, locked for over 250 ms or stops in the middle of a line, if the program, the ticket or `newest` can't be read, or if `newest` isn't one line with a style and a revision. Such a `newest` is left for you to mend or remove. A position is also unknown after a line that isn't an entry, names another style or ends a panel that wasn't in progress, until the next `ready` or `started`. So begin a fresh log with one of those.
 - A garment counts as begun for good once the watcher has read a log that names it, even if it's aborted. While there's no ledger to save that in, it's only remembered until the watcher stops. `ready aran 41` counts 1 to 40 as begun. So a number that's mistyped too high delays later revisions. To undo that before a revision is made, stop the watcher, mend the log, and lower `begun` in ledger.json.
 - A machine that goes back to an earlier garment gets that garment's revision again. Its old panels are then counted from there.
 - A revision that nobody has begun gives way to the next one, which starts at the same garment.
@@ -30,7 +30,8 @@ None.
 - A program that's changed at the machine, or can't be read, loses its ticket, even while a position is unknown. A changed one is put back between panels. A ticket that isn't the ledger's, such as another style's or one from before a changeover, is withdrawn just as promptly.
 - A machine whose garment's revision has no program for its panel gets no ticket. That happens to one that had no program at first, or came with another style's ticket, and to a panel that was added later. It can say `ready` at the changeover.
 - A `knit again` line stays until the machine starts that garment again with the right program, or the garment is taken out of `mismatched` in ledger.json while the watcher is stopped. A start can be missed if its log was rotated before the watcher read it, or if it's in a fresh log and no round saw that log before it or during its panel.
-- If the ledger is damaged, or lacks a revision that a ticket names or ends at, nothing is delivered for that style until it's restored. But once a running watcher has saved a ledger, it goes by its own copy, and overwrites the file at the next change. So stop it before you restore or edit one.
+- If the ledger is damaged, or lacks a revision that a ticket names or ends at or that a `newest` names, nothing is delivered for that style and no `newest` is changed until it's restored. The first machine in factory.json whose ticket shows it is reported, or else the first whose `newest` does. But once a running watcher has saved a ledger, it goes by its own copy, and overwrites the file at the next change. So stop it before you restore or edit one.
+- `watch` and `once` rewrite a `newest` that's missing, behind or another style's, even while a position is unknown. If that fails, it's an error, and that machine gets no ticket and no swap until it works, even across a crash or a power cut. A right ticket that it already has stays.
 - Machines go on to the end of their tickets while the watcher is down. If it dies or can't save its ledger in the middle of scheduling, they have no tickets until it's working again.
 - factory.json is read at the start, so restart the watcher after a change. A machine that's taken out of it keeps its ticket, so remove that by hand.
 - Only one `watch` or `once` runs on a factory at a time.

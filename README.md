@@ -33,6 +33,7 @@ Build it with `stet build`, which writes tmp/main. This runs four pretend machin
 | machines/NAME/log | the machine | Its started and finished panels |
 | machines/NAME/program | the watcher | What the machine knits. One that's there at first becomes revision 0, which gets no tickets if its programs disagree |
 | machines/NAME/ticket | the watcher | The garments that program is for, as in `aran revision 1 from 1 to 5`. The newest revision has no `to` |
+| machines/NAME/newest | the watcher | The style's newest revision, as in `aran revision 2`, whichever one that machine is on. It gives away a ledger that's lost or out of date |
 | machines/NAME/staged/ | the watcher | Programs that are waiting for their changeover |
 | records/STYLE/ | the watcher | The ledger of revisions, and a copy of every program. Back this up |
 
@@ -48,6 +49,17 @@ Build it with `stet build`, which writes tmp/main. This runs four pretend machin
 | `aborted aran 41` | It was given up, and 41 is next |
 
 **To start a panel,** a machine takes an exclusive `flock` on its log, checks that its ticket covers the garment, appends and syncs `started`, and unlocks. If the ticket is missing or doesn't cover the garment, it unlocks and tries again later. If it can't write or sync the line, it mustn't knit. [examples/machine.sh](examples/machine.sh) does this. A machine that skips these steps can run past a changeover, or start in the instant between the watcher's last look at its log and the swap. The report lists the overrun panels that it finds as `knit again`.
+
+## Starting a style's records afresh
+If the ledger lacks a revision that a machine's ticket or `newest` names, nothing is delivered for that style. Restore a ledger that has it if you can. If there's none, or you want to start again:
+
+1. Stop the watcher, and stop the style's machines between panels.
+2. Move records/STYLE/ out of the factory's folder.
+3. Remove `ticket`, `newest` and staged/ from the folder of each of the style's machines.
+4. Add `ready STYLE N` to each of their logs, with one N that's above every garment that has been begun.
+5. Start the watcher. The machines' programs become revision 0, and any design files that differ become revision 1, from garment N.
+
+**This forgets which revision each garment had.** Revision 0 is whatever each machine has then, which in the middle of a changeover is a mix of revisions, and only `;;Match` lines can show that. So a garment below N that's unfinished, or has a panel knitted again, may not match, and the report won't say so. The `knit again` list is lost too. Finish those garments by hand or scrap them. If you skip step 4 and a log was restarted, a new revision may also take over garments that were already begun.
 
 ## What's proved
 These are about one round, and the positions, programs and ledger that it has read. Reading those from the files is only tested, as is finding a program's `;;Match` lines. The numbers are those of the rules in NOTES.md.

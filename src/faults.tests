@@ -8,6 +8,8 @@ import ./mill {
 
 with scenarios
 
+const last_operation = 550  // A round makes fewer file operations than this.
+
 // Whatever the machines do next, even with no watcher, no garment can come out mixed. A program's
 // text ends with its revision's number.
 fn expect_tickets_agree() {
@@ -91,7 +93,7 @@ fn try_to_start(machine: Str, garment: Int) -> Text? {
 test "a machine that starts a panel at any point of a round keeps its program" {
   set_time_limit(120s)
   with_edits(() => {
-    operation = each(1..=400)
+    operation = each(1..=last_operation)
     (_, turn) = sim.pause_at_file_operation(
       operation,
       1m,
@@ -99,7 +101,7 @@ test "a machine that starts a panel at any point of a round keeps its program" {
       _ => try_to_start("m3", 6),
     )
 
-    if operation == 400 { expect turn is none }  // So no operation was left out.
+    if operation == last_operation { expect turn is none }  // So no operation was left out.
     expect_tickets_agree()
     if turn is some(some(loaded)) {
       expect program("m3") == loaded
@@ -118,7 +120,7 @@ fn lock_and_read_ticket(machine: Str, garment: Int) -> (io.File, Text, Text?)? {
 test "a machine that's slow to log its start keeps the program and revision that it saw" {
   set_time_limit(120s)
   with_edits(() => {
-    operation = each(1..=400)
+    operation = each(1..=last_operation)
     (_, turn) = sim.pause_at_file_operation(
       operation,
       1m,
@@ -128,7 +130,7 @@ test "a machine that's slow to log its start keeps the program and revision that
       }),
     )
 
-    if operation == 400 { expect turn is none }
+    if operation == last_operation { expect turn is none }
     if turn is some(some((_locked_log, revision, loaded))) {
       expect program("m3") == loaded and allowed_revision("m1", 6) == revision
     }
@@ -138,7 +140,7 @@ test "a machine that's slow to log its start keeps the program and revision that
 test "a machine that ignores the lock but starts on a ticket keeps its program and revision" {
   set_time_limit(120s)
   with_edits(() => {
-    operation = each(1..=400)
+    operation = each(1..=last_operation)
     (_, turn) = sim.pause_at_file_operation(
       operation,
       1m,
@@ -149,7 +151,7 @@ test "a machine that ignores the lock but starts on a ticket keeps its program a
       },
     )
 
-    if operation == 400 { expect turn is none }
+    if operation == last_operation { expect turn is none }
     if turn is some((loaded, some(_), _)) { expect program("m3") == loaded }
     if turn is some((_, _, some(revision))) { expect allowed_revision("m1", 6) == revision }
   })

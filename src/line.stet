@@ -1,5 +1,5 @@
 // A line is the machines that knit one style. Each round looks at all of them with their logs
-// locked, and brings each one's program and ticket into agreement with the ledger.
+// locked, and brings each one's program, ticket and `newest` into agreement with the ledger.
 import io
 import ./design { Grouping, Program, Programs, all_match }
 import ./design_folder { DesignFolder }
@@ -151,13 +151,14 @@ fn positions_of(machines: [Machine]) -> List<Position>? {
   known_positions(machines.map(machine => machine.reading))
 }
 
-// A ticket that's for a revision which the ledger lacks, or ends where one begins, means that the
-// ledger was lost, or restored from a backup. Carrying on would assign garments a second time.
+// A ticket or a `newest` that names a revision which the ledger lacks, or a ticket that ends where
+// one begins, means that the ledger was lost, or restored from a backup. Carrying on would assign
+// garments a second time.
 fn Line.load_ledger(self, machines: [Machine]) -> Ledger? {
   ledger = @records.load()
+  newest = (ledger?.revisions.size else 0) - 1
   for machine in machines {
     number = machine.ticketed_revision() else continue
-    newest = (ledger?.revisions.size else 0) - 1
     lacking = if ledger is none or number > newest {
       "for revision {number}"
     } else if number == newest and machine.has_ticket_with_end() {
@@ -168,6 +169,13 @@ fn Line.load_ledger(self, machines: [Machine]) -> Ledger? {
 
     fail Trouble {
       message: "{machine.panel.machine} has a ticket {lacking}, which the ledger lacks",
+    }
+  }
+
+  for machine in machines {
+    if machine.newest is :revision(number) and (ledger is none or number > newest) {
+      name = machine.panel.machine
+      fail Trouble { message: "{name}'s folder records revision {number}, which the ledger lacks" }
     }
   }
 
@@ -236,9 +244,11 @@ fn Line.deliver_all(self, edit machines: List<Machine>, ledger: Ledger, edit out
   }
 
   is_paused = positions_of(machines) is none
+  newest = ledger.revisions.size - 1
   for edit machine in machines {
+    machine.record_newest(newest) catch e { outcome.add_failure("{e}") }
     {
-      if is_paused {
+      if is_paused or machine.newest != :revision(newest) {
         withdraw_unfit_ticket(edit machine, ledger)
       } else {
         deliver(edit machine, ledger, @records)

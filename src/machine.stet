@@ -6,7 +6,8 @@ import ./design { Digest }
 import ./factory { Panel }
 import ./follower { Follower }
 import ./ledger
-import ./panel_log { Begun, Reading, Run }
+import ./newest { Newest, newest_line, parse_newest }
+import ./panel_log { Begun, Doubt, Reading, Run }
 import ./program_file { Cache, digest_of, read_if_present }
 import ./ticket { Ticket, named_revision }
 
@@ -26,6 +27,7 @@ pub type Machine {
   pub readonly runs: List<Run> = [],
   pub readonly program: Digest? = none,
   pub readonly ticket: Text? = none,
+  pub readonly newest: Newest = :unreadable,
 }
 
 type LockedLog { file: io.File, stat: io.Stat }
@@ -35,7 +37,8 @@ pub fn Station.new(style: Str, panel: Panel, folder: Path) -> Station {
 }
 
 // Locks the machine's log and reads its folder. If any of that fails, its position is unknown. The
-// ticket is read even without the log, since the machine can still knit by it.
+// ticket is read even without the log, since the machine can still knit by it. `newest` is read
+// even without the others, since it can still give away an old ledger.
 pub fn Station.visit(edit self) -> Machine {
   claim if result.reading is :known(_) {
     read_if_present never failed and program_file.summary never failed
@@ -50,10 +53,22 @@ pub fn Station.visit(edit self) -> Machine {
     machine.ticket = read_if_present(machine.ticket_path()).map(text => text.utf8_lossy())
     machine.program = program_file.summary(edit @program, "{@folder}/program", digest_of)
   } catch e {
-    if machine.reading is :known(_) { machine.reading = :unknown(:unavailable(e.unquoted())) }
+    machine.add_doubt(:unavailable(e.unquoted()))
   }
 
+  {
+    machine.newest = machine.read_newest()
+  } catch e {
+    machine.add_doubt(:unavailable(e.unquoted()))
+  }
+
+  if machine.newest is :unreadable { machine.add_doubt(:unreadable_newest) }
   machine
+}
+
+// The first doubt is the one that's reported.
+fn Machine.add_doubt(edit self, take doubt: Doubt) {
+  if @reading is :known(_) { @reading = :unknown(doubt) }
 }
 
 fn Station.lock_and_read_log(edit self) -> Machine {
@@ -75,8 +90,24 @@ fn Station.lock_and_read_log(edit self) -> Machine {
 
 fn Machine.log_path(self) -> Path { "{@folder}/log" }
 fn Machine.ticket_path(self) -> Path { "{@folder}/ticket" }
+fn Machine.newest_path(self) -> Path { "{@folder}/newest" }
 
 pub fn Machine.read_program(self) -> List<u8>? { read_if_present("{@folder}/program") }
+
+fn Machine.read_newest(self) -> Newest {
+  source = read_if_present(@newest_path()) else return :unrecorded
+  parse_newest(source, @style)
+}
+
+// Brings `newest` up to date. One that's unreadable is left, since it may name a later revision.
+pub fn Machine.record_newest(edit self, number: Size) {
+  if @newest is :unreadable or @newest == :revision(number) { return }
+
+  // The folder may be a mount that's away, or that has come back since the visit.
+  if not io.exists(@folder) or @read_newest() != @newest { return }
+  io.save(@newest_path(), newest_line(@style, number))
+  @newest = :revision(number)
+}
 
 pub fn Machine.has_ticket(self, ticket: Ticket) -> Bool {
   claim if result { @ticket is some(text) and ticket.is_said_by(text, @style) }
@@ -98,7 +129,7 @@ pub fn Machine.issue_ticket(edit self, ticket: Ticket) {
   claim if succeeds { io.save returned _ }
 
   text = ticket.line(@style)
-  io.sync(@folder)  // A run that died may have replaced the program without syncing.
+  io.sync(@folder)  // A run that died may have replaced the program or `newest` without syncing.
   io.save(@ticket_path(), text)
   @ticket = text
 }

@@ -76,3 +76,11 @@ test "a program stays if its log grew or was replaced after the visit" {
   expect machine.replace_program(1, digest_of("front 1")) fails io.Error { reason: :changed, .. }
   expect file("program") == "front 0"
 }
+
+test "a newest that appeared after the visit isn't overwritten" {
+  var machine = visit()
+  set_up_folder()
+  io.save("m1/newest", "aran revision 2\n")
+  machine.record_newest(1)
+  expect file("newest") == "aran revision 2\n" and machine.newest is :unrecorded
+}

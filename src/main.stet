@@ -25,6 +25,7 @@ claim never uses files except [
   Machine.stage,
   Machine.clear_staged,
   Machine.replace_program,
+  Machine.record_newest,
   Machine.issue_ticket,
   Machine.withdraw_ticket,
 ]

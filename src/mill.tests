@@ -66,6 +66,8 @@ pub fn ticket(machine: Str) -> Text? {
   read_file("mill/machines/{machine}/ticket").map(text => copy text.trim())
 }
 
+pub fn newest(machine: Str) -> Text? { read_file("mill/machines/{machine}/newest") }
+
 // Returns the revision that the machine's ticket lets it knit this garment with.
 pub fn allowed_revision(machine: Str, garment: Int) -> Text? {
   text = try ticket(machine)

@@ -2,7 +2,8 @@
 import random
 import server/scenarios { power_loss, read_file, remove_file, start_command, wait, write_file }
 import ./mill {
-  allowed_revision, ledger_path, log, once, program, report_of, save_design, ticket, with_mill,
+  allowed_revision, newest, ledger_path, log, once, program, report_of, save_design, ticket,
+  with_mill,
 }
 
 with scenarios
@@ -100,6 +101,7 @@ fn Model.expect_same(self) {
   expect report_of("status")[0].cut_text(" (").0 == @headline()
   for i, machine in @machines {
     expect program(Part.all[i].machine) == machine.source.text(Part.all[i])
+    expect newest(Part.all[i].machine) == "aran revision {@revisions.size - 1}\n"
     if @machines.all(other => other.is_known) {
       expect ticket(Part.all[i].machine) == @ticket_for(machine.garment)
     }
@@ -247,8 +249,8 @@ test "both agree with the model through a long day" {
   })
 }
 
-fn deliveries() -> List<(Text?, Text?)> {
-  Part.all.map(part => (program(part.machine), ticket(part.machine)))
+fn deliveries() -> List<(Text?, Text?, Text?)> {
+  Part.all.map(part => (program(part.machine), ticket(part.machine), newest(part.machine)))
 }
 
 // Restores the ledger from between the two lists of turns. Returns whether it was out of date.
@@ -286,6 +288,6 @@ test "a ledger from the morning of a long day is refused" {
   set_time_limit(120s)
   turns = long_day(each(1..=4))
   with_model((edit model) => {
-    expect model.restore_backup(turns[..40], turns[40..], has_tickets: each(true, false))
+    expect model.restore_backup(turns[..10], turns[10..], has_tickets: each(true, false))
   })
 }

@@ -15,6 +15,7 @@ pub type Doubt =
   | other_style(number: Int)
   | not_in_progress(number: Int)
   | unfinished_line
+  | unreadable_newest
   | unavailable(reason: Text)
 
 pub type Reading = known(Position) | unknown(Doubt)

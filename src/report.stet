@@ -157,6 +157,7 @@ fn describe_doubt(doubt: Doubt) -> Text {
     :other_style(number) => "line {number} of its log is for another style"
     :not_in_progress(number) => "line {number} of its log ends a panel that wasn't in progress"
     :unfinished_line => "its log stops in the middle of a line"
+    :unreadable_newest => "its file newest doesn't give a style and a revision"
     :unavailable(reason) => reason
   }
 }

@@ -1,7 +1,8 @@
 // Ledgers that are lost, or restored from a backup, through the real main.
-import server/scenarios { read_file, remove_file, write_file }
+import server/scenarios { read_file, remove_file, start_command, wait, write_file }
 import ./mill {
-  knit, ledger_path, log, machines, once, program, report_of, save_design, ticket, with_mill,
+  knit, newest, replace_with_folder, ledger_path, log, machines, once, program, report_of,
+  save_design, ticket, with_mill,
 }
 
 with scenarios
@@ -42,5 +43,116 @@ test "an old ledger is refused, though no ticket gives it away" {
     ]
     expect machines.map(machine => ticket(machine)) == tickets and program("m1") == "front 0"
     expect read_file(ledger_path) == backup
+    expect machines.all(machine => newest(machine) == "aran revision 2\n")
+  })
+}
+
+test "watch refuses an old ledger, until the newest is restored" {
+  with_backup(backup => {
+    latest = read_file(ledger_path) else panic("the rounds saved a ledger")
+    write_file(ledger_path, backup)
+    log("m2", "ready aran 5")
+    watcher = start_command("watch mill --settle 1s")
+    wait(5s)
+    expect watcher.stdout()
+      .contains(" aran: error: m1's folder records revision 2, which the ledger lacks\n")
+    expect program("m2") == "back 0"
+
+    write_file(ledger_path, latest)
+    wait(5s)
+    expect (program("m2"), ticket("m2")) == ("back 2", "aran revision 2 from 5")
+  })
+}
+
+test "the first folder that gives a ledger away is named, whatever else can't be read there" {
+  with_backup(backup => {
+    write_file(ledger_path, backup)
+    remove_file("mill/machines/m1/newest")
+    write_file("mill/machines/m3/newest", "aran revision 3\n")
+    replace_with_folder("mill/machines/m2/{each("staged/x", "log", "ticket", "program")}")
+    expect report_of("once", 1)[0]
+      == "error: m2's folder records revision 2, which the ledger lacks"
+    expect newest("m1") is none
+  })
+}
+
+test "a later machine's ticket is reported before an earlier machine's newest" {
+  with_backup(backup => {
+    log("m3", "ready aran 5")
+    once()
+    write_file(ledger_path, backup)
+    expect report_of("once", 1).filter(line => line.starts_with("error"))
+      == ["error: m3 has a ticket for revision 2, which the ledger lacks"]
+  })
+}
+
+test "no ledger is begun while a folder records a revision" {
+  with_mill(() => {
+    number = each(0, 1)
+    write_file("mill/machines/m2/newest", "aran revision {number}\n")
+    expect report_of(each("once", "status"), 1)[0]
+      == "error: m2's folder records revision {number}, which the ledger lacks"
+    expect read_file(ledger_path) is none and machines.all(machine => ticket(machine) is none)
+  })
+}
+
+test "a newest that's missing, behind or another style's is written afresh, but not by status" {
+  with_backup(_ => {
+    was: Text? = each(none, some("aran revision 1\n"), some("cable revision 7\n"))
+    path = "mill/machines/m2/newest"
+    if was is some(text) { write_file(path, text) } else { remove_file(path) }
+    match each(0..4) {
+      0 => {}
+      1 => log("m1", "needle broke")
+      2 => log("m2", "needle broke")
+      else => remove_file("mill/machines/m2/log")
+    }
+
+    lines = report_of("status")
+    expect newest("m2") == was
+    expect report_of("once") == lines and newest("m2") == "aran revision 2\n"
+    expect ticket("m2") == "aran revision 0 from 1 to 2"
+  })
+}
+
+test "a newest that can't be read or understood is left, and makes its position unknown" {
+  with_backup(_ => {
+    path = "mill/machines/m2/newest"
+    was: Text? = each(none, some(""), some("aran revision two\n"))
+    if was is some(text) { write_file(path, text) } else { replace_with_folder(path) }
+    log("m1", "ready aran 5")
+    save_design("back", "back 3")
+    why = if was is none {
+      "{path}: it's a folder"
+    } else {
+      "its file newest doesn't give a style and a revision"
+    }
+
+    expect report_of("once").has("back on m2: position unknown ({why}), so changeovers wait")
+    expect newest("m2") == was and newest("m1") == "aran revision 2\n"
+    expect program("m1") == "front 0" and ticket("m2") == "aran revision 0 from 1 to 2"
+  })
+}
+
+test "a machine whose folder is missing is no error" {
+  with_backup(_ => {
+    write_file("mill/factory.json", (read_file("mill/factory.json") else "").replace("m2", "m7"))
+    expect report_of("once").any(line => line.starts_with("back on m7: position unknown"))
+    expect newest("m7") is none
+  })
+}
+
+test "a style's records are started afresh as README.md says" {
+  with_backup(_ => {
+    remove_file(ledger_path)
+    remove_tickets()
+    for machine in machines {
+      remove_file("mill/machines/{machine}/newest")
+      log(machine, "ready aran 6")
+    }
+
+    expect report_of("once")[0].starts_with("revision 1 starts at garment 6;")
+    expect (program("m2"), ticket("m2")) == ("back 2", "aran revision 1 from 6")
+    expect machines.all(machine => newest(machine) == "aran revision 1\n")
   })
 }

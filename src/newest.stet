@@ -1,0 +1,19 @@
+// The line in a machine's `newest` file, such as `aran revision 2`. It's kept apart from the
+// ledger, so that it gives away one that was lost, or restored from a backup.
+import ./factory
+
+// What the file says of a style. It's `unrecorded` if it's missing, or is another style's.
+pub type Newest = revision(Int) | unrecorded | unreadable
+
+pub fn newest_line(style: Str, number: Size) -> Text { "{style} revision {number}\n" }
+
+pub fn parse_newest(source: [u8], style: Str) -> Newest {
+  text = source.utf8() else return :unreadable
+  if text.trim().has('\n') { return :unreadable }
+  [name, "revision", digits] = text.words().list() else return :unreadable
+  number = digits.parse_digits(10) else return :unreadable
+
+  // An editor's byte order mark mustn't make it another style's, which would be overwritten.
+  if name == style or name == "\u{feff}{style}" { return :revision(number) }
+  if factory.Name.of(name) is not none { :unrecorded } else { :unreadable }
+}
