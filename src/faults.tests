@@ -1,9 +1,10 @@
 // Crashes, a failing disk and races, with machines that keep to their tickets.
 import io
 import sim
-import server/scenarios { check_concurrent, main_host, power_loss, run_command }
+import server/scenarios { check_concurrent, main_host, power_loss, read_file, run_command }
 import ./mill {
-  allowed_revision, knit, log, machines, once, program, report_of, save_design, ticket, with_mill,
+  allowed_revision, ledger_path, newest, knit, log, machines, once, program, report_of, save_design,
+  ticket, with_mill,
 }
 
 with scenarios
@@ -26,6 +27,17 @@ fn expect_tickets_agree() {
   }
 }
 
+// A folder with a ticket would give an older ledger away, and none accuses the one that's there.
+fn expect_newest_is_recorded() {
+  count = read_file(ledger_path)?.count("first_garment") else 0
+  for machine in machines {
+    if ticket(machine) is not none { expect newest(machine) == "aran revision {count - 1}\n" }
+    if newest(machine) is some(text) {
+      expect text.words().last()?.to_int() is some(number) and number < count
+    }
+  }
+}
+
 // The front has finished garment 5 and the back is knitting it, and every program is edited.
 fn with_edits(scene: fn()) {
   with_mill(() => {
@@ -43,6 +55,7 @@ test "no garment can be mixed, whatever fails during a changeover" {
   with_edits(() => {
     _ = simulate(() => run_command("once mill"))
     expect_tickets_agree()
+    expect_newest_is_recorded()
     expect program("m2") == "back 0"
 
     // A machine that's allowed to carries on before the watcher is back.
@@ -51,6 +64,7 @@ test "no garment can be mixed, whatever fails during a changeover" {
     once()
     power_loss()
     expect_tickets_agree()
+    expect_newest_is_recorded()
 
     once()  // The power cut may have lost a ticket whose sync had failed.
     expect report_of("status")[0]
@@ -66,8 +80,10 @@ test "the machines' own programs survive whatever fails in the first round" {
     knit("m1", 5)
     save_design("front", "front 1")
     _ = simulate(() => run_command("once mill"))
+    expect_newest_is_recorded()
     once()
     power_loss()
+    expect_newest_is_recorded()
     log("m1", "ready aran 5")
     once()
     expect program("m1") == "front 0" and ticket("m1") == "aran revision 0 from 1 to 5"

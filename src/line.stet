@@ -43,6 +43,7 @@ pub fn Line.run_round(edit self) -> Report {
   claim never uses Ledger.schedule except [Line.begin_changeover]
   claim never uses Machine.replace_program except [Line.deliver_all]
   claim never uses Machine.issue_ticket except [Line.deliver_all]
+  claim never uses Machine.record_newest except [Line.deliver_all]
   claim never uses Records.save except [Line.update_ledger, Line.begin_changeover]
 
   // Deliveries come last, and go by the ledger that the round has saved.
@@ -86,6 +87,13 @@ spec fn is_confirmed(machine: Machine) -> Bool {
   any Machine.confirm_position(checked) returned _ { checked.folder == machine.folder }
 }
 
+// The ledger has every revision that the machines' folders record.
+spec fn has_recorded_revisions(ledger: Ledger, machines: [Machine]) -> Bool {
+  every machine in machines {
+    if machine.newest is :revision(number) { number < ledger.revisions.size }
+  }
+}
+
 // Makes a revision of the edits that are ready, if there are any, and stages its programs.
 fn Line.begin_changeover(edit self, edit machines: List<Machine>) {
   claim if (old machines).any(machine => machine.reading is :unknown(_)) {
@@ -108,6 +116,14 @@ fn Line.begin_changeover(edit self, edit machines: List<Machine>) {
       machine.reading == :known(positions[i]) and machine.begun <= ledger.begun
     }
   }
+
+  // Nothing is staged or scheduled from a ledger that a folder shows to be old.
+  claim before Machine.stage(_, _, _) {
+    last Line.update_ledger(_, _) returned some(ledger)
+      and has_recorded_revisions(ledger, old machines)
+  }
+
+  claim before Ledger.schedule(ledger, _, _) { has_recorded_revisions(ledger, old machines) }
 
   // A revision that's scheduled is saved, or else this fails.
   claim after Ledger.schedule(scheduled, _, _) returned _ {
@@ -188,6 +204,13 @@ fn Line.update_ledger(edit self, machines: [Machine]) -> Ledger? {
     every machine in machines { machine.begun <= updated.begun }
   }
 
+  claim if succeeds and result is some(updated) { has_recorded_revisions(updated, machines) }
+
+  // No ledger is begun while a folder records a revision.
+  claim before Line.adopt_programs(_, _) {
+    every machine in machines { machine.newest is not :revision(_) }
+  }
+
   // What's saved carries on from what was loaded, so a ledger is never begun a second time.
   claim before Records.save(_, now) {
     last Records.load(_) returned loaded
@@ -239,6 +262,12 @@ fn Line.adopt_programs(self, machines: [Machine]) -> Programs {
 }
 
 fn Line.deliver_all(self, edit machines: List<Machine>, ledger: Ledger, edit outcome: Report) {
+  proved require has_recorded_revisions(ledger, machines)
+  claim before Machine.record_newest(_, number) { number == ledger.revisions.size - 1 }
+  claim before Machine.issue_ticket(holder, _) {
+    holder.newest == :revision(ledger.revisions.size - 1)
+  }
+
   claim if (old machines).any(machine => machine.reading is :unknown(_)) {
     Machine.replace_program never called and Machine.issue_ticket never called
   }

@@ -41,7 +41,9 @@ pub fn Station.new(style: Str, panel: Panel, folder: Path) -> Station {
 // even without the others, since it can still give away an old ledger.
 pub fn Station.visit(edit self) -> Machine {
   claim if result.reading is :known(_) {
-    read_if_present never failed and program_file.summary never failed
+    read_if_present never failed
+      and program_file.summary never failed
+      and result.newest is not :unreadable
   }
 
   var machine = @lock_and_read_log() catch e {
@@ -101,6 +103,13 @@ fn Machine.read_newest(self) -> Newest {
 
 // Brings `newest` up to date. One that's unreadable is left, since it may name a later revision.
 pub fn Machine.record_newest(edit self, number: Size) {
+  claim before io.save(path, written, durable) {
+    path == (old self).newest_path() and written == newest_line(old @style, number) and durable
+  }
+
+  // It only counts as up to date if it was found so, or has just been saved.
+  claim @newest == old @newest or (@newest == :revision(number) and io.save returned _)
+
   if @newest is :unreadable or @newest == :revision(number) { return }
 
   // The folder may be a mount that's away, or that has come back since the visit.

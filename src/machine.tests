@@ -26,7 +26,7 @@ fn set_up_folder() {
 // Cuts the power at each of the step's changes in turn, and after the last, and tries several ways
 // to lose what wasn't synced. Returns whether the step was finished.
 fn cut_power_during(step: fn(edit Machine) fails io.Error) -> Bool {
-  last_cut = 20
+  last_cut = 30
   var machine = visit(), is_finished = true
   cut = each(0..=last_cut)
   Disk.power_loss_after = cut
@@ -47,6 +47,24 @@ test "a new ticket never outlasts the program that it's for" {
   if is_issued or file("ticket") is not none {
     expect (file("program"), file("ticket")) == ("front 1", "aran revision 1 from 6\n")
   }
+}
+
+test "a new ticket never outlasts the newest that came before it" {
+  set_up_folder()
+  io.remove("m1/ticket")
+  io.save("m1/newest", "aran revision 0\n")
+  if each(false, true) {
+    io.save("m1/unfinished", "aran revision 1\n")
+    io.rename("m1/unfinished", "m1/newest", durable: false)
+  }
+
+  is_issued = cut_power_during((edit machine) => {
+    machine.record_newest(1)
+    machine.issue_ticket(Ticket { revision: 0, first: 1, last: 5 })
+  })
+
+  if is_issued or file("ticket") is not none { expect file("newest") == "aran revision 1\n" }
+  expect file("newest") is some("aran revision 0\n" | "aran revision 1\n")
 }
 
 test "a ticket that was withdrawn doesn't come back" {

@@ -1,5 +1,6 @@
 // Ledgers that are lost, or restored from a backup, through the real main.
-import server/scenarios { read_file, remove_file, start_command, wait, write_file }
+import file_details
+import server/scenarios { main_host, read_file, remove_file, start_command, wait, write_file }
 import ./mill {
   knit, newest, replace_with_folder, ledger_path, log, machines, once, program, report_of,
   save_design, ticket, with_mill,
@@ -131,6 +132,38 @@ test "a newest that can't be read or understood is left, and makes its position 
     expect report_of("once").has("back on m2: position unknown ({why}), so changeovers wait")
     expect newest("m2") == was and newest("m1") == "aran revision 2\n"
     expect program("m1") == "front 0" and ticket("m2") == "aran revision 0 from 1 to 2"
+  })
+}
+
+fn set_mode(path: Path, mode: Int) {
+  main_host().run_function(() => file_details.chmod(path, mode))
+}
+
+test "a machine gets no ticket until its newest can be written, and the others go on" {
+  with_mill(() => {
+    once()
+    set_mode("mill/machines/m2/newest", 0o444)
+    save_design("back", "back 1")
+    expect report_of("once", 1)[0].starts_with("error: \"mill/machines/m2/newest\": ")
+    expect (program("m2"), ticket("m2")) == ("back 0", none)
+    expect ticket("m1") == "aran revision 1 from 1" and ticket("m3") == "aran revision 1 from 1"
+
+    set_mode("mill/machines/m2/newest", 0o644)
+    once()
+    expect (program("m2"), ticket("m2")) == ("back 1", "aran revision 1 from 1")
+  })
+}
+
+test "a newest that can't be written leaves a right ticket, and not a wrong one" {
+  with_backup(_ => {
+    write_file("mill/machines/m2/newest", "aran revision 1\n")
+    set_mode("mill/machines/m2/newest", 0o444)
+    _ = report_of("once", 1)
+    expect ticket("m2") == "aran revision 0 from 1 to 2"
+
+    write_file("mill/machines/m2/program", "tweaked")
+    _ = report_of("once", 1)
+    expect ticket("m2") is none
   })
 }
 
