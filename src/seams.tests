@@ -110,3 +110,36 @@ test "values that only differ in case disagree" {
     ]
   })
 }
+
+// The front and back agree, and the sleeve that didn't has been taken out of factory.json.
+fn with_odd_sleeve_dropped(scene: fn()) {
+  with_mill(() => {
+    install("m1", "front", ";;Match armhole: 84\nfront A\n")
+    install("m2", "back", ";;Match armhole: 84\nback A\n")
+    install("m3", "sleeve", ";;Match armhole: 90\nsleeve A\n")
+    conflict = "armhole is 84 in the front, but 90 in the sleeves"
+    expect report_of("once") == [
+      "revision 0, which the machines came with, is the newest",
+      "front on m1: next is garment 1, but revision 0's programs disagree: {conflict}",
+      "back on m2: next is garment 1, but revision 0's programs disagree: {conflict}",
+      "sleeves on m3: next is garment 1, but revision 0's programs disagree: {conflict}",
+      "held back: {conflict}",
+    ]
+
+    drop_sleeves()
+    scene()
+  })
+}
+
+test "the panels that are left become one revision once the odd one is taken out" {
+  with_odd_sleeve_dropped(() => {
+    expect report_of("status").last() == "edits are waiting to become a revision: front, back"
+    for _ in 0..2 {
+      expect report_of("once") == [
+        "revision 1 starts at garment 1; old panels still needed: 0",
+        "front on m1: next is garment 1, on revision 1",
+        "back on m2: next is garment 1, on revision 1",
+      ]
+    }
+  })
+}
