@@ -156,6 +156,16 @@ pub fn group(panels: [Text], current: Programs, drafts: Programs) -> Grouping {
     }
   }
 
+  // A design that agrees is never stuck behind programs that don't.
+  claim if all_match(drafts) and every panel in panels { drafts.has(panel) } {
+    all_match(current) or result.programs is not none
+  }
+
+  // Programs that agree are only replaced for an edit, so taking a panel out makes no revision.
+  claim if all_match(current) and result.programs is some(programs) {
+    any panel, program in programs { current.get(panel)?.digest != program.digest }
+  }
+
   var programs = Programs(), conflicts = List<Conflict>()
   spec do_agree = all_match(drafts) and every panel in panels { drafts.has(panel) }
   for at, panel in panels {
