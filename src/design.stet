@@ -199,6 +199,9 @@ pub fn group(panels: [Text], current: Programs, drafts: Programs) -> Grouping {
   }
 
   is_whole = panels.all(panel => programs.has(panel))
-  is_new = programs.any((panel, program) => current.get(panel)?.digest != program.digest)
+  is_edited = programs.any((panel, program) => current.get(panel)?.digest != program.digest)
+
+  // If these agree and the current ones don't, it's new even with no edit: a panel was taken out.
+  is_new = is_edited or first_conflict(current) is not none
   Grouping { programs: if is_whole and is_new { programs } else { none }, conflicts }
 }

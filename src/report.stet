@@ -51,7 +51,8 @@ pub fn Report.add_edits(edit self, ledger: Ledger, grouping: Grouping) {
   if grouping.programs is some(programs) {
     current = ledger.newest().programs
     edited = programs.keys().filter(panel => current.get(panel) != programs[panel])
-    @add("edits are waiting to become a revision: {edited.join(", ")}")
+    waiting = if edited.is_empty() { programs.keys() } else { edited }
+    @add("edits are waiting to become a revision: {waiting.join(", ")}")
   }
 }
 

@@ -1,5 +1,5 @@
 // Machines that come with programs that disagree about a seam.
-import server/scenarios { write_file }
+import server/scenarios { remove_file, start_command, wait, write_file }
 import ./mill {
   drop_sleeves, install, knit, log, machines, once, program, report_of, save_design, ticket,
   with_mill,
@@ -141,5 +141,58 @@ test "the panels that are left become one revision once the odd one is taken out
         "back on m2: next is garment 1, on revision 1",
       ]
     }
+  })
+}
+
+test "the panels that are left wait for what any revision waits for" {
+  with_odd_sleeve_dropped(() => {
+    expected = if each(true, false) {
+      log("m2", "needle broke")
+      "edits are waiting to become a revision: front, back"
+    } else {
+      remove_file("mill/designs/aran/back.k")
+      "all edits held back: back.k is missing"
+    }
+
+    expect report_of("once").last() == expected and ticket("m1") is none
+  })
+}
+
+test "the panels that are left wait to settle, and start after what was begun" {
+  with_odd_sleeve_dropped(() => {
+    knit("m1", 3)
+    _watcher = start_command("watch mill --settle 10s")
+    wait(8s)
+    expect ticket("m1") is none
+    wait(4s)
+    expect ticket("m1") == "aran revision 1 from 4" and ticket("m2") is none
+  })
+}
+
+test "of the panels that are left, only an edited one is listed as waiting" {
+  with_odd_sleeve_dropped(() => {
+    save_design("back", ";;Match armhole: 84\nback B\n")
+    expect report_of("status").last() == "edits are waiting to become a revision: back"
+  })
+}
+
+test "an edit that's held back doesn't keep the panels that are left stuck" {
+  with_odd_sleeve_dropped(() => {
+    save_design("back", ";;Match armhole: 85\nback B\n")
+    expect report_of("once").last() == "held back: armhole is 84 in the front, but 85 in the back"
+    expect (program("m2"), ticket("m2"))
+      == (";;Match armhole: 84\nback A\n", "aran revision 1 from 1")
+  })
+}
+
+test "taking a panel out makes no revision if the programs agreed, or the rest still don't" {
+  with_mill(() => {
+    install("m1", "front", ";;Match armhole: 84")
+    install("m2", "back", ";;Match armhole: {each(84, 85)}")
+    once()
+    drop_sleeves()
+    lines = report_of("once")
+    expect lines[0] == "revision 0, which the machines came with, is the newest"
+    expect not lines.any(line => line.starts_with("edits are waiting"))
   })
 }
