@@ -1,10 +1,12 @@
 // Crashes, a failing disk and races, with machines that keep to their tickets.
 import io
 import sim
-import server/scenarios { check_concurrent, main_host, power_loss, read_file, run_command }
+import server/scenarios {
+  check_concurrent, main_host, power_loss, read_file, remove_file, run_command, write_file,
+}
 import ./mill {
-  allowed_revision, ledger_path, newest, knit, log, machines, once, program, report_of, save_design,
-  ticket, with_mill,
+  allowed_revision, replace_with_folder, ledger_path, newest, knit, log, machines, once, program,
+  report_of, save_design, ticket, with_mill,
 }
 
 with scenarios
@@ -171,6 +173,45 @@ test "a machine that ignores the lock but starts on a ticket keeps its program a
     if turn is some((loaded, some(_), _)) { expect program("m3") == loaded }
     if turn is some((_, _, some(revision))) { expect allowed_revision("m1", 6) == revision }
   })
+}
+
+type Disturbance = extended | emptied | removed | made_folder
+
+fn Disturbance.apply(self, path: Str) {
+  match self {
+    :extended => write_file(path, "{read_file(path) else ""}ready aran 6\n")
+    :emptied => write_file(path, "")
+    :removed => remove_file(path)
+    :made_folder => replace_with_folder(path)
+  }
+}
+
+// The round schedules a revision, and swaps the sleeves' program.
+fn expect_no_error_from_disturbing(path: Str) {
+  with_edits(() => {
+    disturbance = each(Disturbance.all)
+    operation = each(1..=last_operation)
+    (outcome, turn) = sim.pause_at_file_operation(
+      operation,
+      1m,
+      () => run_command("once mill"),
+      _ => disturbance.apply(path),
+    )
+
+    if operation == last_operation { expect turn is none }
+    expect outcome.exit_code == 0 and outcome.stderr == "" and not outcome.stdout.contains("error")
+    expect program("m2") == "back 0"
+  })
+}
+
+test "whatever becomes of a log at any point of a round is no error" {
+  set_time_limit(240s)
+  expect_no_error_from_disturbing("mill/machines/m3/log")
+}
+
+test "whatever becomes of a design at any point of a round is no error" {
+  set_time_limit(240s)
+  expect_no_error_from_disturbing("mill/designs/aran/sleeve.k")
 }
 
 test "two rounds at once act as if one ran after the other" {
