@@ -3,6 +3,7 @@ import io
 import ./design { Digest, Program, Programs }
 import ./factory { Panel }
 import ./program_file { Cache, digest_of }
+import ./trouble { Outdated }
 
 // Why a file in the design folder can't be used.
 pub type Flaw = missing | empty | bad_term(line_number: Int) | unreadable(reason: Text)
@@ -86,8 +87,13 @@ pub fn DesignFolder.is_being_written(self, current: Programs) -> Bool {
 pub fn DesignFolder.read_draft(self, panel: Panel, digest: Digest) -> List<u8> {
   claim if succeeds { digest_of(result) == digest }
 
-  path: Path = "{@folder}/{panel.file}"
-  source = program_file.read_if_present(path) else fail io.error(path, :missing)
-  if digest_of(source) != digest { fail io.error(path, :changed) }
+  found = program_file.read_if_present("{@folder}/{panel.file}") catch e {
+    // It keeps being rewritten, or something else has taken its place.
+    if e.reason is :changed | :is_folder | :not_file | :not_folder { fail Outdated {} }
+    fail e
+  }
+
+  source = found else fail Outdated {}
+  if digest_of(source) != digest { fail Outdated {} }
   source
 }

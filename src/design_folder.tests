@@ -11,5 +11,5 @@ test "a draft that changes after it was checked isn't read" {
   expect designs.read_draft(panel, digest) == ";;Match armhole: 84".bytes
 
   io.save("front.k", ";;Match armhole: 90")
-  expect designs.read_draft(panel, digest) fails io.Error { reason: :changed, .. }
+  expect designs.read_draft(panel, digest) fails Outdated {}
 }

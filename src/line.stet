@@ -11,7 +11,7 @@ import ./program_file { digest_of }
 import ./records { Records }
 import ./report { Report }
 import ./ticket { revision_allowed }
-import ./trouble { Trouble }
+import ./trouble { Outdated, Trouble }
 
 pub type Line { style: Style, designs: DesignFolder, stations: List<Station>, records: Records }
 
@@ -55,7 +55,7 @@ pub fn Line.run_round(edit self) -> Report {
 
   @designs.refresh()
   var machines = @visit_machines(), outcome = Report.new(@style.name)
-  @begin_changeover(edit machines) catch e { outcome.add_failure("{e}") }
+  (@begin_changeover(edit machines) catch Outdated {}) catch e { outcome.add_failure("{e}") }
 
   // This reads the ledger again if a save failed, since the save may still have taken effect.
   ledger = @update_ledger(machines) catch e { return outcome.stopped_by("{e}", machines) }
@@ -280,7 +280,7 @@ fn Line.deliver_all(self, edit machines: List<Machine>, ledger: Ledger, edit out
       if is_paused or machine.newest != :revision(newest) {
         withdraw_unfit_ticket(edit machine, ledger)
       } else {
-        deliver(edit machine, ledger, @records)
+        deliver(edit machine, ledger, @records) catch Outdated {}
       }
     } catch e {
       outcome.add_failure("{e}")

@@ -10,6 +10,7 @@ import ./newest { Newest, newest_line, parse_newest }
 import ./panel_log { Begun, Doubt, Reading, Run }
 import ./program_file { Cache, digest_of, read_if_present }
 import ./ticket { Ticket, named_revision }
+import ./trouble { Outdated }
 
 // A machine only needs the lock for a moment, and the style's other machines wait meanwhile.
 const lock_wait = 250ms
@@ -191,7 +192,7 @@ pub fn Machine.confirm_position(self) {
   }
 
   is_unchanged = @locked_log is some(log) and io.stat(@log_path()) == log.stat
-  if not is_unchanged { fail io.error(@log_path(), :changed) }
+  if not is_unchanged { fail Outdated {} }
 }
 
 // Moves a staged program into place. The old ticket goes first, so that a crash can't leave it

@@ -25,7 +25,7 @@ fn set_up_folder() {
 
 // Cuts the power at each of the step's changes in turn, and after the last, and tries several ways
 // to lose what wasn't synced. Returns whether the step was finished.
-fn cut_power_during(step: fn(edit Machine) fails io.Error) -> Bool {
+fn cut_power_during(step: fn(edit Machine) fails io.Error | Outdated) -> Bool {
   last_cut = 30
   var machine = visit(), is_finished = true
   cut = each(0..=last_cut)
@@ -91,7 +91,7 @@ test "a program stays if its log grew or was replaced after the visit" {
     io.save("m1/log", "started aran 6\n")
   }
 
-  expect machine.replace_program(1, digest_of("front 1")) fails io.Error { reason: :changed, .. }
+  expect machine.replace_program(1, digest_of("front 1")) fails Outdated {}
   expect file("program") == "front 0"
 }
 

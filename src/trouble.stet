@@ -6,3 +6,7 @@ pub data Trouble { message: Text }
 pub Trouble is Shown {
   fn text(self) -> LogLine { "{system.unquoted_line(@message)}" }
 }
+
+// A log or a design changed or went after the round read it. That's ordinary work and no error, so
+// the step that relied on it is just left for a later round.
+pub data Outdated {}
