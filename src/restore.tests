@@ -2,8 +2,8 @@
 import file_details
 import server/scenarios { main_host, read_file, remove_file, start_command, wait, write_file }
 import ./mill {
-  knit, newest, replace_with_folder, ledger_path, log, machines, once, program, report_of,
-  save_design, ticket, with_mill,
+  drop_sleeves, install, knit, newest, replace_with_folder, ledger_path, log, machines, once,
+  program, report_of, save_design, ticket, with_mill,
 }
 
 with scenarios
@@ -45,6 +45,61 @@ test "an old ledger is refused, though no ticket gives it away" {
     expect machines.map(machine => ticket(machine)) == tickets and program("m1") == "front 0"
     expect read_file(ledger_path) == backup
     expect machines.all(machine => newest(machine) == "aran revision 2\n")
+  })
+}
+
+// The machines came with armholes of 84, and the design has 90.
+fn with_two_panels(scene: fn()) {
+  with_mill(() => {
+    drop_sleeves()
+    for (machine, file) in [("m1", "front"), ("m2", "back")] {
+      install(machine, file, ";;Match armhole: 84\n{file} A\n")
+      save_design(file, ";;Match armhole: 90\n{file} B\n")
+    }
+
+    scene()
+  })
+}
+
+test "a backup is refused by folders that were first another style's, or had no newest" {
+  with_two_panels(() => {
+    for garment in 1..=2 { knit("m1", garment) }
+    write_file("mill/machines/m2/newest", "cable revision 7\n")
+    expect report_of("once") == [
+      "revision 1 starts at garment 3; old panels still needed: 2 (back 2)",
+      "front on m1: next is garment 3, on revision 1",
+      "back on m2: next is garment 1, on revision 0",
+    ]
+
+    backup = read_file(ledger_path) else panic("the first round saved a ledger")
+    for file in ["front", "back"] { save_design(file, ";;Match armhole: 96\n{file} C\n") }
+    for garment in 3..=4 { knit("m1", garment) }
+    log("m1", "ready aran 1")
+    expect report_of("once") == [
+      "revision 2 starts at garment 5; old panels still needed: 8 (front 4, back 4)",
+      "front on m1: next is garment 1, on revision 0",
+      "back on m2: next is garment 1, on revision 0",
+    ]
+
+    write_file(ledger_path, backup)
+    expect report_of("once", 1) == [
+      "error: m1's folder records revision 2, which the ledger lacks",
+      "front on m1: next is garment 1",
+      "back on m2: next is garment 1",
+    ]
+  })
+}
+
+test "status reports a lost ledger in the middle of a changeover" {
+  with_two_panels(() => {
+    install("m1", "front", ";;Match armhole: 90\nfront B\n")
+    for garment in 1..=3 { knit("m1", garment) }
+    write_file("mill/machines/m2/newest", "aran revision 1\n")
+    expect report_of("status", 1) == [
+      "error: m2's folder records revision 1, which the ledger lacks",
+      "front on m1: next is garment 4",
+      "back on m2: next is garment 1",
+    ]
   })
 }
 
