@@ -152,7 +152,10 @@ fn Line.begin_changeover(edit self, edit machines: List<Machine>) {
   // The tickets have no end yet. If one outlived the save, and the watcher then died, its machine
   // would knit past the changeover with the old program.
   for edit machine in machines { machine.withdraw_ticket() }
+  prove every machine in old machines { is_withdrawn(machine) }
+  prove every i, machine in old machines { machines[i].folder == machine.folder }
   for machine in machines { machine.confirm_position() }
+  prove every machine in machines { is_confirmed(machine) }
   ledger.schedule(programs, positions)
   @records.save(ledger)
 }
