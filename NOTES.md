@@ -1,7 +1,7 @@
 # Notes
 
 ## Open questions
-None.
+- **Should a backup that has every revision, but is behind on what was begun, be noticed too?** `newest` only gives the revision, so such a ledger is accepted, and catches up from the logs. But if a log was also restarted lower since the backup, the garments that only the old log named are forgotten, and the next revision can take them over, which breaks rule 2. Noticing that would need the count of begun garments in the machines' folders. Until then, raise `begun` in ledger.json after such a restore.
 
 ## Rules that must always hold
 1. All panels of one garment are assigned the same revision, even across a crash or a power cut.

@@ -55,7 +55,7 @@ If the ledger lacks a revision that a machine's ticket or `newest` names, nothin
 
 1. Stop the watcher, and stop the style's machines between panels.
 2. Move records/STYLE/ out of the factory's folder.
-3. Remove `ticket`, `newest` and staged/ from the folder of each of the style's machines.
+3. Remove `ticket`, `newest` and staged/ from the folder of each of the style's machines, including any that you've taken out and may put back.
 4. Add `ready STYLE N` to each of their logs, with one N that's above every garment that has been begun.
 5. Start the watcher. The machines' programs become revision 0, and any design files that differ become revision 1, from garment N.
 
@@ -68,18 +68,20 @@ These are about one round, and the positions, programs and ledger that it has re
 2. **A begun garment keeps its revision.** A new revision starts just after the last garment that the ledger or a log counts as begun. Following a log never lowers that count, even if the log is replaced. No change to a ledger alters the revision or the programs of a garment that's begun.
 3. **A program is only moved into place when its machine is idle,** after its ticket is withdrawn and its log is then found unchanged. A machine only counts as idle if it said `ready`, or ended the panel that it started. A log is locked before it's read. That it stays locked for the round is only tested.
 4. **While any of a style's positions is unknown,** no revision is scheduled, no program is replaced and no ticket is issued. A ticket that's checked then, and isn't withdrawn, only allows garments whose program the machine has. That every ticket is found and checked, and that a right one stays, is only tested.
-5. **Programs that disagree on a `;;Match` never go out together.** No such revision is scheduled, and one that the machines came with gets no ticket and no swap. This holds because the agreement is checked on every call, and that check is proved to be exact. A new revision has a program for every panel, which is checked in the same way. A term only gets a new value if every panel whose draft names it goes out with that value, which is also checked on every call. If all the drafts agree, none is held back for a conflict. Otherwise, that no more are held back than need be is only tested.
+5. **Programs that disagree on a `;;Match` never go out together.** No such revision is scheduled, and one that the machines came with gets no ticket and no swap. This holds because the agreement is checked on every call, and that check is proved to be exact. A new revision has a program for every panel, which is checked in the same way. A term only gets a new value if every panel whose draft names it goes out with that value, which is also checked on every call. If all the drafts agree, none is held back for a conflict, and they're grouped to replace programs that disagree even with no edit. Programs that agree are only replaced for an edit. Where drafts disagree, that no more are held back than need be is only tested.
 6. **The report's total of old panels is exact.** Each machine's count is the garments from its position up to the newest revision. The number in the report's line is their sum, after `at least` just when a position is unknown. The shares in brackets, and printing the line, are only tested.
+7. **A ledger that lacks a revision which a `newest` names delivers nothing.** No revision is scheduled from it, no program is staged or replaced, no ticket is issued and no `newest` is written. No fresh ledger is begun while a `newest` names a revision of the style. A machine only gets a ticket once its `newest` was found to name the ledger's newest revision, or has been saved. A position is unknown if reading `newest`, the ticket or the program fails. The line that's read and written, the error's words, that a good ledger is accepted, and that the file outlasts a power cut are only tested.
+8. **A log that's found to have changed stops the revision or the swap,** as 1 and 3 say. That this is no error, nor is a design that changes, is only tested.
 
 The bytes of a draft, of a copy in records/ and of a staged program are checked against their digest on every use, and it's proved that a swap only moves a file after such a check of it. Nothing stops someone from changing a staged file between that check and the swap, which the next round would notice.
 
 The compiler checks that the function which makes the report for `status` writes no file, and that only the functions listed in src/main.stet write any.
 
 ## What's only tested
-- src/model.tests runs `once` and `watch` beside a plain model of the six rules, on generated days of knitting, edits, garbled logs and power cuts.
-- src/faults.tests tries a kill, a power cut, a failing disk and a machine that starts a panel, at the file operations of a round. src/machine.tests and src/records.tests cut the power after a run that died before it synced.
+- src/model.tests runs `once` and `watch` beside a plain model of the six rules, on generated days of knitting, edits, garbled logs and power cuts. It also restores a backup of the ledger from any point of such a day, and src/restore.tests tries each state that `newest` can be in.
+- src/faults.tests tries a kill, a power cut, a failing disk, a machine that starts a panel and a log or design that changes or goes, at the file operations of a round. src/midround.tests checks the report after such a change, and that real failures stay errors. src/machine.tests and src/records.tests cut the power after a run that died before it synced.
 - src/waiting.tests tries each kind of wrong ticket beside each kind of unknown position, and src/audit.tests compares `knit again` with a plain model across fresh logs.
-- Other tests cover following logs, noticing that a file has changed, settling, noticing a ledger that was lost or restored, finding overruns, and the rest of the report's words.
+- Other tests cover following logs, noticing that a file has changed, settling, taking a panel out, finding overruns, and the rest of the report's words.
 - test/run.sh runs the built watcher beside four copies of examples/machine.sh while killing it, and compares what they knitted. test/large.sh runs a changeover of 200 machines, and test/adapter.sh fails the example machine's writes to its log.
 
 Network disks haven't been tried.
