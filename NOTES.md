@@ -1,7 +1,8 @@
 # Notes
 
 ## Open questions
-- **Should a backup that has every revision, but is behind on what was begun, be noticed too?** `newest` only gives the revision, so such a ledger is accepted, and catches up from the logs. But if a log was also restarted lower since the backup, the garments that only the old log named are forgotten, and the next revision can take them over, which breaks rule 2. Noticing that would need the count of begun garments in the machines' folders. Until then, raise `begun` in ledger.json after such a restore.
+- **Should `spoiled` for another style leave the position known?** It's a line that names another style, so for now it makes the position unknown like any other, and spoils nothing. That would matter if inspection reports an aran panel after its machine has moved on to cable.
+- **Does revision 0 of an earlier release's ledger need a panel that it has no program for?** Such a ledger doesn't say whether the panel's machine came with no program, or the panel was added before revision 1. For now it's needed, so that no garment is wrongly called whole. If it was added, stop the watcher and set its `is_original` to false in ledger.json.
 
 ## Rules that must always hold
 1. All panels of one garment are assigned the same revision, even across a crash or a power cut.
@@ -9,20 +10,27 @@
 3. A program is never replaced while its machine's log shows a panel in progress.
 4. If a machine's position is unknown, the changeover waits.
 5. Programs that disagree about a seam or the gauge never go out in the same revision, not even those that the machines came with.
-6. The report says exactly how many old panels are still needed.
+6. The report says exactly how many old panels are still needed, however machines skip, go back or have their logs read again. Those are the missing panels that open garments need, below the newest revision's first garment.
 7. A ledger that lacks a revision which a machine's folder records is never used to deliver anything.
 8. A log that's found to have changed stops the swap or the revision that relied on it.
+9. A garment is never called whole while a panel that it needs is missing, or its revision's programs disagree.
+10. Spoiling a panel or closing a garment never changes a revision, a program or a ticket.
+11. When a panel is given another machine, what that machine's log already held is neither credited to the panel nor blamed under `knit again`.
 
 ## Other rules that a user would notice
 - A panel has one machine, which knits it for one garment after another. Two machines can't share a panel's work.
-- Old panels are counted by position, from each machine's garment up to the changeover. So panels that a machine skips with `ready` drop out of the count, as do those under `knit again`, and going back for one panel counts all those after it too.
+- A panel exists once `finished` ends it while it's in progress, until a later `started` or `spoiled` for it. So a `spoiled` during the panel doesn't stop its `finished` from counting, and a garbled line or a fresh log during the panel does.
+- What a round reads of panels and open garments is saved in the ledger, even while a position is unknown. While there's no ledger to save it in, it's only remembered until the watcher stops.
+- A garment needs the panels in factory.json that were also there when its revision was made, even one whose machine came with no program, or that was taken out for a while.
+- A line of closed/STYLE may have spaces around it, but none inside. Garments are numbered from 1 to 9223372036854775807, so any other number is a bad line. A missing list closes nothing, and is no error.
+- A panel's new machine is accepted by the first round that reads all of its log and finds no entry for this style but `ready`. An empty log will do, and a missing one won't. The starts in its old log still open garments and count as begun. If the panel goes back to its last machine before then, that one's log still counts, unless it has been accepted for another panel. A panel that's new to the style takes its machine's log as it is.
 - Programs are compatible when they agree on every `;;Match` that they share. The stitches themselves aren't compared.
-- No machine gets a ticket for a garment that was begun with programs that disagree, and the report says why. Once the design is mended, each machine says `ready` at the changeover. Until it does, the panels that it will skip count as still needed.
+- No machine gets a ticket for a garment that was begun with programs that disagree, and the report says why. Once the design is mended, each machine says `ready` at the changeover. The panels that it skips count as still needed until their garments are closed.
 - Taking a panel out of factory.json makes no revision, unless the newest revision's programs disagree. Then the panels that are left become one under the usual rules, even with no edit. If none of them goes out edited, the report lists them all as waiting until then.
 - An unknown position pauses its whole style. No changeover is chosen, and one that's under way goes no further on any machine.
 - A position is unknown if the log is missing, empty, unreadable, locked for over 250 ms or stops in the middle of a line, if the program, the ticket or `newest` can't be read, or if `newest` isn't one line with a style and a revision. Such a `newest` is left for you to mend or remove. A position is also unknown after a line that isn't an entry, names another style or ends a panel that wasn't in progress, until the next `ready` or `started`. So begin a fresh log with one of those.
-- A garment counts as begun for good once the watcher has read a log that names it, even if it's aborted. While there's no ledger to save that in, it's only remembered until the watcher stops. `ready aran 41` counts 1 to 40 as begun. So a number that's mistyped too high delays later revisions. To undo that before a revision is made, stop the watcher, mend the log, and lower `begun` in ledger.json.
-- A machine that goes back to an earlier garment gets that garment's revision again. Its old panels are then counted from there.
+- A garment counts as begun for good once the watcher has read a log that names it, even if it's aborted. While there's no ledger to save that in, it's only remembered until the watcher stops. `ready aran 41` counts 1 to 40 as begun. So a number that's mistyped too high delays later revisions. To undo that before a revision is made, stop the watcher, mend the log, and lower `begun` in ledger.json. If the number was in a `started`, take it out of `started` and `made` there too.
+- A machine that goes back to an earlier garment gets that garment's revision again.
 - A revision that nobody has begun gives way to the next one, which starts at the same garment.
 - Of edits that are saved together, those that conflict are held back and the others go ahead. If panels have to change together, give them a shared `;;Match` that's new or has a new value.
 - A design file that's missing, empty, unreadable or has a bad `;;Match` holds back all of its style's edits. So does an edited file that's still open for writing, where Linux can tell.
