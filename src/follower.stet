@@ -1,6 +1,7 @@
 // Follows a machine's log as it grows, and starts over if it's replaced, cut or edited.
 import io
 import ./panel_log { Begun, PanelLog, Reading, Run }
+import ./tally { Tally }
 
 // How much of what was last read is compared with the file, to tell that it has only grown.
 const overlap = 4096
@@ -8,14 +9,17 @@ const overlap = 4096
 pub type Follower {
   style: Text,
   log: PanelLog,
-  begun_earlier: Begun = 0,  // by the logs before this one, which may not have reached the ledger
+  begun_earlier: Begun = 0,   // by the logs before this one, which may not have reached the ledger
+  pub readonly tally: Tally,  // of this log and those before it
   seen: io.Stat? = none,
   offset: Size = 0,
   tail: List<u8> = [],          // the bytes just before `offset`
   partial_line: List<u8> = [],  // what follows the last newline
 }
 
-pub fn Follower.new(style: Str) -> Follower { Follower { style, log: PanelLog.new(style) } }
+pub fn Follower.new(style: Str) -> Follower {
+  Follower { style, log: PanelLog.new(style), tally: Tally.new() }
+}
 
 // Half a line may turn out to be a `started`, so it leaves the position unknown.
 pub fn Follower.reading(self) -> Reading {
@@ -29,13 +33,17 @@ pub fn Follower.runs(self) -> [Run] { @log.runs }
 pub fn Follower.catch_up(edit self, file: io.File) -> io.Stat {
   claim @begun() >= (old self).begun()  // This holds whatever became of the log.
 
+  // The part of a log that wasn't read may spoil the panels in the part that was.
+  claim if fails { @tally == old @tally }
+
   stat = file.stat()
   if not @is_continued_by(file, stat) {
-    self = Follower { ..Follower.new(@style), begun_earlier: @begun() }
+    self = Follower { ..Follower.new(@style), begun_earlier: @begun(), tally: @tally }
   }
 
   @seen = none  // If the read fails, the next one starts over.
   file.read_with(at: @offset, max_bytes: stat.size - @offset, chunk => @add(chunk))
+  @tally = @tally.followed_by(@log.take_tally())
   @seen = stat
   stat
 }

@@ -1,5 +1,6 @@
 import file_details
 import system { FakeDisk }
+import ./garments { Span }
 import ./panel_log { Position }
 
 with Fs, Disk, FileInfo, FileControl = FakeDisk.new()
@@ -62,4 +63,20 @@ test "a log that's replaced is read from its start, even if it ends as the old o
   io.save("log", "started aran 9\n{ending}ready aran 3\n")
   _ = follower.look()
   expect follower.begun() == 9
+}
+
+test "a tally carries on from one look to the next, and from one log to the next" {
+  var follower = Follower.new("aran")
+  for garment in 1..=3 {
+    for event in ["started", "finished"] {
+      append("{event} aran {garment}\n")
+      _ = follower.look()
+    }
+  }
+
+  text = "spoiled aran 2\nstarted aran 4\nready aran 9\n"
+  if each(true, false) { append(text) } else { io.save("log", text) }
+  _ = follower.look()
+  expect follower.tally.made.spans == [Span.only(1), Span.only(3)]
+  expect follower.tally.started.spans == [Span { first: 1, last: 4 }]
 }

@@ -37,7 +37,7 @@ pub fn Span.only(garment: Garment) -> Span { Span { first: garment, last: garmen
 pub fn Garments.union(self, other: Garments) -> Garments {
   claim every garment: Garment { result.has(garment) == (@has(garment) or other.has(garment)) }
 
-  Garments.of(@spans + other.spans)
+  Garments.of((copy @spans) + other.spans)
 }
 
 pub fn Garments.without(self, other: Garments) -> Garments {

@@ -1,4 +1,6 @@
 // Works out where a machine is from the lines of its log, such as `started aran 41`.
+import ./garments { Garments, Span }
+import ./tally { Tally }
 
 pub type Garment = Int where 1 <= it
 
@@ -23,7 +25,7 @@ pub type Reading = known(Position) | unknown(Doubt)
 // Consecutive garments that a machine started, one after another, from this line of its log on.
 pub data Run { line: Int, first: LoggedGarment, last: LoggedGarment }
 
-type Event = ready | started | finished | aborted
+type Event = ready | started | finished | aborted | spoiled
 pub type LoggedGarment = Int where 1 <= it < Int.max_value()
 data Entry { event: Event, style: Str, garment: LoggedGarment }
 
@@ -33,6 +35,7 @@ pub type PanelLog {
   pub readonly reading: Reading = :unknown(:no_entries),
   pub readonly runs: List<Run> = [],
   pub readonly begun: Begun = 0,  // It stays put when the machine goes back to an earlier garment.
+  news: Map<LoggedGarment, Bool> = Map(),  // whether each panel exists, if it's not yet in a tally
 }
   claim if @reading is :known(position) { position.last_begun() <= @begun }
 
@@ -72,6 +75,20 @@ pub fn PanelLog.add_line(edit self, line: [u8]) {
   @apply(entry.event, entry.garment)
 }
 
+// Returns what the lines since the last call say of the panels, with all the starts so far.
+pub fn PanelLog.take_tally(edit self) -> Tally {
+  var made = List<Span>(), lost = List<Span>()
+  for garment, exists in replace(edit @news, Map()) {
+    if exists { made.push(Span.only(garment)) } else { lost.push(Span.only(garment)) }
+  }
+
+  Tally {
+    started: Garments.of(@runs.map(run => Span { first: run.first, last: run.last })),
+    lost: Garments.of(lost),
+    made: Garments.of(made),
+  }
+}
+
 fn PanelLog.add_to_runs(edit self, garment: LoggedGarment) {
   if edit @runs.last() is some(run) and run.last + 1 == garment {
     run.last = garment
@@ -81,21 +98,45 @@ fn PanelLog.add_to_runs(edit self, garment: LoggedGarment) {
 }
 
 fn PanelLog.apply(edit self, event: Event, garment: LoggedGarment) {
-  claim @begun == max(old @begun, if event is :ready { garment - 1 } else { garment })
+  claim if event is :spoiled {
+    @reading == old @reading and @begun == old @begun
+  } else {
+    @begun == max(old @begun, if event is :ready { garment - 1 } else { garment })
+  }
+
   claim if event is :started { @reading == :known(Position { garment, is_knitting: true }) }
 
   // A machine is only taken to be idle if it says so, or ends the very panel that it started.
-  claim if @reading is :known(now) and not now.is_knitting {
+  claim if event is not :spoiled and @reading is :known(now) and not now.is_knitting {
     event is :ready or old @reading == :known(Position { garment, is_knitting: true })
   }
 
+  // A panel exists once it's finished while in progress, until it's started again or spoiled.
+  claim every other: LoggedGarment {
+    @news.get(other)
+      == if other != garment {
+        (old @news).get(other)
+      } else if event is :started | :spoiled {
+        some(false)
+      } else if event is :finished
+          and old @reading == :known(Position { garment, is_knitting: true }) {
+            some(true)
+          } else {
+            (old @news).get(other)
+          }
+  }
+
   in_progress = Reading.known(Position { garment, is_knitting: true })
-  @begun = max(@begun, if event is :ready { garment - 1 } else { garment })
+  if event is :started | :spoiled { @news[garment] = false }
+  if event is :finished and @reading == in_progress { @news[garment] = true }
   @reading = match event {
+    :spoiled => return
     :started => in_progress
     :ready => :known(Position { garment, is_knitting: false })
     :finished | :aborted if @reading != in_progress => :unknown(:not_in_progress(@line_count))
     :finished => :known(Position { garment: garment + 1, is_knitting: false })
     :aborted => :known(Position { garment, is_knitting: false })
   }
+
+  @begun = max(@begun, if event is :ready { garment - 1 } else { garment })
 }

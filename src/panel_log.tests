@@ -70,3 +70,31 @@ test "any bytes can be read" (lines: List<List<u8>>) {
   for line in lines { log.add_line(line) }
   expect log.line_count == lines.size
 }
+
+test "a spoiled panel changes neither the position nor what's begun" {
+  text = each("", "ready aran 7", "started aran 7", "started aran 7\nneedle broke")
+  log = replay("{text}\n06:15 spoiled aran {each(3, 7, 90)}")
+  expect (log.reading, log.begun, log.runs)
+    == (replay(text).reading, replay(text).begun, replay(text).runs)
+}
+
+fn leaves_panel(events: [Text]) -> Bool {
+  var log = replay(events.map(event => "{event} aran 7").join("\n"))
+  log.take_tally().made.spans == [Span.only(7)]
+}
+
+test "a panel exists once it's finished while in progress, until it's started or spoiled" {
+  expect leaves_panel(["started", "finished"])
+  expect leaves_panel(["started", "spoiled", "finished"])
+  expect leaves_panel(["started", "finished", "spoiled", "started", "finished"])
+  expect leaves_panel(["started", "finished", each("ready", "aborted", "finished", "garbled")])
+  expect not leaves_panel(["started", "finished", each("started", "spoiled")])
+  expect not leaves_panel(["started", "finished", "started", "aborted"])
+  expect not leaves_panel(["started", each("ready", "aborted", "garbled"), "finished"])
+  expect not leaves_panel(["finished"])
+}
+
+test "another style's spoiled panel isn't ours" {
+  var log = replay("started aran 7\nfinished aran 7\nspoiled polo 7")
+  expect log.reading == :unknown(:other_style(3)) and log.take_tally().made.spans == [Span.only(7)]
+}
