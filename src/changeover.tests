@@ -2,7 +2,8 @@
 import io
 import server/scenarios { main_host, read_file, remove_file, write_file }
 import ./mill {
-  knit, log, machines, once, program, report_of, save_design, staged, ticket, with_mill,
+  knit, ledger_path, log, machines, once, program, report_of, save_design, staged, ticket,
+  with_mill,
 }
 import ./program_file { digest_of }
 
@@ -48,7 +49,7 @@ test "the report counts down the old panels, including those in progress" {
   with_edits(() => {
     start = "revision 1 starts at garment 6; old panels still needed:"
     expect report_of("once") == [
-      "{start} 6 (front 1, back 3, sleeves 2)",
+      "{start} 5 (front 2, back 2, sleeves 1)",
       "front on m1: knitting garment 5, on revision 0",
       "back on m2: knitting garment 3, on revision 0",
       "sleeves on m3: next is garment 4, on revision 0",
@@ -56,12 +57,15 @@ test "the report counts down the old panels, including those in progress" {
 
     log("m1", "finished aran 5")
     log("m2", "aborted aran 3")
-    expect report_of("status")[0] == "{start} 5 (back 3, sleeves 2)"
+    expect report_of("status")[0] == "{start} 4 (front 1, back 2, sleeves 1)"
 
     log("m3", "needle broke")
-    expect report_of("status")[0] == "{start} at least 3 (back 3, sleeves unknown)"
+    expect report_of("status")[0] == "{start} at least 3 (front 1, back 2, sleeves unknown)"
 
     for machine in ["m2", "m3"] { knit(machine, 5) }
+    expect report_of("status")[0] == "{start} 2 (front 1, back 1)"
+
+    for machine in ["m1", "m2"] { knit(machine, 3) }
     expect report_of("once")[0] == "{start} 0"
   })
 }
@@ -70,7 +74,13 @@ test "the largest garment numbers are counted exactly" {
   with_mill(() => {
     log("m1", "started aran 9223372036854775806")
     save_design("front", "front 1")
-    expect report_of("once")[0].contains("still needed: 18446744073709551613 (front 1, ")
+    expect report_of("once")[0].ends_with("still needed: 3 (front 1, back 1, sleeves 1)")
+
+    // No log is long enough to start them all.
+    saved = read_file(ledger_path) else panic("the round saved a ledger")
+    write_file(ledger_path, saved.replace(`"first": 9223372036854775806`, `"first": 1`))
+    expect report_of("once")[0]
+      .contains("still needed: 27670116110564327418 (front 9223372036854775806, ")
     log("m1", "finished aran 9223372036854775806")
     once()
     expect ticket("m1") == "aran revision 1 from 9223372036854775807"

@@ -1,4 +1,5 @@
 // A set of garments, kept as ranges so that a long run of them costs no more than one.
+import json { Json }
 import ./panel_log { Garment }
 
 pub data Span { first: Garment, last: Garment } where first <= last
@@ -6,6 +7,8 @@ pub data Span { first: Garment, last: Garment } where first <= last
 // The spans are in order, with a gap after each.
 pub type Garments { pub readonly spans: List<Span> = [] }
   claim every i in 1..@spans.size { @spans[i - 1].last < @spans[i].first - 1 }
+
+pub Garments is Json
 
 pub spec fn covers(spans: [Span], garment: Int) -> Bool {
   any span in spans { span.first <= garment <= span.last }

@@ -1,19 +1,30 @@
 // Which revision each garment of a style is assigned. The answer depends only on the garment's
-// number, so it's the same for all of its panels.
+// number, so it's the same for all of its panels. The ledger also keeps what the logs have said of
+// those panels.
 import json { Json }
 import ./audit { Audit }
 import ./design { Digest, Programs, all_match, first_conflict }
+import ./factory { Panel }
+import ./garments { Garments }
 import ./panel_log { Begun, Garment, Position, Reading, Run }
+import ./tally { Tally }
 import ./ticket { Ticket, revision_allowed }
 
 // A revision's number is its place in the ledger. It lasts until the next one's first garment, so
 // one that's overtaken before anyone begins it has no garments at all.
 pub data Revision { first_garment: Garment, programs: Programs }
 
+pub data PanelRecord {
+  is_original: Bool,  // It was in factory.json when revision 0 was made.
+  made: Garments,     // finished, and not started again or spoiled since
+}
+
 pub type Ledger {
   pub readonly begun: Begun,  // This is saved so that it outlasts a log that's started afresh.
   pub readonly revisions: List<Revision>,
-  pub readonly audits: Map<Text, Audit> = Map(),  // by panel
+  pub readonly audits: Map<Text, Audit> = Map(),    // by panel
+  pub readonly started: Garments = Garments.new(),  // by any machine
+  pub readonly panels: Map<Text, PanelRecord> = Map(),
 }
   claim @revisions.size > 0 and @revisions[0].first_garment == 1
   claim every i in 1..@revisions.size {
@@ -50,8 +61,16 @@ pub fn Revision.usable_program(self, panel: Str) -> Digest? {
 }
 
 // Revision 0 is whatever the machines had when they were first seen.
-pub fn Ledger.new(take found: Programs) -> Ledger {
-  Ledger { begun: 0, revisions: [Revision { first_garment: 1, programs: found }] }
+pub fn Ledger.new(take found: Programs, panels: [Panel] = []) -> Ledger {
+  claim every panel in panels { result.needs(0, panel.name) }
+
+  Ledger {
+    begun: 0,
+    revisions: [Revision { first_garment: 1, programs: found }],
+    panels: Map.of(panels, panel => {
+      (panel.name, PanelRecord { is_original: true, made: Garments.new() })
+    }),
+  }
 }
 
 pub fn Ledger.newest(self) -> read Revision { @revisions[@revisions.size - 1] }
@@ -96,17 +115,24 @@ pub proof fn text_keeps_to_ledger(ledger: Ledger, style: Str, reached: Garment, 
   }
 }
 
-// Counts the panels that a machine has yet to finish before it reaches the newest revision. One
-// that's in progress is among them.
-pub fn Ledger.old_panels(self, position: Position) -> Int {
-  claim result >= 0
-  claim every garment: Garment {
-    if garment >= position.garment {
-      (garment < position.garment + result) == (@revision_for(garment) != @revisions.size - 1)
-    }
-  }
+// This is below its first garment if the revision was overtaken.
+pub fn Ledger.last_garment(self, number: Size) -> Int {
+  @revisions.get(number + 1).map(next => next.first_garment - 1) else Int.max_value()
+}
 
-  max(@newest().first_garment - position.garment, 0)
+// Whether the panel was in factory.json when the revision was made. Only revision 0 can lack a
+// program for such a panel.
+pub fn Ledger.needs(self, number: Size, panel: Str) -> Bool {
+  @revisions[number].programs.has(panel)
+    or (number == 0 and @panels.get(panel)?.is_original == true)
+}
+
+pub spec fn Ledger.has_made(self, garment: Garment, panel: Str) -> Bool {
+  @panels.get(panel) is some(record) and record.made.has(garment)
+}
+
+pub spec fn Ledger.is_mismatched(self, garment: Garment, panel: Str) -> Bool {
+  @audits.get(panel) is some(audit) and audit.mismatched.has(garment)
 }
 
 pub fn Ledger.note_begun(edit self, begun: Begun) {
@@ -114,6 +140,31 @@ pub fn Ledger.note_begun(edit self, begun: Begun) {
   claim identical(@revisions, old @revisions)
 
   @begun = max(@begun, begun)
+}
+
+// `tally` is from the logs of the panel's machine.
+pub fn Ledger.note_tally(edit self, panel: Panel, tally: Tally) {
+  claim identical(@revisions, old @revisions) and @begun == old @begun
+  claim every garment: Garment {
+    @started.has(garment) == ((old @started).has(garment) or tally.started.has(garment))
+  }
+
+  claim every garment: Garment {
+    @has_made(garment, panel.name)
+      == tally.leaves(garment, (old self).has_made(garment, panel.name))
+  }
+
+  @started = @started.union(tally.started)
+  var record = copy @panels.get(panel.name)
+    else PanelRecord { is_original: @seems_original(panel.name), made: Garments.new() }
+  record.made = tally.apply(record.made)
+  @panels[panel.name] = record
+}
+
+// Earlier releases kept no record of a panel but its audit. If they knew it by revision 1, they may
+// have from the start, and taking it so never calls a garment whole that isn't.
+fn Ledger.seems_original(self, panel: Str) -> Bool {
+  @audits.has(panel) and @revisions.get(1)?.programs.has(panel) != false
 }
 
 // `program` is the one in the folder of the machine whose log has these runs.

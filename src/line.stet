@@ -224,7 +224,7 @@ fn Line.update_ledger(edit self, machines: [Machine]) -> Ledger? {
 
   var ledger = @load_ledger(machines) else {
     if positions_of(machines) is none { return none }
-    Ledger.new(@adopt_programs(machines))
+    Ledger.new(@adopt_programs(machines), @style.panels)
   }
 
   note_progress(edit ledger, machines)
@@ -240,6 +240,7 @@ fn note_progress(edit ledger: Ledger, machines: [Machine]) {
 
   for machine in machines {
     ledger.note_begun(machine.begun)
+    ledger.note_tally(machine.panel, machine.tally)
     if machine.reading is :known(position) {
       ledger.audit_panel(machine.panel.name, machine.runs, position.is_knitting, machine.program)
     }

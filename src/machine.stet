@@ -9,6 +9,7 @@ import ./ledger
 import ./newest { Newest, newest_line, parse_newest }
 import ./panel_log { Begun, Doubt, Reading, Run }
 import ./program_file { Cache, digest_of, read_if_present }
+import ./tally { Tally }
 import ./ticket { Ticket, named_revision }
 import ./trouble { Outdated }
 
@@ -25,6 +26,7 @@ pub type Machine {
   pub readonly panel: Panel,
   pub readonly reading: Reading,
   pub readonly begun: Begun,
+  pub readonly tally: Tally,
   pub readonly runs: List<Run> = [],
   pub readonly program: Digest? = none,
   pub readonly ticket: Text? = none,
@@ -49,7 +51,14 @@ pub fn Station.visit(edit self) -> Machine {
 
   var machine = @lock_and_read_log() catch e {
     reading = Reading.unknown(:unavailable(e.unquoted()))
-    Machine { style: @style, folder: @folder, panel: @panel, reading, begun: @log.begun() }
+    Machine {
+      style: @style,
+      folder: @folder,
+      panel: @panel,
+      reading,
+      begun: @log.begun(),
+      tally: @log.tally,
+    }
   }
 
   {
@@ -87,6 +96,7 @@ fn Station.lock_and_read_log(edit self) -> Machine {
     panel: @panel,
     reading: @log.reading(),
     begun: @log.begun(),
+    tally: @log.tally,
     runs: @log.runs(),
   }
 }

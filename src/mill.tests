@@ -86,3 +86,24 @@ pub fn save_design(file: Str, source: Str) { write_file("mill/designs/aran/{file
 pub fn staged(machine: Str, revision: Int) -> Text? {
   read_file("mill/machines/{machine}/staged/revision-{revision}")
 }
+
+// Changes a part of factory.json.
+pub fn edit_config(was: Str, now: Str) {
+  config_text = read_file("mill/factory.json") else panic("the mill has one")
+  expect config_text.contains(was)
+  write_file("mill/factory.json", config_text.replace(was, now))
+}
+
+pub fn restore_config() { write_file("mill/factory.json", config) }
+
+pub fn start_log_afresh(machine: Str, entry: Str) {
+  write_file("mill/machines/{machine}/log", "{entry}\n")
+}
+
+// Returns the report's count of old panels, such as "2 (back 2)".
+pub fn still_needed(command: Str) -> Text {
+  report_of(command)[0].cut_text("old panels still needed: ").1 else panic("there's no count")
+}
+
+// Returns the ledger as an earlier release would have saved it.
+pub fn without_panel_records(ledger: Str) -> Text { "{ledger.cut_text(",\n  \"started\"").0}}" }

@@ -18,9 +18,11 @@ type Step =
   | work(Part)  // Finish the panel in progress, or else start one if the ticket allows it.
   | abort(Part)
   | move_to(Part, Near)  // Say `ready`.
-  | garble(Part)         // Write a line that isn't an entry.
-  | restyle(Part)        // Edit a design file, and keep its armhole.
-  | reshape(Part)        // Change one file's armhole.
+  | spoil(Part, Near)
+  | start_afresh(Part)  // Begin a fresh log that says where the machine is.
+  | garble(Part)        // Write a line that isn't an entry.
+  | restyle(Part)       // Edit a design file, and keep its armhole.
+  | reshape(Part)       // Change one file's armhole.
   | reshape_all
   | cut_power
 
@@ -37,11 +39,16 @@ data ModelMachine {
   source: Source = Source {},
 }
 
+// What the logs have said of the panels.
+data Stock { started: Set<Int> = Set(), made: Set<(Part, Int)> = Set() }
+
 data Model {
   drafts: List<Source>,
   machines: List<ModelMachine>,
   revisions: List<ModelRevision>,
   begun: Int = 0,
+  stock: Stock = Stock {},
+  has_unread_lines: Bool = false,
   knitted_with: Map<Int, Text> = Map(),  // the revision on the ticket that first began each garment
 }
 
@@ -55,6 +62,7 @@ fn Model.revision_of(self, garment: Int) -> Int {
 
 // What a round should do.
 fn Model.run_round(edit self) {
+  @has_unread_lines = false
   if not @machines.all(machine => machine.is_known) { return }
 
   current = copy @revisions[@revisions.size - 1].sources
@@ -87,9 +95,9 @@ fn Model.headline(self) -> Text {
   }
 
   var total = 0
-  for machine in @machines.filter(machine => machine.is_known) {
-    for garment in machine.garment..=@begun {
-      if @revision_of(garment) != newest { total += 1 }
+  for part in Part.all.filter(part => @machines[Int(part)].is_known) {
+    for garment in @stock.started {
+      if @revision_of(garment) != newest and not @stock.made.has((part, garment)) { total += 1 }
     }
   }
 
@@ -118,6 +126,8 @@ fn Model.try_to_start(edit self, i: Int) {
   log(Part.all[i].machine, "started aran {garment}")
   @machines[i] = ModelMachine { ..@machines[i], is_knitting: true, is_known: true }
   @begun = max(@begun, garment)
+  @stock.started.add(garment)
+  _ = @stock.made.swap_remove((Part.all[i], garment))
 }
 
 fn Model.end_panel(edit self, i: Int, event: Str) {
@@ -125,7 +135,9 @@ fn Model.end_panel(edit self, i: Int, event: Str) {
   if not machine.is_knitting { return }
   log(Part.all[i].machine, "{event} aran {machine.garment}")
   machine.is_knitting = false
-  if event == "finished" { machine.garment += 1 }
+  if event != "finished" { return }
+  if machine.is_known { @stock.made.add((Part.all[i], machine.garment)) }
+  machine.garment += 1
 }
 
 fn Model.save_draft(edit self, part: Part, is_wide: Bool) {
@@ -144,6 +156,17 @@ fn Model.take_step(edit self, step: Step) {
       @machines[Int(part)] = ModelMachine { garment, source: @machines[Int(part)].source }
       @begun = max(@begun, garment - 1)
     }
+    :spoil(part, garment) => {
+      log(part.machine, "spoiled aran {garment}")
+      _ = @stock.made.swap_remove((part, garment))
+    }
+    :start_afresh(part) => {
+      machine = copy @machines[Int(part)]
+      if @has_unread_lines or machine.is_knitting { return }
+      write_file("mill/machines/{part.machine}/log", "ready aran {machine.garment}\n")
+      @machines[Int(part)].is_known = true
+      @begun = max(@begun, machine.garment - 1)
+    }
     :garble(part) => {
       log(part.machine, "needle broke")
       @machines[Int(part)].is_known = false
@@ -156,6 +179,8 @@ fn Model.take_step(edit self, step: Step) {
     }
     :cut_power => power_loss()
   }
+
+  @has_unread_lines = true
 }
 
 fn with_model(scene: fn(edit Model)) {
@@ -210,7 +235,7 @@ fn long_day(seed: Int) -> List<Turn> {
   var rng = random.new(seed)
   List.filled_by(150, _ => {
     part = Part.all[rng.below(3)]
-    step: Step = match rng.below(40) {
+    step: Step = match rng.below(45) {
       0 => :abort(part)
       1 => :garble(part)
       2 | 3 => :move_to(part, 1 + rng.below(6))
@@ -218,6 +243,8 @@ fn long_day(seed: Int) -> List<Turn> {
       7 => :reshape(part)
       8 | 9 => :reshape_all
       10 => :cut_power
+      11..=13 => :spoil(part, 1 + rng.below(6))
+      14 => :start_afresh(part)
       else => :work(part)
     }
 

@@ -4,6 +4,7 @@ import ./design_folder { Flaw }
 import ./ledger { Ledger }
 import ./machine { Machine }
 import ./panel_log { Doubt, Position }
+import ./stock { old_panels }
 
 pub type Report {
   style: Text,
@@ -67,7 +68,11 @@ pub fn Report.add_mismatches(edit self, ledger: Ledger) {
 // The old panels of the machines whose positions are known.
 spec fn old_panels_known(ledger: Ledger, machines: [Machine]) -> Int {
   machines.sum(machine => {
-    if machine.reading is :known(position) { ledger.old_panels(position) } else { 0 }
+    if machine.reading is :known(_) {
+      old_panels(ledger, ledger.started, machine.panel.name)
+    } else {
+      0
+    }
   })
 }
 
@@ -82,7 +87,7 @@ fn describe_total(ledger: Ledger, machines: [Machine]) -> Text {
   var total: i128 = 0, is_exact = true
   for machine in machines {
     match machine.reading {
-      :known(position) => total += ledger.old_panels(position)
+      :known(_) => total += old_panels(ledger, ledger.started, machine.panel.name)
       :unknown(_) => is_exact = false
     }
   }
@@ -97,8 +102,8 @@ fn describe_shares(ledger: Ledger, machines: [Machine]) -> Text {
   var shares = List<Text>()
   for machine in machines {
     match machine.reading {
-      :known(position) => {
-        count = ledger.old_panels(position)
+      :known(_) => {
+        count = old_panels(ledger, ledger.started, machine.panel.name)
         if count > 0 { shares.push("{machine.panel.name} {count}") }
       }
       :unknown(_) => shares.push("{machine.panel.name} unknown")

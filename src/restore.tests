@@ -76,7 +76,7 @@ test "a backup is refused by folders that were first another style's, or had no 
     for garment in 3..=4 { knit("m1", garment) }
     log("m1", "ready aran 1")
     expect report_of("once") == [
-      "revision 2 starts at garment 5; old panels still needed: 8 (front 4, back 4)",
+      "revision 2 starts at garment 5; old panels still needed: 4 (back 4)",
       "front on m1: next is garment 1, on revision 0",
       "back on m2: next is garment 1, on revision 0",
     ]

@@ -1,0 +1,134 @@
+// The panels that exist and those that are missing, through the real main.
+import server/scenarios { read_file, remove_file, start_command, wait, write_file }
+import ./mill {
+  drop_sleeves, knit, ledger_path, log, machines, once, report_of, restore_config, save_design,
+  start_log_afresh, still_needed, with_mill, without_panel_records,
+}
+
+with scenarios
+
+// Garments 1 to 3 are whole, and the front has a new program from garment 4.
+fn with_three_whole(scene: fn()) {
+  with_mill(() => {
+    for machine in machines {
+      for garment in 1..=3 { knit(machine, garment) }
+    }
+
+    save_design("front", "front 1")
+    expect still_needed("once") == "0"
+    scene()
+  })
+}
+
+test "a spoiled panel is needed until it's finished again, wherever its machine is" {
+  with_three_whole(() => {
+    log("m1", "spoiled aran 2")
+    expect still_needed("once") == "1 (front 1)"
+    log("m1", "ready aran 2")
+    expect still_needed("once") == "1 (front 1)"
+    knit("m1", 2)
+    expect still_needed("once") == "0"
+    log("m1", "started aran 3")
+    expect still_needed("once") == "1 (front 1)"
+  })
+}
+
+test "a panel that's listed under knit again is missing" {
+  with_three_whole(() => {
+    knit("m1", 2)
+    expect still_needed("status") == "1 (front 1)" and still_needed("once") == "1 (front 1)"
+  })
+}
+
+test "what a round has read outlasts a fresh log, even if the position was unknown" {
+  with_three_whole(() => {
+    log("m2", "spoiled aran 1\nspoiled aran 2")
+    knit("m2", 2)
+    if each(false, true) { log(each("m1", "m2"), "needle broke") }
+    once()
+    for machine in machines { start_log_afresh(machine, "ready aran 4") }
+    expect still_needed("once") == "1 (back 1)"
+  })
+}
+
+test "a log that no round read counts for nothing" {
+  with_three_whole(() => {
+    log("m2", "spoiled aran 1")
+    expect still_needed("status") == "1 (back 1)"
+    start_log_afresh("m2", "ready aran 4")
+    expect still_needed("once") == "0"
+  })
+}
+
+test "a watcher remembers a spoiled panel if its log goes before the ledger can be saved" {
+  with_three_whole(() => {
+    backup = read_file(ledger_path) else panic("the first round saved a ledger")
+    write_file(ledger_path, "[")
+    watcher = start_command("watch mill")
+    log("m2", "spoiled aran 1")
+    wait(2s)
+    if each(true, false) {
+      start_log_afresh("m2", "ready aran 4")
+    } else {
+      remove_file("mill/machines/m2/log")
+    }
+
+    wait(2s)
+    write_file(ledger_path, backup)
+    wait(2s)
+    watcher.signal(:term)
+    expect watcher.wait_for_exit(2s) == 0
+
+    log("m2", "ready aran 4")
+    expect still_needed("once") == "1 (back 1)"
+  })
+}
+
+fn downgrade_ledger() {
+  saved = read_file(ledger_path) else panic("a round saved a ledger")
+  write_file(ledger_path, without_panel_records(saved))
+  expect read_file(ledger_path)?.contains("is_original") == false
+}
+
+test "a panel whose machine came with no program is still needed" {
+  with_mill(() => {
+    remove_file("mill/machines/m3/program")
+    for machine in ["m1", "m2"] { knit(machine, 1) }
+    expect still_needed("once") == "1 (sleeves 1)"
+    if each(false, true) { downgrade_ledger() }
+    expect still_needed("once") == "1 (sleeves 1)"
+  })
+}
+
+test "a panel isn't needed by the revisions from before it was added" {
+  with_mill(() => {
+    drop_sleeves()
+    knit("m1", 1)
+    once()
+    is_ledger_old = each(false, true)
+    if each(false, true) {
+      save_design("back", "back 1")
+      once()
+      restore_config()
+      once()
+      if is_ledger_old { downgrade_ledger() }
+    } else {
+      if is_ledger_old { downgrade_ledger() }
+      restore_config()
+    }
+
+    expect still_needed("once") == "1 (back 1)"
+  })
+}
+
+test "a panel that's taken out isn't needed, and keeps what it had if it's put back" {
+  with_three_whole(() => {
+    log("m3", "spoiled aran 1")
+    once()
+    drop_sleeves()
+    expect report_of("once")[0].ends_with("needed: 0")
+    restore_config()
+    start_log_afresh("m3", "ready aran 4")
+    expect still_needed("once") == "1 (sleeves 1)"
+  })
+}
