@@ -59,6 +59,7 @@ fn refuse_repeats(kind: Str, names: [Name]) {
 pub fn Factory.design_folder(self, style: Style) -> Path { "{@top}/designs/{style.name}" }
 pub fn Factory.machine_folder(self, panel: Panel) -> Path { "{@top}/machines/{panel.machine}" }
 pub fn Factory.records_folder(self, style: Style) -> Path { "{@top}/records/{style.name}" }
+pub fn Factory.closed_path(self, style: Style) -> Path { "{@top}/closed/{style.name}" }
 
 // Only one process delivers to a factory at a time. The system releases the lock however it ends.
 pub fn Factory.lock(self) -> io.Lock {

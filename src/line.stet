@@ -1,9 +1,11 @@
 // A line is the machines that knit one style. Each round looks at all of them with their logs
 // locked, and brings each one's program, ticket and `newest` into agreement with the ledger.
 import io
+import ./closed { ClosedList }
 import ./design { Grouping, Program, Programs, all_match }
 import ./design_folder { DesignFolder }
 import ./factory { Factory, Style }
+import ./garments { Garments }
 import ./ledger { Ledger, known_positions }
 import ./machine { Machine, Station }
 import ./panel_log { Garment, Position }
@@ -13,7 +15,13 @@ import ./report { Report }
 import ./ticket { revision_allowed }
 import ./trouble { Outdated, Trouble }
 
-pub type Line { style: Style, designs: DesignFolder, stations: List<Station>, records: Records }
+pub type Line {
+  style: Style,
+  designs: DesignFolder,
+  stations: List<Station>,
+  records: Records,
+  closed_list: ClosedList,
+}
 
 // Edits become a revision once the design folder has been left alone for `settle`.
 pub fn Line.new(mill: Factory, style: Style, settle: Duration) -> Line {
@@ -22,6 +30,7 @@ pub fn Line.new(mill: Factory, style: Style, settle: Duration) -> Line {
     designs: DesignFolder.new(mill.design_folder(style), style.panels, settle),
     stations: style.panels.map(panel => Station.new(style.name, panel, mill.machine_folder(panel))),
     records: Records.new(mill.records_folder(style)),
+    closed_list: ClosedList.new(style.name, mill.closed_path(style)),
   }
 }
 
@@ -29,12 +38,13 @@ pub fn Line.new(mill: Factory, style: Style, settle: Duration) -> Line {
 pub fn Line.survey(edit self) -> Report {
   claim never uses files except [files.read, io.File.lock]
 
+  var outcome = Report.new(@style.name)
+  closed = @read_closed(edit outcome)
   @designs.refresh()
   machines = @visit_machines()
-  var outcome = Report.new(@style.name)
   var ledger = @load_ledger(machines) catch e { return outcome.stopped_by("{e}", machines) }
   if edit ledger is some(known) { note_progress(edit known, machines) }
-  @describe(edit outcome, ledger, machines)
+  @describe(edit outcome, ledger, closed, machines)
   outcome
 }
 
@@ -53,21 +63,37 @@ pub fn Line.run_round(edit self) -> Report {
 
   claim before Records.save(_, _) { Line.deliver_all never called }
 
+  var outcome = Report.new(@style.name)
+  closed = @read_closed(edit outcome)
   @designs.refresh()
-  var machines = @visit_machines(), outcome = Report.new(@style.name)
+  var machines = @visit_machines()
   (@begin_changeover(edit machines) catch Outdated {}) catch e { outcome.add_failure("{e}") }
 
   // This reads the ledger again if a save failed, since the save may still have taken effect.
   ledger = @update_ledger(machines) catch e { return outcome.stopped_by("{e}", machines) }
   if ledger is some(saved) { @deliver_all(edit machines, saved, edit outcome) }
-  @describe(edit outcome, ledger, machines)
+  @describe(edit outcome, ledger, closed, machines)
   outcome
 }
 
-fn Line.describe(self, edit outcome: Report, ledger: Ledger?, machines: [Machine]) {
-  claim if ledger is some(saved) { outcome.counts_old_panels(saved, machines) }
+// Only the report goes by this list, so one that can't be used stops nothing.
+fn Line.read_closed(edit self, edit outcome: Report) -> Garments {
+  @closed_list.read() catch e {
+    outcome.add_failure("{e}")
+    Garments.new()
+  }
+}
 
-  outcome.add_machines(ledger, machines)
+fn Line.describe(
+  self,
+  edit outcome: Report,
+  ledger: Ledger?,
+  closed: Garments,
+  machines: [Machine],
+) {
+  claim if ledger is some(saved) { outcome.counts_old_panels(saved, closed, machines) }
+
+  outcome.add_machines(ledger, closed, machines)
   outcome.add_flaws(@designs.flaws())
   known = ledger else return
   outcome.add_edits(known, @group_edits(known))

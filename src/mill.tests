@@ -19,6 +19,7 @@ const config_without_sleeves = """
 
 pub const machines: List<Text> = ["m1", "m2", "m3"]
 pub const ledger_path = "mill/records/aran/ledger.json"
+pub const closed_path = "mill/closed/aran"
 
 // The machines start out idle at garment 1, and have the same programs as the design folder.
 pub fn with_mill(scene: fn()) {

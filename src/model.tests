@@ -2,8 +2,8 @@
 import random
 import server/scenarios { power_loss, read_file, remove_file, start_command, wait, write_file }
 import ./mill {
-  allowed_revision, newest, ledger_path, log, once, program, report_of, save_design, ticket,
-  with_mill,
+  allowed_revision, closed_path, newest, ledger_path, log, once, program, report_of, save_design,
+  ticket, with_mill,
 }
 
 with scenarios
@@ -19,6 +19,7 @@ type Step =
   | abort(Part)
   | move_to(Part, Near)  // Say `ready`.
   | spoil(Part, Near)
+  | close(Near, Near)   // Make this range the list of closed garments.
   | start_afresh(Part)  // Begin a fresh log that says where the machine is.
   | garble(Part)        // Write a line that isn't an entry.
   | restyle(Part)       // Edit a design file, and keep its armhole.
@@ -39,8 +40,12 @@ data ModelMachine {
   source: Source = Source {},
 }
 
-// What the logs have said of the panels.
-data Stock { started: Set<Int> = Set(), made: Set<(Part, Int)> = Set() }
+// What the logs have said of the panels, and the owner of the garments.
+data Stock { started: Set<Int> = Set(), made: Set<(Part, Int)> = Set(), closed: List<Int> = [] }
+
+fn Stock.open(self) -> List<Int> {
+  @started.keys().filter(garment => not @closed.has(garment)).sorted()
+}
 
 data Model {
   drafts: List<Source>,
@@ -96,7 +101,7 @@ fn Model.headline(self) -> Text {
 
   var total = 0
   for part in Part.all.filter(part => @machines[Int(part)].is_known) {
-    for garment in @stock.started {
+    for garment in @stock.open() {
       if @revision_of(garment) != newest and not @stock.made.has((part, garment)) { total += 1 }
     }
   }
@@ -159,6 +164,10 @@ fn Model.take_step(edit self, step: Step) {
     :spoil(part, garment) => {
       log(part.machine, "spoiled aran {garment}")
       _ = @stock.made.swap_remove((part, garment))
+    }
+    :close(one, other) => {
+      write_file(closed_path, "{min(one, other)}-{max(one, other)}\n")
+      @stock.closed = List.filled_by((one - other).abs() + 1, i => min(one, other) + i)
     }
     :start_afresh(part) => {
       machine = copy @machines[Int(part)]
@@ -235,7 +244,7 @@ fn long_day(seed: Int) -> List<Turn> {
   var rng = random.new(seed)
   List.filled_by(150, _ => {
     part = Part.all[rng.below(3)]
-    step: Step = match rng.below(45) {
+    step: Step = match rng.below(46) {
       0 => :abort(part)
       1 => :garble(part)
       2 | 3 => :move_to(part, 1 + rng.below(6))
@@ -245,6 +254,7 @@ fn long_day(seed: Int) -> List<Turn> {
       10 => :cut_power
       11..=13 => :spoil(part, 1 + rng.below(6))
       14 => :start_afresh(part)
+      15 => :close(1 + rng.below(6), 1 + rng.below(6))
       else => :work(part)
     }
 

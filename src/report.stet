@@ -1,6 +1,7 @@
 // What a round found and did, in lines that each make sense alone.
 import ./design { Conflict, Grouping, first_conflict }
 import ./design_folder { Flaw }
+import ./garments { Garments }
 import ./ledger { Ledger }
 import ./machine { Machine }
 import ./panel_log { Doubt, Position }
@@ -24,7 +25,7 @@ pub fn Report.add_failure(edit self, message: Str) {
 // Ends a report that has no ledger to go by.
 pub fn Report.stopped_by(take self, message: Str, machines: [Machine]) -> Report {
   @add_failure(message)
-  @add_machines(none, machines)
+  @add_machines(none, Garments.new(), machines)
   self
 }
 
@@ -66,28 +67,24 @@ pub fn Report.add_mismatches(edit self, ledger: Ledger) {
 }
 
 // The old panels of the machines whose positions are known.
-spec fn old_panels_known(ledger: Ledger, machines: [Machine]) -> Int {
+spec fn old_panels_known(ledger: Ledger, closed: Garments, machines: [Machine]) -> Int {
   machines.sum(machine => {
-    if machine.reading is :known(_) {
-      old_panels(ledger, ledger.started, machine.panel.name)
-    } else {
-      0
-    }
+    if machine.reading is :known(_) { old_panels(ledger, closed, machine.panel.name) } else { 0 }
   })
 }
 
 // Such as "6", or "at least 3" while a position is unknown.
-fn describe_total(ledger: Ledger, machines: [Machine]) -> Text {
+fn describe_total(ledger: Ledger, closed: Garments, machines: [Machine]) -> Text {
   claim if machines.all(machine => machine.reading is :known(_)) {
-    result == signed_decimal(old_panels_known(ledger, machines))
+    result == signed_decimal(old_panels_known(ledger, closed, machines))
   } else {
-    result == "at least " + signed_decimal(old_panels_known(ledger, machines))
+    result == "at least " + signed_decimal(old_panels_known(ledger, closed, machines))
   }
 
   var total: i128 = 0, is_exact = true
   for machine in machines {
     match machine.reading {
-      :known(_) => total += old_panels(ledger, ledger.started, machine.panel.name)
+      :known(_) => total += old_panels(ledger, closed, machine.panel.name)
       :unknown(_) => is_exact = false
     }
   }
@@ -96,14 +93,14 @@ fn describe_total(ledger: Ledger, machines: [Machine]) -> Text {
 }
 
 // Such as " (back 3, sleeves unknown)".
-fn describe_shares(ledger: Ledger, machines: [Machine]) -> Text {
+fn describe_shares(ledger: Ledger, closed: Garments, machines: [Machine]) -> Text {
   claim result == "" or result.starts_with(" (")
 
   var shares = List<Text>()
   for machine in machines {
     match machine.reading {
       :known(_) => {
-        count = old_panels(ledger, ledger.started, machine.panel.name)
+        count = old_panels(ledger, closed, machine.panel.name)
         if count > 0 { shares.push("{machine.panel.name} {count}") }
       }
       :unknown(_) => shares.push("{machine.panel.name} unknown")
@@ -113,15 +110,15 @@ fn describe_shares(ledger: Ledger, machines: [Machine]) -> Text {
   if shares.is_empty() { "" } else { " ({shares.join(", ")})" }
 }
 
-fn describe_changeover(ledger: Ledger, machines: [Machine]) -> Text {
+fn describe_changeover(ledger: Ledger, closed: Garments, machines: [Machine]) -> Text {
   claim if ledger.revisions.size > 1 {
     result.ends_with(
       "; old panels still needed: "
-        + describe_total(ledger, machines)
-        + describe_shares(ledger, machines)
+        + describe_total(ledger, closed, machines)
+        + describe_shares(ledger, closed, machines)
     )
   } else {
-    old_panels_known(ledger, machines) == 0
+    old_panels_known(ledger, closed, machines) == 0
   }
 
   if ledger.revisions.size == 1 {
@@ -129,19 +126,25 @@ fn describe_changeover(ledger: Ledger, machines: [Machine]) -> Text {
   }
 
   start = "revision {ledger.revisions.size - 1} starts at garment {ledger.newest().first_garment}"
-  "{start}; old panels still needed: {describe_total(ledger, machines)}{describe_shares(ledger, machines)}"
+  total = describe_total(ledger, closed, machines)
+  "{start}; old panels still needed: {total}{describe_shares(ledger, closed, machines)}"
 }
 
-pub spec fn Report.counts_old_panels(self, ledger: Ledger, machines: [Machine]) -> Bool {
+pub spec fn Report.counts_old_panels(
+  self,
+  ledger: Ledger,
+  closed: Garments,
+  machines: [Machine],
+) -> Bool {
   any line in @lines {
-    line == @style + ": " + describe_changeover(ledger, machines)
+    line == @style + ": " + describe_changeover(ledger, closed, machines)
   }
 }
 
-pub fn Report.add_machines(edit self, ledger: Ledger?, machines: [Machine]) {
-  claim if ledger is some(saved) { @counts_old_panels(saved, machines) }
+pub fn Report.add_machines(edit self, ledger: Ledger?, closed: Garments, machines: [Machine]) {
+  claim if ledger is some(saved) { @counts_old_panels(saved, closed, machines) }
 
-  if ledger is some(known) { @add(describe_changeover(known, machines)) }
+  if ledger is some(known) { @add(describe_changeover(known, closed, machines)) }
   for machine in machines {
     state = match machine.reading {
       :unknown(doubt) => "position unknown ({describe_doubt(doubt)}), so changeovers wait"

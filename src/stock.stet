@@ -3,19 +3,23 @@ import ./garments { Garments, Span }
 import ./ledger { Ledger }
 import ./panel_log { Garment }
 
+pub spec fn is_open(ledger: Ledger, closed: Garments, garment: Int) -> Bool {
+  ledger.started.has(garment) and not closed.has(garment)
+}
+
 // The garment needs the panel, and it doesn't exist or has to be knitted again.
 pub spec fn lacks(ledger: Ledger, garment: Garment, panel: Str) -> Bool {
   ledger.needs(ledger.revision_for(garment), panel)
     and (not ledger.has_made(garment, panel) or ledger.is_mismatched(garment, panel))
 }
 
-// Returns those of the open garments that lack the panel.
-fn lacking(ledger: Ledger, open: Garments, panel: Str) -> Garments {
+// Returns the open garments that lack the panel.
+fn lacking(ledger: Ledger, closed: Garments, panel: Str) -> Garments {
   claim every garment: Garment {
-    result.has(garment) == (open.has(garment) and lacks(ledger, garment, panel))
+    result.has(garment) == (is_open(ledger, closed, garment) and lacks(ledger, garment, panel))
   }
 
-  open.without(exempt(ledger, panel)).without(usable(ledger, panel))
+  ledger.started.without(closed).without(exempt(ledger, panel)).without(usable(ledger, panel))
 }
 
 // Returns the garments whose revisions were made before the panel was added.
@@ -47,9 +51,10 @@ fn usable(ledger: Ledger, panel: Str) -> Garments {
 }
 
 // Counts the open garments that lack the panel, below the newest revision's first.
-pub fn old_panels(ledger: Ledger, open: Garments, panel: Str) -> Int {
-  claim result == range_list(1, ledger.newest().first_garment)
-    .count(garment => { open.has(garment) and lacks(ledger, garment, panel) })
+pub fn old_panels(ledger: Ledger, closed: Garments, panel: Str) -> Int {
+  claim result == range_list(1, ledger.newest().first_garment).count(garment => {
+    is_open(ledger, closed, garment) and lacks(ledger, garment, panel)
+  })
 
-  lacking(ledger, open, panel).count_below(ledger.newest().first_garment)
+  lacking(ledger, closed, panel).count_below(ledger.newest().first_garment)
 }

@@ -1,4 +1,5 @@
-// Runs a round whenever a log or a design changes, until a signal says to stop.
+// Runs a round whenever a log, a design or a list of closed garments changes, until a signal says
+// to stop.
 import file_watch { TreeWatch }
 import printf
 import sockets { SignalQueue }
@@ -63,5 +64,5 @@ fn wait_for_input(edit watch: TreeWatch) {
 fn is_input(change: Change) -> Bool {
   if change.kind is :events_lost { return true }
   if change.name.starts_with("designs/") { return change.kind is not :written }
-  change.name.ends_with("/log")
+  change.name.ends_with("/log") or change.name.starts_with("closed/")
 }
