@@ -64,6 +64,16 @@ fn Garments.complement(self) -> Garments {
   Garments { spans: gaps }
 }
 
+// Returns whether the garment is in the set, and the last one up to which that stays the same.
+pub fn Garments.look_up(self, garment: Garment) -> (Bool, Garment) {
+  claim garment <= result.1
+  claim every other in garment..=result.1 { @has(other) == result.0 }
+
+  at = @spans.partition_point(span => span.last < garment)
+  span = @spans.get(at) else return (false, Int.max_value())
+  if span.first <= garment { (true, span.last) } else { (false, span.first - 1) }
+}
+
 pub fn Garments.count_below(self, limit: Garment) -> Int {
   claim result == range_list(1, limit).count(garment => @has(garment))
 

@@ -23,6 +23,10 @@ test "sets of spans act as plain sets do" (ours: Pairs, theirs: Pairs, limit: Ne
   expect members(a.union(b).spans) == plain_a.union(plain_b).keys().sorted()
   expect members(a.without(b).spans) == plain_a.difference(plain_b).keys().sorted()
   expect a.count_below(limit) == plain_a.count(garment => garment < limit)
+
+  (is_in, last) = a.look_up(limit)
+  for garment in limit..=min(last, 13) { expect plain_a.has(garment) == is_in }
+  expect last == Int.max_value() or plain_a.has(last + 1) != is_in
 }
 
 test "neighbors share a span" {

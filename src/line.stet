@@ -12,6 +12,7 @@ import ./panel_log { Garment, Position }
 import ./program_file { digest_of }
 import ./records { Records }
 import ./report { Report }
+import ./stock
 import ./ticket { revision_allowed }
 import ./trouble { Outdated, Trouble }
 
@@ -34,8 +35,11 @@ pub fn Line.new(mill: Factory, style: Style, settle: Duration) -> Line {
   }
 }
 
-// Reports on the line, and changes nothing.
-pub fn Line.survey(edit self) -> Report {
+pub type Subject = machines | garments
+
+// Reports on the line, and changes nothing. If garments can't be listed for sure, the report is on
+// the machines, which says why.
+pub fn Line.survey(edit self, subject: Subject) -> Report {
   claim never uses files except [files.read, io.File.lock]
 
   var outcome = Report.new(@style.name)
@@ -44,7 +48,13 @@ pub fn Line.survey(edit self) -> Report {
   machines = @visit_machines()
   var ledger = @load_ledger(machines) catch e { return outcome.stopped_by("{e}", machines) }
   if edit ledger is some(known) { note_progress(edit known, machines) }
-  @describe(edit outcome, ledger, closed, machines)
+  is_certain = not outcome.has_failed and positions_of(machines) is not none
+  if subject is :garments and is_certain and ledger is some(known) {
+    outcome.add_garments(stock.stretches(known, closed, @style.panels))
+  } else {
+    @describe(edit outcome, ledger, closed, machines)
+  }
+
   outcome
 }
 

@@ -1,6 +1,7 @@
 // sweater watch FACTORY [--settle DURATION]
 // sweater once FACTORY
 // sweater status FACTORY
+// sweater garments FACTORY
 import cli
 import io
 import printf
@@ -35,8 +36,9 @@ data Options { command: Command }
 
 type Command =
   | watch(factory: cli.File, Watching)  // deliver revisions until a signal stops it
-  | once(factory: cli.File)             // deliver what can be delivered now, report, and exit
-  | status(factory: cli.File)           // report on each style, and change nothing
+  | once(factory: cli.File)  // deliver what can be delivered now, report, and exit
+  | status(factory: cli.File)  // report on each style, and change nothing
+  | garments(factory: cli.File)  // list the open garments and what they lack, and change nothing
 
 data Watching {
   settle: Duration = 10s,  // how long a design folder is left alone before its edits are grouped
@@ -73,7 +75,8 @@ fn run(command: Command) -> u8 {
       _lock = mill.lock()
       print_reports(mill, (edit line) => line.run_round())
     }
-    :status(top) => print_reports(Factory.open(top.path()), (edit line) => line.survey())
+    :status(top) => print_reports(Factory.open(top.path()), (edit line) => line.survey(:machines))
+    :garments(top) => print_reports(Factory.open(top.path()), (edit line) => line.survey(:garments))
   }
 }
 

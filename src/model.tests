@@ -8,10 +8,10 @@ import ./mill {
 
 with scenarios
 
-table Part | machine: Str {
-  front    | "m1"
-  back     | "m2"
-  sleeve   | "m3"
+table Part | machine: Str | panel: Str {
+  front    | "m1"         | "front"
+  back     | "m2"         | "back"
+  sleeve   | "m3"         | "sleeves"
 }
 
 type Step =
@@ -110,8 +110,34 @@ fn Model.headline(self) -> Text {
   "revision {newest} starts at garment {@revisions[newest].first}; old panels still needed: {bound}{total}"
 }
 
+// Looks at the garments one at a time.
+fn Model.garment_lines(self) -> List<Text> {
+  var rows = List<(Int, Int, Text)>(), whole = 0
+  for garment in @stock.open() {
+    missing = Part.all.filter(part => not @stock.made.has((part, garment))).map(part => part.panel)
+    if missing.is_empty() { whole += 1 }
+    state = if missing.is_empty() { "whole" } else { "missing {missing.join(", ")}" }
+    words = "revision {@revision_of(garment)}: {state}"
+    if edit rows.last() is some(row) and row.1 == garment - 1 and row.2 == words {
+      row.1 = garment
+    } else {
+      rows.push((garment, garment, words))
+    }
+  }
+
+  var lines = rows.map(((first, last, words)) => {
+    if first == last { "garment {first}, {words}" } else { "garments {first}-{last}, {words}" }
+  })
+
+  lines.push("whole garments: {whole} of {@stock.open().size}")
+  lines
+}
+
 fn Model.expect_same(self) {
-  expect report_of("status")[0].cut_text(" (").0 == @headline()
+  status = report_of("status")
+  is_certain = @machines.all(machine => machine.is_known)
+  expect report_of("garments") == if is_certain { @garment_lines() } else { status }
+  expect status[0].cut_text(" (").0 == @headline()
   for i, machine in @machines {
     expect program(Part.all[i].machine) == machine.source.text(Part.all[i])
     expect newest(Part.all[i].machine) == "aran revision {@revisions.size - 1}\n"

@@ -1,11 +1,11 @@
 // What a round found and did, in lines that each make sense alone.
 import ./design { Conflict, Grouping, first_conflict }
 import ./design_folder { Flaw }
-import ./garments { Garments }
+import ./garments { Garments, Span }
 import ./ledger { Ledger }
 import ./machine { Machine }
 import ./panel_log { Doubt, Position }
-import ./stock { old_panels }
+import ./stock { Stretch, old_panels }
 
 pub type Report {
   style: Text,
@@ -64,6 +64,26 @@ pub fn Report.add_mismatches(edit self, ledger: Ledger) {
     noun = if audit.mismatched.size == 1 { "garment" } else { "garments" }
     @add("knit again: the {panel} had the wrong program for {noun} {audit.describe()}")
   }
+}
+
+// These lines all differ, and may be too many for `add` to compare.
+pub fn Report.add_garments(edit self, stretches: [Stretch]) {
+  var whole = 0, open = 0
+  for stretch in stretches {
+    Span { first, last } = stretch.span
+    garments = if first == last { "garment {first}" } else { "garments {first}-{last}" }
+    words = match stretch.verdict {
+      :whole => "whole"
+      :missing(panels) => "missing {panels.join(", ")}"
+      :programs_disagree => "programs disagree"
+    }
+
+    @lines.push("{@style}: {garments}, revision {stretch.revision}: {words}")
+    open += last - first + 1
+    if stretch.verdict is :whole { whole += last - first + 1 }
+  }
+
+  @add("whole garments: {whole} of {open}")
 }
 
 // The old panels of the machines whose positions are known.

@@ -1,4 +1,6 @@
-// Which of the panels that garments need are missing.
+// Which of the panels that garments need are missing, and so which garments are whole.
+import ./design { all_match, first_conflict }
+import ./factory { Panel }
 import ./garments { Garments, Span }
 import ./ledger { Ledger }
 import ./panel_log { Garment }
@@ -57,4 +59,64 @@ pub fn old_panels(ledger: Ledger, closed: Garments, panel: Str) -> Int {
   })
 
   lacking(ledger, closed, panel).count_below(ledger.newest().first_garment)
+}
+
+pub type Verdict = whole | missing(panels: List<Text>) | programs_disagree
+
+// Consecutive open garments of which the same is true.
+pub data Stretch { span: Span, revision: Size, verdict: Verdict }
+
+spec fn is_true_of(stretch: Stretch, garment: Garment, ledger: Ledger, panels: [Panel]) -> Bool {
+  do_agree = all_match(ledger.revisions[ledger.revision_for(garment)].programs)
+  stretch.revision == ledger.revision_for(garment) and match stretch.verdict {
+    :programs_disagree => not do_agree
+    :whole => do_agree and every panel in panels { not lacks(ledger, garment, panel.name) }
+    :missing(names) => {
+      do_agree
+        and names.size > 0
+        and (every name in names { lacks(ledger, garment, name) })
+        and every panel in panels { names.has(panel.name) == lacks(ledger, garment, panel.name) }
+    }
+  }
+}
+
+// Lists the open garments in order.
+pub fn stretches(ledger: Ledger, closed: Garments, panels: [Panel]) -> List<Stretch> {
+  claim every stretch in result {
+    every garment in stretch.span.first..=stretch.span.last {
+      is_open(ledger, closed, garment) and is_true_of(stretch, garment, ledger, panels)
+    }
+  }
+
+  gaps = panels.map(panel => lacking(ledger, closed, panel.name))
+  var found = List<Stretch>()
+  for span in ledger.started.without(closed).spans {
+    var done = span.first - 1
+    while done < span.last {
+      stretch = stretch_from(Span { first: done + 1, last: span.last }, ledger, panels, gaps)
+      done = stretch.span.last
+      found.push(stretch)
+    }
+  }
+
+  found
+}
+
+// Returns the stretch that `open` begins with. `gaps` has the garments that lack each panel.
+fn stretch_from(open: Span, ledger: Ledger, panels: [Panel], gaps: [Garments]) -> Stretch {
+  revision = ledger.revision_for(open.first)
+  var last = min(open.last, ledger.last_garment(revision))
+  if first_conflict(ledger.revisions[revision].programs) is not none {
+    return Stretch { span: Span { first: open.first, last }, revision, verdict: :programs_disagree }
+  }
+
+  var missing = List<Text>()
+  for at, panel in panels {
+    (is_missing, until) = gaps[at].look_up(open.first)
+    if is_missing { missing.push(panel.name) }
+    last = min(last, until)
+  }
+
+  verdict: Verdict = if missing.is_empty() { :whole } else { :missing(missing) }
+  Stretch { span: Span { first: open.first, last }, revision, verdict }
 }

@@ -1,8 +1,8 @@
 // The panels that exist and those that are missing, through the real main.
 import server/scenarios { read_file, remove_file, start_command, wait, write_file }
 import ./mill {
-  drop_sleeves, knit, ledger_path, log, machines, once, report_of, restore_config, save_design,
-  start_log_afresh, still_needed, with_mill, without_panel_records,
+  closed_path, drop_sleeves, install, knit, ledger_path, log, machines, once, report_of,
+  restore_config, save_design, start_log_afresh, still_needed, with_mill, without_panel_records,
 }
 
 with scenarios
@@ -130,5 +130,68 @@ test "a panel that's taken out isn't needed, and keeps what it had if it's put b
     restore_config()
     start_log_afresh("m3", "ready aran 4")
     expect still_needed("once") == "1 (sleeves 1)"
+  })
+}
+
+test "garments reads the logs as they are now, and changes nothing" {
+  with_three_whole(() => {
+    saved = read_file(ledger_path)
+    log("m1", "spoiled aran 3\nready aran 9")
+    log("m3", "started aran 4\naborted aran 4\nspoiled aran 7")
+    expect report_of("garments") == [
+      "garments 1-2, revision 0: whole",
+      "garment 3, revision 0: missing front",
+      "garment 4, revision 1: missing front, back, sleeves",
+      "whole garments: 2 of 4",
+    ]
+    expect read_file(ledger_path) == saved
+  })
+}
+
+test "garments prints what status does if it can't be sure" {
+  with_three_whole(() => {
+    trouble = each(0..4)
+    match trouble {
+      0 => log("m2", "needle broke")
+      1 => {
+        remove_file(ledger_path)
+        for machine in machines {
+          for file in ["ticket", "newest"] { remove_file("mill/machines/{machine}/{file}") }
+        }
+      }
+      2 => write_file(ledger_path, "[")
+      else => write_file(closed_path, "9-3")
+    }
+
+    exit_code = if trouble < 2 { 0 } else { 1 }
+    expect report_of("garments", exit_code) == report_of("status", exit_code)
+  })
+}
+
+test "a design that's held back doesn't hide the garments" {
+  with_three_whole(() => {
+    save_design("back", "")
+    expect report_of("garments") == ["garments 1-3, revision 0: whole", "whole garments: 3 of 3"]
+  })
+}
+
+test "garments whose programs disagree say only that, whatever panels they have" {
+  with_mill(() => {
+    install("m1", "front", ";;Match armhole: 84")
+    install("m2", "back", ";;Match armhole: 85")
+    for machine in machines { knit(machine, 1) }
+    knit("m1", 2)
+    once()
+    expect report_of("garments")
+      == ["garments 1-2, revision 0: programs disagree", "whole garments: 0 of 2"]
+  })
+}
+
+test "the largest garment can be listed" {
+  with_mill(() => {
+    once()
+    expect report_of("garments") == ["whole garments: 0 of 0"]
+    for machine in machines { knit(machine, 9223372036854775806) }
+    expect report_of("garments")[0] == "garment 9223372036854775806, revision 0: whole"
   })
 }
