@@ -28,6 +28,12 @@ pub fn Follower.reading(self) -> Reading {
 
 pub fn Follower.begun(self) -> Begun { max(@begun_earlier, @log.begun) }
 pub fn Follower.runs(self) -> [Run] { @log.runs }
+pub fn Follower.has_panels(self) -> Bool { @log.has_panels }
+
+// Half a line may turn out to be a panel's, too.
+pub fn Follower.is_blank(self) -> Bool { not @log.has_panels and @partial_line.is_empty() }
+
+pub fn Follower.forget_panels(edit self) { @tally = @tally.starts_only() }
 
 // Reads what's new in the log, and returns its state on the disk from before that.
 pub fn Follower.catch_up(edit self, file: io.File) -> io.Stat {

@@ -15,6 +15,7 @@ import ./ticket { Ticket, revision_allowed }
 pub data Revision { first_garment: Garment, programs: Programs }
 
 pub data PanelRecord {
+  machine: Text?,     // whose log counts, unless that machine has gone on to another panel
   is_original: Bool,  // It was in factory.json when revision 0 was made.
   made: Garments,     // finished, and not started again or spoiled since
 }
@@ -68,7 +69,7 @@ pub fn Ledger.new(take found: Programs, panels: [Panel] = []) -> Ledger {
     begun: 0,
     revisions: [Revision { first_garment: 1, programs: found }],
     panels: Map.of(panels, panel => {
-      (panel.name, PanelRecord { is_original: true, made: Garments.new() })
+      (panel.name, PanelRecord { machine: panel.machine, is_original: true, made: Garments.new() })
     }),
   }
 }
@@ -142,23 +143,55 @@ pub fn Ledger.note_begun(edit self, begun: Begun) {
   @begun = max(@begun, begun)
 }
 
-// `tally` is from the logs of the panel's machine.
-pub fn Ledger.note_tally(edit self, panel: Panel, tally: Tally) {
+// Whether factory.json gives the panel a machine whose log doesn't count for it yet.
+pub fn Ledger.awaits_handover(self, panel: Panel) -> Bool {
+  @panels.get(panel.name) is some(record) and record.machine != panel.machine
+}
+
+// From now on, the log of the panel's machine counts for it, and for no other panel.
+pub fn Ledger.accept_machine(edit self, panel: Panel) {
   claim identical(@revisions, old @revisions) and @begun == old @begun
+  claim @panels.has(panel.name) and not @awaits_handover(panel)
   claim every garment: Garment {
-    @started.has(garment) == ((old @started).has(garment) or tally.started.has(garment))
+    @has_made(garment, panel.name) == (old self).has_made(garment, panel.name)
+      and @is_mismatched(garment, panel.name) == (old self).is_mismatched(garment, panel.name)
   }
 
+  if @awaits_handover(panel) {
+    @audits.get_or_insert(panel.name, Audit.new([])).checked = none
+  } else if @panels.has(panel.name) {
+    return
+  }
+
+  for _, edit record in @panels {
+    if record.machine == panel.machine { record.machine = none }
+  }
+
+  is_original = @seems_original(panel.name)
+  blank = PanelRecord { machine: none, is_original, made: Garments.new() }
+  @panels.get_or_insert(panel.name, blank).machine = panel.machine
+}
+
+pub fn Ledger.note_started(edit self, started: Garments) {
+  claim identical(@revisions, old @revisions) and @begun == old @begun
+  claim every garment: Garment {
+    @started.has(garment) == ((old @started).has(garment) or started.has(garment))
+  }
+
+  @started = @started.union(started)
+}
+
+// `tally` is from the logs of the panel's machine.
+pub fn Ledger.note_panels(edit self, panel: Panel, tally: Tally) {
+  proved require @panels.has(panel.name) and not @awaits_handover(panel)
+  claim identical(@revisions, old @revisions) and @begun == old @begun
   claim every garment: Garment {
     @has_made(garment, panel.name)
       == tally.leaves(garment, (old self).has_made(garment, panel.name))
   }
 
-  @started = @started.union(tally.started)
-  var record = copy @panels.get(panel.name)
-    else PanelRecord { is_original: @seems_original(panel.name), made: Garments.new() }
+  edit record = @panels[panel.name]
   record.made = tally.apply(record.made)
-  @panels[panel.name] = record
 }
 
 // Earlier releases kept no record of a panel but its audit. If they knew it by revision 1, they may

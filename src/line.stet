@@ -45,8 +45,14 @@ pub fn Line.survey(edit self, subject: Subject) -> Report {
   var outcome = Report.new(@style.name)
   closed = @read_closed(edit outcome)
   @designs.refresh()
-  machines = @visit_machines()
+
+  // A watcher may accept a new machine just after its old log is read here. A ledger that can't
+  // be loaded is reported below.
+  earlier = @records.load() catch _ { none }
+  var machines = @visit_machines()
   var ledger = @load_ledger(machines) catch e { return outcome.stopped_by("{e}", machines) }
+  @disown_logs(edit machines, earlier)
+  @disown_logs(edit machines, ledger)
   if edit ledger is some(known) { note_progress(edit known, machines) }
   is_certain = not outcome.has_failed and positions_of(machines) is not none
   if subject is :garments and is_certain and ledger is some(known) {
@@ -77,6 +83,8 @@ pub fn Line.run_round(edit self) -> Report {
   closed = @read_closed(edit outcome)
   @designs.refresh()
   var machines = @visit_machines()
+  loaded = @load_ledger(machines) catch e { return outcome.stopped_by("{e}", machines) }
+  @disown_logs(edit machines, loaded)
   (@begin_changeover(edit machines) catch Outdated {}) catch e { outcome.add_failure("{e}") }
 
   // This reads the ledger again if a save failed, since the save may still have taken effect.
@@ -202,6 +210,14 @@ fn Line.visit_machines(edit self) -> List<Machine> {
   machines
 }
 
+// Sets aside the logs of the machines that are new to their panels.
+fn Line.disown_logs(edit self, edit machines: List<Machine>, ledger: Ledger?) {
+  known = ledger else return
+  for at, edit machine in machines {
+    if known.awaits_handover(machine.panel) { @stations[at].disown_log(edit machine) }
+  }
+}
+
 fn positions_of(machines: [Machine]) -> List<Position>? {
   known_positions(machines.map(machine => machine.reading))
 }
@@ -276,7 +292,10 @@ fn note_progress(edit ledger: Ledger, machines: [Machine]) {
 
   for machine in machines {
     ledger.note_begun(machine.begun)
-    ledger.note_tally(machine.panel, machine.tally)
+    ledger.note_started(machine.tally.started)
+    if ledger.awaits_handover(machine.panel) and not machine.is_log_blank { continue }
+    ledger.accept_machine(machine.panel)
+    ledger.note_panels(machine.panel, machine.tally)
     if machine.reading is :known(position) {
       ledger.audit_panel(machine.panel.name, machine.runs, position.is_knitting, machine.program)
     }

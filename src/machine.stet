@@ -7,7 +7,7 @@ import ./factory { Panel }
 import ./follower { Follower }
 import ./ledger
 import ./newest { Newest, newest_line, parse_newest }
-import ./panel_log { Begun, Doubt, Reading, Run }
+import ./panel_log { Begun, Doubt, Garment, Reading, Run }
 import ./program_file { Cache, digest_of, read_if_present }
 import ./tally { Tally }
 import ./ticket { Ticket, named_revision }
@@ -28,6 +28,8 @@ pub type Machine {
   pub readonly begun: Begun,
   pub readonly tally: Tally,
   pub readonly runs: List<Run> = [],
+  pub readonly has_panels: Bool = false,
+  pub readonly is_log_blank: Bool = false,  // All of it was read, and it says nothing of a panel.
   pub readonly program: Digest? = none,
   pub readonly ticket: Text? = none,
   pub readonly newest: Newest = :unreadable,
@@ -78,6 +80,21 @@ pub fn Station.visit(edit self) -> Machine {
   machine
 }
 
+// The machine is new to its panel, so what its logs have said so far is of some other work.
+pub fn Station.disown_log(edit self, edit machine: Machine) {
+  claim if old machine.has_panels { machine.reading == :unknown(:inherited_log) }
+  claim every garment: Garment {
+    every existed: Bool {
+      @log.tally.leaves(garment, existed) == existed
+        and machine.tally.leaves(garment, existed) == existed
+    }
+  }
+
+  @log.forget_panels()
+  machine.tally = @log.tally
+  if machine.has_panels { machine.reading = :unknown(:inherited_log) }
+}
+
 // The first doubt is the one that's reported.
 fn Machine.add_doubt(edit self, take doubt: Doubt) {
   if @reading is :known(_) { @reading = :unknown(doubt) }
@@ -98,6 +115,8 @@ fn Station.lock_and_read_log(edit self) -> Machine {
     begun: @log.begun(),
     tally: @log.tally,
     runs: @log.runs(),
+    has_panels: @log.has_panels(),
+    is_log_blank: @log.is_blank(),
   }
 }
 

@@ -18,6 +18,7 @@ pub type Doubt =
   | not_in_progress(number: Int)
   | unfinished_line
   | unreadable_newest
+  | inherited_log
   | unavailable(reason: Text)
 
 pub type Reading = known(Position) | unknown(Doubt)
@@ -35,6 +36,7 @@ pub type PanelLog {
   pub readonly reading: Reading = :unknown(:no_entries),
   pub readonly runs: List<Run> = [],
   pub readonly begun: Begun = 0,  // It stays put when the machine goes back to an earlier garment.
+  pub readonly has_panels: Bool = false,  // It has an entry for this style other than `ready`.
   news: Map<LoggedGarment, Bool> = Map(),  // whether each panel exists, if it's not yet in a tally
 }
   claim if @reading is :known(position) { position.last_begun() <= @begun }
@@ -71,6 +73,7 @@ pub fn PanelLog.add_line(edit self, line: [u8]) {
     return
   }
 
+  if entry.event is not :ready { @has_panels = true }
   if entry.event is :started { @add_to_runs(entry.garment) }
   @apply(entry.event, entry.garment)
 }

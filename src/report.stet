@@ -187,6 +187,7 @@ fn describe_doubt(doubt: Doubt) -> Text {
     :not_in_progress(number) => "line {number} of its log ends a panel that wasn't in progress"
     :unfinished_line => "its log stops in the middle of a line"
     :unreadable_newest => "its file newest doesn't give a style and a revision"
+    :inherited_log => "its log is from before it had this panel"
     :unavailable(reason) => reason
   }
 }

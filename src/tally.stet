@@ -10,6 +10,15 @@ pub fn Tally.new() -> Tally {
   Tally { started: Garments.new(), lost: Garments.new(), made: Garments.new() }
 }
 
+// Keeps which garments were started, and says nothing of any panel.
+pub fn Tally.starts_only(self) -> Tally {
+  claim every garment: Garment {
+    every existed: Bool { result.leaves(garment, existed) == existed }
+  }
+
+  Tally { ..Tally.new(), started: copy @started }
+}
+
 // Whether a panel exists after the stretch.
 pub spec fn Tally.leaves(self, garment: Garment, existed: Bool) -> Bool {
   @made.has(garment) or (existed and not @lost.has(garment))
