@@ -6,6 +6,7 @@ import ./panel_log { Garment, Run }
 pub data Audit {
   checked: Run?,  // the log's last run at the last audit, if it had one
   mismatched: Set<Garment> = Set(),
+  suspected: Set<Garment> = Set(),  // found while the position was unknown, and not yet listed
 }
 
 // What a log held when it was first seen can't be audited.
@@ -17,6 +18,7 @@ pub fn Audit.catch_up(
   is_knitting: Bool,
   has_right_program: fn(Garment) -> Bool,
 ) {
+  @mismatched.add_all(replace(edit @suspected, Set()))
   var stretches = new_panels(runs, @checked)
 
   // Whatever became of the log, the panel in progress was begun with the program that's there now.
@@ -35,6 +37,16 @@ pub fn Audit.catch_up(
   }
 
   @checked = runs.last()
+}
+
+// There's no audit while the position is unknown. But the log's panels already count as made, and
+// it may be started afresh before the next audit, which then lists the wrong ones that this found.
+pub fn Audit.look_ahead(edit self, runs: [Run], has_right_program: fn(Garment) -> Bool) {
+  for (first, last) in new_panels(runs, @checked) {
+    for garment in first..=last {
+      if not has_right_program(garment) { @suspected.add(garment) }
+    }
+  }
 }
 
 // Returns the first and last garment of each stretch that was started after `checked`.

@@ -203,12 +203,20 @@ fn Ledger.seems_original(self, panel: Str) -> Bool {
 // `program` is the one in the folder of the machine whose log has these runs.
 pub fn Ledger.audit_panel(edit self, panel: Str, runs: [Run], is_knitting: Bool, program: Digest?) {
   var findings = copy @audits.get(panel) else Audit.new(runs)
-  findings.catch_up(runs, is_knitting, garment => {
-    assigned = @digest_for(garment, panel) else return true
-    program == assigned
-  })
-
+  findings.catch_up(runs, is_knitting, garment => @is_right_program(program, garment, panel))
   @audits[panel] = findings
+}
+
+// The same, for a machine whose position is unknown.
+pub fn Ledger.suspect_panel(edit self, panel: Str, runs: [Run], program: Digest) {
+  var findings = copy @audits.get(panel) else return
+  findings.look_ahead(runs, garment => @is_right_program(program, garment, panel))
+  @audits[panel] = findings
+}
+
+fn Ledger.is_right_program(self, program: Digest?, garment: Garment, panel: Str) -> Bool {
+  assigned = @digest_for(garment, panel) else return true
+  program == assigned
 }
 
 // Adds a revision at the first garment that no machine has begun.

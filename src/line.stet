@@ -298,6 +298,8 @@ fn note_progress(edit ledger: Ledger, machines: [Machine]) {
     ledger.note_panels(machine.panel, machine.tally)
     if machine.reading is :known(position) {
       ledger.audit_panel(machine.panel.name, machine.runs, position.is_knitting, machine.program)
+    } else if machine.program is some(program) {
+      ledger.suspect_panel(machine.panel.name, machine.runs, program)
     }
   }
 }

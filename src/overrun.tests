@@ -80,3 +80,18 @@ test "panels that are knitted again are audited in a log that was started afresh
     expect mismatches("once") == ["knit again: the front had the wrong program for garment 7"]
   })
 }
+
+test "an overrun isn't called whole because its log was garbled and then started afresh" {
+  with_changeover(() => {
+    for machine in ["m1", "m2", "m3"] { knit(machine, 6) }
+    log("m1", "needle broke")
+    expect mismatches("once") == []
+
+    write_file("mill/machines/m1/log", "ready aran 6\n")
+    expect mismatches("once") == ["knit again: the front had the wrong program for garment 6"]
+    expect report_of("garments").has("garment 6, revision 1: missing front")
+
+    knit("m1", 6)
+    expect mismatches("once") == [] and report_of("garments").has("garment 6, revision 1: whole")
+  })
+}
