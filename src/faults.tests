@@ -6,7 +6,7 @@ import server/scenarios {
 }
 import ./mill {
   allowed_revision, replace_with_folder, ledger_path, newest, knit, log, machines, once, program,
-  report_of, save_design, ticket, with_mill,
+  report_of, save_design, ticket, with_mill, edit_config, start_log_afresh,
 }
 
 with scenarios
@@ -89,6 +89,29 @@ test "the machines' own programs survive whatever fails in the first round" {
     log("m1", "ready aran 5")
     once()
     expect program("m1") == "front 0" and ticket("m1") == "aran revision 0 from 1 to 5"
+  })
+}
+
+test "no panel is wrongly counted, whatever fails in a round that reads the logs again" {
+  set_time_limit(120s)
+  with_mill(() => {
+    for machine in machines { knit(machine, 1) }
+    log("m1", "spoiled aran 1")
+    once()
+    knit("m2", 2)
+    edit_config("m3", "m7")
+    knit("m7", 2)
+    _ = simulate(() => run_command("once mill"))
+    start_log_afresh("m7", "ready aran 2")
+    once()
+    power_loss()
+
+    for machine in ["m1", "m2", "m7"] { start_log_afresh(machine, "ready aran 3") }
+    expect report_of("garments") == [
+      "garment 1, revision 0: missing front",
+      "garment 2, revision 0: missing front, sleeves",
+      "whole garments: 0 of 2",
+    ]
   })
 }
 

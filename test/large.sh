@@ -1,6 +1,6 @@
 #!/bin/sh
 # Runs a changeover in a factory of 200 machines, with a log of two million lines and a program of
-# 50 MB.
+# 50 MB. Then it lists the garments, after half a million panels are spoiled.
 set -eu
 mkdir -p mill/designs mill/machines
 styles=
@@ -25,3 +25,14 @@ grep -q '^s1: revision 1 starts at garment 1000001; old panels still needed: 300
 [ "$(grep -c 'on revision 1$' out)" = 197 ]
 cmp mill/designs/s1/p1.k mill/machines/m1-1/program
 "$PROGRAM" status mill | diff out -
+
+# Every other front is spoiled, from the last to the first, and one garment in four is closed.
+seq 1000000 -2 2 | sed 's/^/spoiled s1 /' >> mill/machines/m1-1/log
+mkdir mill/closed
+seq 999997 -4 1 > mill/closed/s1
+"$PROGRAM" once mill > out
+grep -q '^s1: .* needed: 2750000 (p1 500000, p2 750000, p3 750000, p4 750000)$' out
+echo 'ready s1 1000001' > mill/machines/m1-1/log
+"$PROGRAM" garments mill > out
+[ "$(grep -c '^s1: garment [0-9]*, revision 0: missing p1, p2, p3, p4$' out)" = 500000 ]
+grep -qx 's1: whole garments: 0 of 750000' out

@@ -65,6 +65,7 @@ for name in m2 m3 m4; do diff m1 "$name"; done
 [ "$(cut -d ' ' -f 3 m1 | uniq | wc -l)" -ge 2 ] || { echo "there was no changeover"; exit 1; }
 if grep 'knit again' report || grep . errors; then exit 1; fi
 "$PROGRAM" status mill | grep -q 'old panels still needed: 0$'
+"$PROGRAM" garments mill | grep -qx "aran: whole garments: $garments of $garments"
 
 # A named pipe in place of a file is reported, and doesn't hang a round.
 rm mill/machines/m1/log mill/designs/aran/back.k

@@ -1,0 +1,192 @@
+// The linking room's view of a troubled day, and of ledgers that are old, through the real main.
+import server/scenarios { read_file, write_file }
+import ./mill {
+  closed_path, edit_config, install, knit, ledger_path, log, machines, once, report_of, save_design,
+  start_log_afresh, with_mill,
+}
+import ./program_file { digest_of }
+
+with scenarios
+
+const knit_again = "knit again: the sleeve had the wrong program for garment 5"
+
+fn knit_all(machine: Str, first: Int, last: Int) {
+  for garment in first..=last { knit(machine, garment) }
+}
+
+fn play_morning() {
+  edit_config("sleeves", "sleeve")
+  for (machine, file) in [("m1", "front"), ("m2", "back"), ("m3", "sleeve")] {
+    install(machine, file, ";;Match armhole: 84\n{file} A\n")
+    save_design(file, ";;Match armhole: 90\n{file} B\n")
+  }
+
+  knit_all("m1", 1, 4)
+  log("m1", "ready aran 2\n06:15 spoiled aran 2")
+  knit_all("m2", 1, 2)
+  log("m2", "ready aran 4\nstarted aran 4\nspoiled aran 9")
+  knit_all("m3", 1, 3)
+  log("m3", "started aran 4\naborted aran 4")
+  expect report_of("once") == [
+    "revision 1 starts at garment 5; old panels still needed: 4 (front 1, back 2, sleeve 1)",
+    "front on m1: next is garment 2, on revision 0",
+    "back on m2: knitting garment 4, on revision 0",
+    "sleeve on m3: next is garment 4, on revision 0",
+  ]
+  expect report_of("garments") == [
+    "garment 1, revision 0: whole",
+    "garment 2, revision 0: missing front",
+    "garment 3, revision 0: missing back",
+    "garment 4, revision 0: missing back, sleeve",
+    "whole garments: 1 of 4",
+  ]
+
+  start_log_afresh("m1", "ready aran 2\nstarted aran 2\nfinished aran 2\nready aran 5")
+  start_log_afresh("m2", "started aran 4\nfinished aran 4\nspoiled aran 1")
+  knit_all("m3", 4, 5)
+  expect report_of("once") == [
+    "revision 1 starts at garment 5; old panels still needed: 2 (back 2)",
+    "front on m1: next is garment 5, on revision 1",
+    "back on m2: next is garment 5, on revision 1",
+    "sleeve on m3: next is garment 6, on revision 1",
+    knit_again,
+  ]
+}
+
+fn play_afternoon() {
+  knit_all("m1", 5, 7)
+  log("m1", "started aran 8")
+  knit("m2", 5)
+  write_file(closed_path, "3\n\n900-1000000000000\n")
+  expect report_of("garments") == [
+    "garment 1, revision 0: missing back",
+    "garment 2, revision 0: whole",
+    "garment 4, revision 0: whole",
+    "garment 5, revision 1: missing sleeve",
+    "garments 6-7, revision 1: missing back, sleeve",
+    "garment 8, revision 1: missing front, back, sleeve",
+    "whole garments: 2 of 7",
+  ]
+
+  log("m2", "ready aran 1")
+  write_file(closed_path, "3\n9-3\n")
+  expect report_of("once", 1) == [
+    "error: line 2 of closed/aran isn't a garment or a range",
+    "revision 1 starts at garment 5; old panels still needed: 2 (back 2)",
+    "front on m1: knitting garment 8, on revision 1",
+    "back on m2: next is garment 1, on revision 0",
+    "sleeve on m3: next is garment 6, on revision 1",
+    knit_again,
+  ]
+}
+
+fn play_evening() {
+  edit_config("m3", "m4")
+  knit("m4", 4)
+  write_file(closed_path, "3\n")
+  expect report_of("garments") == [
+    "revision 1 starts at garment 5; old panels still needed: at least 1 (back 1, sleeve unknown)",
+    "front on m1: knitting garment 8, on revision 1",
+    "back on m2: next is garment 1, on revision 0",
+    "sleeve on m4: position unknown (its log is from before it had this panel), "
+      + "so changeovers wait",
+    knit_again,
+  ]
+
+  edit_config(`"sleeve.k"}`, `"sleeve.k"}, {"name": "collar", "machine": "m5", "file": "collar.k"}`)
+  save_design("collar", "collar A\n")
+  start_log_afresh("m4", "ready aran 5")
+  log("m5", "ready aran 9")
+  expect report_of("once") == [
+    "revision 2 starts at garment 9; old panels still needed: 9 (front 1, back 4, sleeve 4)",
+    "front on m1: knitting garment 8, on revision 1",
+    "back on m2: next is garment 1, on revision 0",
+    "sleeve on m4: next is garment 5, on revision 1",
+    "collar on m5: next is garment 9, on revision 2",
+    knit_again,
+  ]
+}
+
+test "a day of rejects, fresh logs, an overrun, closed garments and new machines" {
+  with_mill(() => {
+    play_morning()
+    play_afternoon()
+    play_evening()
+  })
+}
+
+fn saved_program(source: Str, terms: Str) -> Text {
+  "\{\"digest\": \"{digest_of(source)}\", \"terms\": \{{terms}}}"
+}
+
+fn saved_revision(first: Int, edition: Str, front_rows: Int, back_rows: Int) -> Text {
+  programs = [("front", front_rows), ("back", back_rows)].map(((panel, rows)) => {
+    source = ";;Match armhole: {rows}\n{panel} {edition}\n"
+    "\"{panel}\": {saved_program(source, "\"armhole\": \"{rows}\"")}"
+  })
+
+  "\{\"first_garment\": {first}, \"programs\": \{{programs.join(", ")}}}"
+}
+
+test "an earlier release's ledgers give garments, from the logs that are there" {
+  with_mill(() => {
+    edit_config(
+      ",\n  \{\"name\": \"sleeves\", \"machine\": \"m3\", \"file\": \"sleeve.k\"}",
+      `]}, {"name": "cable", "panels": [{"name": "scarf", "machine": "m3", "file": "scarf.k"}`,
+    )
+
+    for (machine, file) in [("m1", "front"), ("m2", "back")] {
+      install(machine, file, ";;Match armhole: 90\n{file} B\n")
+      write_file("mill/machines/{machine}/log", "")
+      knit_all(machine, 1, 4)
+      write_file("mill/machines/{machine}/newest", "aran revision 1\n")
+      write_file("mill/machines/{machine}/ticket", "aran revision 1 from 3\n")
+    }
+
+    audit = `{"checked": {"line": 1, "first": 1, "last": 4}, "mismatched": []}`
+    write_file(ledger_path, """
+      \{"begun": 4, "audits": \{"front": {audit}, "back": {audit}},
+      "revisions": [{saved_revision(1, "A", 84, 85)}, {saved_revision(3, "B", 90, 90)}]}
+      """)
+
+    start_log_afresh("m3", "ready cable 41")
+    write_file(
+      "mill/records/cable/ledger.json",
+      """
+        \{"begun": 40, "audits": \{"scarf": \{"mismatched": []}},
+        "revisions": [\{"first_garment": 1, "programs": \{"scarf": {saved_program("sleeve 0", "")}}}]}
+        """,
+    )
+
+    expect report_of("garments") == [
+      "garments 1-2, revision 0: programs disagree",
+      "garments 3-4, revision 1: whole",
+      "whole garments: 2 of 4",
+      "cable: whole garments: 0 of 0",
+    ]
+  })
+}
+
+test "a backup forgets the panels of logs that have gone, and is mended as README.md says" {
+  with_mill(() => {
+    for machine in machines { knit(machine, 1) }
+    once()
+    backup = read_file(ledger_path) else panic("the round saved a ledger")
+    for machine in machines { knit(machine, 2) }
+    log("m2", "spoiled aran 1")
+    once()
+    listed = report_of("garments")
+
+    write_file(ledger_path, backup)
+    expect report_of("garments") == listed
+    for machine in machines { start_log_afresh(machine, "ready aran 1") }
+    expect report_of("garments") == ["garment 1, revision 0: whole", "whole garments: 1 of 1"]
+
+    mended = backup.replace(`"begun": 1`, `"begun": 2`).replace(`"last": 1`, `"last": 2`)
+    write_file(ledger_path, mended)
+    log("m2", "spoiled aran 1")
+    expect report_of("garments") == listed
+    save_design("front", "front 1")
+    expect report_of("once")[0].starts_with("revision 1 starts at garment 3;")
+  })
+}
