@@ -24,7 +24,11 @@ pub fn Garments.of(take spans: List<Span>) -> Garments {
 
   spans.sort_by_int(span => span.first)
   var merged = List<Span>()
-  for span in spans {
+  for at, span in spans {
+    invariant every garment: Garment { covers(merged, garment) == covers(spans[..at], garment) }
+    invariant every i in 1..merged.size { merged[i - 1].last < merged[i].first - 1 }
+    invariant if merged.size > 0 { at > 0 and merged[merged.size - 1].first <= spans[at - 1].first }
+
     if edit merged.last() is some(previous) and span.first - 1 <= previous.last {
       previous = Span { first: previous.first, last: max(previous.last, span.last) }
     } else {
@@ -55,7 +59,12 @@ fn Garments.complement(self) -> Garments {
   claim every garment: Garment { result.has(garment) != @has(garment) }
 
   var gaps = List<Span>(), done = 0
-  for span in @spans {
+  for at, span in @spans {
+    invariant done == if at == 0 { 0 } else { @spans[at - 1].last }
+    invariant every gap in gaps { gap.last < done }
+    invariant every earlier in @spans[..at] { earlier.last <= done }
+    invariant every garment in 1..=done { covers(gaps, garment) != covers(@spans[..at], garment) }
+
     if done < span.first - 1 { gaps.push(Span { first: done + 1, last: span.first - 1 }) }
     done = span.last
   }
@@ -78,9 +87,34 @@ pub fn Garments.count_below(self, limit: Garment) -> Int {
   claim result == range_list(1, limit).count(garment => @has(garment))
 
   var count = 0
-  for span in @spans {
+  spec var next = 1
+  for at, span in @spans {
+    invariant next == if at == 0 { 1 } else { min(@spans[at - 1].last + 1, limit) }
+    invariant count == members_below(self, next)
+
+    spec start = min(span.first, limit)
+    spec end = min(span.last + 1, limit)
+    proof count_alike(self, next, start, false)
+    proof count_alike(self, start, end, true)
+    spec next = end
     if span.first < limit { count += min(span.last, limit - 1) - span.first + 1 }
   }
 
+  proof count_alike(self, next, limit, false)
   count
+}
+
+spec fn members_below(garments: Garments, limit: Int) -> Int {
+  range_list(1, limit).count(garment => garments.has(garment))
+}
+
+// Garments that are all in the set, or all out of it, add their number or nothing.
+proof fn count_alike(garments: Garments, start: Int, end: Int, are_in: Bool) {
+  require 1 <= start <= end
+  require every garment in start..end { garments.has(garment) == are_in }
+  claim members_below(garments, end)
+    == members_below(garments, start) + if are_in { end - start } else { 0 }
+  decreases end - start
+
+  if start < end { count_alike(garments, start, end - 1, are_in) }
 }

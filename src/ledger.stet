@@ -118,6 +118,11 @@ pub proof fn text_keeps_to_ledger(ledger: Ledger, style: Str, reached: Garment, 
 
 // This is below its first garment if the revision was overtaken.
 pub fn Ledger.last_garment(self, number: Size) -> Int {
+  proved require number < @revisions.size
+  claim every garment: Garment {
+    (@revision_for(garment) == number) == (@revisions[number].first_garment <= garment <= result)
+  }
+
   @revisions.get(number + 1).map(next => next.first_garment - 1) else Int.max_value()
 }
 

@@ -1,7 +1,7 @@
 // Which of the panels that garments need are missing, and so which garments are whole.
 import ./design { all_match, first_conflict }
 import ./factory { Panel }
-import ./garments { Garments, Span }
+import ./garments { Garments, Span, covers }
 import ./ledger { Ledger }
 import ./panel_log { Garment }
 
@@ -32,6 +32,12 @@ fn exempt(ledger: Ledger, panel: Str) -> Garments {
 
   var spans = List<Span>()
   for number, revision in ledger.revisions {
+    invariant every garment: Garment {
+      covers(spans, garment)
+        == (ledger.revision_for(garment) < number
+          and not ledger.needs(ledger.revision_for(garment), panel))
+    }
+
     last = ledger.last_garment(number)
     if revision.first_garment <= last and not ledger.needs(number, panel) {
       spans.push(Span { first: revision.first_garment, last })
@@ -104,6 +110,18 @@ pub fn stretches(ledger: Ledger, closed: Garments, panels: [Panel]) -> List<Stre
 
 // Returns the stretch that `open` begins with. `gaps` has the garments that lack each panel.
 fn stretch_from(open: Span, ledger: Ledger, panels: [Panel], gaps: [Garments]) -> Stretch {
+  proved require gaps.size == panels.size
+  proved require every at, panel in panels {
+    every garment in open.first..=open.last {
+      gaps[at].has(garment) == lacks(ledger, garment, panel.name)
+    }
+  }
+
+  claim result.span.first == open.first and result.span.last <= open.last
+  claim every garment in result.span.first..=result.span.last {
+    is_true_of(result, garment, ledger, panels)
+  }
+
   revision = ledger.revision_for(open.first)
   var last = min(open.last, ledger.last_garment(revision))
   if first_conflict(ledger.revisions[revision].programs) is not none {
@@ -112,6 +130,16 @@ fn stretch_from(open: Span, ledger: Ledger, panels: [Panel], gaps: [Garments]) -
 
   var missing = List<Text>()
   for at, panel in panels {
+    invariant open.first <= last <= min(open.last, ledger.last_garment(revision))
+    invariant every name in missing {
+      every garment in open.first..=last { lacks(ledger, garment, name) }
+    }
+
+    invariant every earlier in panels[..at] {
+      missing.has(earlier.name)
+        or every garment in open.first..=last { not lacks(ledger, garment, earlier.name) }
+    }
+
     (is_missing, until) = gaps[at].look_up(open.first)
     if is_missing { missing.push(panel.name) }
     last = min(last, until)
