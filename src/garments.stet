@@ -27,7 +27,9 @@ pub fn Garments.of(take spans: List<Span>) -> Garments {
   for at, span in spans {
     invariant every garment: Garment { covers(merged, garment) == covers(spans[..at], garment) }
     invariant every i in 1..merged.size { merged[i - 1].last < merged[i].first - 1 }
-    invariant if merged.size > 0 { at > 0 and merged[merged.size - 1].first <= spans[at - 1].first }
+    invariant if merged.size > 0 {
+      at > 0 and merged[merged.size - 1].first <= spans[at - 1].first
+    }
 
     if edit merged.last() is some(previous) and span.first - 1 <= previous.last {
       previous = Span { first: previous.first, last: max(previous.last, span.last) }

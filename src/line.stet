@@ -293,14 +293,31 @@ fn note_progress(edit ledger: Ledger, machines: [Machine]) {
   for machine in machines {
     ledger.note_begun(machine.begun)
     ledger.note_started(machine.tally.started)
-    if ledger.awaits_handover(machine.panel) and not machine.is_log_blank { continue }
-    ledger.accept_machine(machine.panel)
-    ledger.note_panels(machine.panel, machine.tally)
-    if machine.reading is :known(position) {
-      ledger.audit_panel(machine.panel.name, machine.runs, position.is_knitting, machine.program)
-    } else if machine.program is some(program) {
-      ledger.suspect_panel(machine.panel.name, machine.runs, program)
+    credit_log(edit ledger, machine)
+  }
+}
+
+// Notes the panels that the machine has made, and audits them.
+fn credit_log(edit ledger: Ledger, machine: Machine) {
+  claim identical(ledger.revisions, old ledger.revisions) and ledger.begun == old ledger.begun
+
+  // A log from before the machine had its panel is neither credited nor blamed.
+  claim if (old ledger).awaits_handover(machine.panel) and not machine.is_log_blank {
+    identical(ledger, old ledger)
+  } else {
+    every garment: Garment {
+      ledger.has_made(garment, machine.panel.name)
+        == machine.tally.leaves(garment, (old ledger).has_made(garment, machine.panel.name))
     }
+  }
+
+  if ledger.awaits_handover(machine.panel) and not machine.is_log_blank { return }
+  ledger.accept_machine(machine.panel)
+  ledger.note_panels(machine.panel, machine.tally)
+  if machine.reading is :known(position) {
+    ledger.audit_panel(machine.panel.name, machine.runs, position.is_knitting, machine.program)
+  } else if machine.program is some(program) {
+    ledger.suspect_panel(machine.panel.name, machine.runs, program)
   }
 }
 

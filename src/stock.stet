@@ -86,6 +86,10 @@ spec fn is_true_of(stretch: Stretch, garment: Garment, ledger: Ledger, panels: [
   }
 }
 
+spec fn lists(stretches: [Stretch], garment: Int) -> Bool {
+  any stretch in stretches { stretch.span.first <= garment <= stretch.span.last }
+}
+
 // Lists the open garments in order.
 pub fn stretches(ledger: Ledger, closed: Garments, panels: [Panel]) -> List<Stretch> {
   claim every stretch in result {
@@ -94,11 +98,35 @@ pub fn stretches(ledger: Ledger, closed: Garments, panels: [Panel]) -> List<Stre
     }
   }
 
+  // Every open garment is listed, and none twice.
+  claim every garment: Garment {
+    if is_open(ledger, closed, garment) { lists(result, garment) }
+  }
+
+  claim every i in 1..result.size { result[i - 1].span.last < result[i].span.first }
+
   gaps = panels.map(panel => lacking(ledger, closed, panel.name))
   var found = List<Stretch>()
-  for span in ledger.started.without(closed).spans {
+  open = ledger.started.without(closed)
+  for at, span in open.spans {
+    invariant every garment: Garment {
+      if covers(open.spans[..at], garment) { lists(found, garment) }
+    }
+
+    invariant if found.last() is some(latest) {
+      at > 0 and latest.span.last <= open.spans[at - 1].last
+    }
+
     var done = span.first - 1
     while done < span.last {
+      invariant every garment: Garment {
+        if covers(open.spans[..at], garment) or span.first <= garment <= done {
+          lists(found, garment)
+        }
+      }
+
+      invariant done <= span.last and if found.last() is some(latest) { latest.span.last <= done }
+
       stretch = stretch_from(Span { first: done + 1, last: span.last }, ledger, panels, gaps)
       done = stretch.span.last
       found.push(stretch)
