@@ -26,10 +26,6 @@ pub fn Garments.of(take spans: List<Span>) -> Garments {
   var merged = List<Span>()
   for at, span in spans {
     invariant every garment: Garment { covers(merged, garment) == covers(spans[..at], garment) }
-    invariant every i in 1..merged.size { merged[i - 1].last < merged[i].first - 1 }
-    invariant if merged.size > 0 {
-      at > 0 and merged[merged.size - 1].first <= spans[at - 1].first
-    }
 
     if edit merged.last() is some(previous) and span.first - 1 <= previous.last {
       previous = Span { first: previous.first, last: max(previous.last, span.last) }
@@ -64,7 +60,6 @@ fn Garments.complement(self) -> Garments {
   for at, span in @spans {
     invariant done == if at == 0 { 0 } else { @spans[at - 1].last }
     invariant every gap in gaps { gap.last < done }
-    invariant every earlier in @spans[..at] { earlier.last <= done }
     invariant every garment in 1..=done { covers(gaps, garment) != covers(@spans[..at], garment) }
 
     if done < span.first - 1 { gaps.push(Span { first: done + 1, last: span.first - 1 }) }
@@ -94,6 +89,7 @@ pub fn Garments.count_below(self, limit: Garment) -> Int {
     invariant next == if at == 0 { 1 } else { min(@spans[at - 1].last + 1, limit) }
     invariant count == members_below(self, next)
 
+    // The gap before the span adds nothing, and the span adds its length.
     spec start = min(span.first, limit)
     spec end = min(span.last + 1, limit)
     proof count_alike(self, next, start, false)

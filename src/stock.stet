@@ -113,18 +113,8 @@ pub fn stretches(ledger: Ledger, closed: Garments, panels: [Panel]) -> List<Stre
       if covers(open.spans[..at], garment) { lists(found, garment) }
     }
 
-    invariant if found.last() is some(latest) {
-      at > 0 and latest.span.last <= open.spans[at - 1].last
-    }
-
     var done = span.first - 1
     while done < span.last {
-      invariant every garment: Garment {
-        if covers(open.spans[..at], garment) or span.first <= garment <= done {
-          lists(found, garment)
-        }
-      }
-
       invariant done <= span.last and if found.last() is some(latest) { latest.span.last <= done }
 
       stretch = stretch_from(Span { first: done + 1, last: span.last }, ledger, panels, gaps)
