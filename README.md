@@ -1,10 +1,11 @@
 # Same Revision, Whole Sweater
 
-`sweater` delivers revised knitting programs to machine folders only at points where every panel of a garment will still match. It groups compatible edits into a revision, starts that at the first garment that no machine has begun, and swaps each machine's program between panels when it gets there. It runs on Linux.
+`sweater` delivers revised knitting programs to machine folders only at points where every panel of a garment will still match. It groups compatible edits into a revision, starts that at the first garment that no machine has begun, and swaps each machine's program between panels when it gets there. It also keeps count of the panels that exist, and says which garments are whole. It runs on Linux.
 
     sweater watch FACTORY [--settle 10s]   deliver revisions until a signal stops it
     sweater once FACTORY                   deliver what can be delivered now, with no wait to settle
     sweater status FACTORY                 report, and change nothing
+    sweater garments FACTORY               list the open garments and what they lack, and change nothing
 
 A report looks like this, and `watch` prints each line when it changes:
 
@@ -12,7 +13,7 @@ A report looks like this, and `watch` prints each line when it changes:
     aran: front on m1: knitting garment 6, on revision 2
     aran: back on m2: knitting garment 3, on revision 1
 
-The exit code is 1 if `once` or `status` reported an error, and 2 if the program couldn't start.
+The exit code is 1 if `once`, `status` or `garments` reported an error, and 2 if the program couldn't start.
 
 ## Try it
 Build it with `stet build`, which writes tmp/main. This runs four pretend machines, and widens the armhole while they knit:
@@ -29,13 +30,14 @@ Build it with `stet build`, which writes tmp/main. This runs four pretend machin
 | Path | Written by | What it is |
 |-|-|-|
 | factory.json | you | Each style's panels, with a machine and a design file for each, as in [examples/mill](examples/mill/factory.json) |
+| closed/STYLE | you | The garments that are sewn up or scrapped, if any |
 | designs/STYLE/FILE | programmers | The programs, in any format |
 | machines/NAME/log | the machine | Its started and finished panels |
 | machines/NAME/program | the watcher | What the machine knits. One that's there at first becomes revision 0, which gets no tickets if its programs disagree |
 | machines/NAME/ticket | the watcher | The garments that program is for, as in `aran revision 1 from 1 to 5`. The newest revision has no `to` |
 | machines/NAME/newest | the watcher | The style's newest revision, as in `aran revision 2`, whichever one that machine is on. It gives away a ledger that's lost or out of date |
 | machines/NAME/staged/ | the watcher | Programs that are waiting for their changeover |
-| records/STYLE/ | the watcher | The ledger of revisions, and a copy of every program. Back this up |
+| records/STYLE/ | the watcher | The ledger of revisions and panels, and a copy of every program. Back this up |
 
 **Programmers** say what has to match with lines such as `;;Match armhole: 84 rows`. An edit is held back until every other panel that names `armhole` agrees. Edits become a revision once the design folder has been left alone for `--settle`.
 
@@ -47,8 +49,42 @@ Build it with `stet build`, which writes tmp/main. This runs four pretend machin
 | `started aran 41` | Garment 41's panel is in progress |
 | `finished aran 41` | It's done, and 42 is next |
 | `aborted aran 41` | It was given up, and 41 is next |
+| `spoiled aran 41` | This machine's panel for garment 41 was rejected. It may come at any time, and changes neither the position nor what's begun |
 
 **To start a panel,** a machine takes an exclusive `flock` on its log, checks that its ticket covers the garment, appends and syncs `started`, and unlocks. If the ticket is missing or doesn't cover the garment, it unlocks and tries again later. If it can't write or sync the line, it mustn't knit. [examples/machine.sh](examples/machine.sh) does this. A machine that skips these steps can run past a changeover, or start in the instant between the watcher's last look at its log and the swap. The report lists the overrun panels that it finds as `knit again`.
+
+## Panels and garments
+- A panel **exists** once `finished` ends it while it's in progress, until a later `started` or `spoiled` for it. Any other is **missing**, as is one that's listed under `knit again`.
+- A garment **needs** each panel in factory.json, except one that was added after its revision was made.
+- A garment is **open** once any machine has started it, even if that was aborted, except while closed/STYLE lists it. That file has a number, or a range such as `1-40`, on each line. If any line is something else but blank, or the file can't be read, the report begins with an error and no garment is closed. Deliveries go on.
+
+`old panels still needed` counts the missing panels that open garments need, below the newest revision's first garment. `garments` lists the open garments, from the logs as they are now, and works beside a watcher:
+
+    aran: garments 1-2, revision 0: whole
+    aran: garment 3, revision 0: missing front
+    aran: garments 4-6, revision 1: missing back, sleeve
+    aran: whole garments: 2 of 6
+
+Garments whose revision's programs disagree say only `programs disagree`. For a style with an error, no ledger or an unknown position, it prints what `status` does.
+
+**Logs that were never read count for nothing.** What `watch` or `once` has read is saved in the style's ledger, and outlasts restarts and fresh logs. `status` and `garments` save nothing, and nor can a round while the style has no ledger that it can use. So let a round read a log before you start it afresh, or its last panels stay missing and its last `spoiled` lines are lost. A ledger from an earlier release has no panels, and learns them from the logs that are there. It doesn't know which machine had which panel either, so run a round before you change that.
+
+**To give a panel another machine,** let a round read the old machine's log, change factory.json, and start the new machine's log afresh with `ready`. Its position is unknown until a round finds no other entry there for this style. The panels that exist still do, and a `spoiled` for one of them now goes in the new machine's log, after that round.
+
+## Restoring a backup
+**A backup that has every revision is accepted, however old it is.** It catches up from the logs that are there, and forgets what only the logs that have since been started afresh had said:
+
+- **Garments that were begun.** The next revision can take them over, and then their panels may not match.
+- **Panels and open garments.** A panel that was finished since is missing, and a garment that was started since isn't open. A panel that was since spoiled, started again or listed under `knit again` exists again, so its garment may wrongly be called whole.
+- **A panel's new machine,** whose position is then unknown until its log is started afresh.
+
+It also audits the starts since then against the programs that the machines have now, so check `knit again` by hand if one has changed over meanwhile.
+
+If any log was started afresh since the backup, do this before you start the watcher:
+
+1. Raise `begun` in ledger.json to the highest garment that any machine has begun.
+2. From the old logs or the panels themselves, add the garments that were started since to `started` there, and those that have each panel to its `made`. Keep the ranges in order, and join those that touch.
+3. Add `spoiled` to the machine's log for each panel that has been lost since, and not knitted again.
 
 ## Starting a style's records afresh
 If the ledger lacks a revision that a machine's ticket or `newest` names, nothing is delivered for that style. Restore a ledger that has it if you can. If there's none, or you want to start again:
@@ -59,7 +95,7 @@ If the ledger lacks a revision that a machine's ticket or `newest` names, nothin
 4. Add `ready STYLE N` to each of their logs, with one N that's above every garment that has been begun.
 5. Start the watcher. The machines' programs become revision 0, and any design files that differ become revision 1, from garment N.
 
-**This forgets which revision each garment had.** Revision 0 is whatever each machine has then, which in the middle of a changeover is a mix of revisions, and only `;;Match` lines can show that. So a garment below N that's unfinished, or has a panel knitted again, may not match, and the report won't say so. The `knit again` list is lost too. Finish those garments by hand or scrap them. If you skip step 4 and a log was restarted, a new revision may also take over garments that were already begun.
+**This forgets which revision each garment had.** Revision 0 is whatever each machine has then, which in the middle of a changeover is a mix of revisions, and only `;;Match` lines can show that. So a garment below N that's unfinished, or has a panel knitted again, may not match, and the report won't say so. The `knit again` list is lost too, and so are the panels that the logs no longer show. Finish those garments by hand or scrap them, and list them in closed/STYLE, since `garments` could call them whole. If you skip step 4 and a log was restarted, a new revision may also take over garments that were already begun.
 
 ## What's proved
 These are about one round, and the positions, programs and ledger that it has read. Reading those from the files is only tested, as is finding a program's `;;Match` lines. The numbers are those of the rules in NOTES.md.
@@ -69,19 +105,23 @@ These are about one round, and the positions, programs and ledger that it has re
 3. **A program is only moved into place when its machine is idle,** after its ticket is withdrawn and its log is then found unchanged. A machine only counts as idle if it said `ready`, or ended the panel that it started. A log is locked before it's read. That it stays locked for the round is only tested.
 4. **While any of a style's positions is unknown,** no revision is scheduled, no program is replaced and no ticket is issued. A ticket that's checked then, and isn't withdrawn, only allows garments whose program the machine has. That every ticket is found and checked, and that a right one stays, is only tested.
 5. **Programs that disagree on a `;;Match` never go out together.** No such revision is scheduled, and one that the machines came with gets no ticket and no swap. This holds because the agreement is checked on every call, and that check is proved to be exact. A new revision has a program for every panel, which is checked in the same way. A term only gets a new value if every panel whose draft names it goes out with that value, which is also checked on every call. If all the drafts agree, none is held back for a conflict, and they're grouped to replace programs that disagree even with no edit. Programs that agree are only replaced for an edit. Where drafts disagree, that no more are held back than need be is only tested.
-6. **The report's total of old panels is exact.** Each machine's count is the garments from its position up to the newest revision. The number in the report's line is their sum, after `at least` just when a position is unknown. The shares in brackets, and printing the line, are only tested.
+6. **The report's total of old panels is exact** for what the ledger says of the panels. Each machine's count is the open garments below the newest revision that need its panel and lack it. The number in the report's line is their sum, after `at least` just when a position is unknown. An entry makes, loses or leaves a panel as the rule says, and the ledger takes on the last word about each. Gathering the entries of a log, which panels a revision needs, reading closed/STYLE, the shares in brackets and printing the line are only tested.
 7. **A ledger that lacks a revision which a `newest` names delivers nothing.** No revision is scheduled from it, no program is staged or replaced, no ticket is issued and no `newest` is written. No fresh ledger is begun while a `newest` names a revision of the style. A machine only gets a ticket once its `newest` was found to name the ledger's newest revision, or has been saved. A position is unknown if reading `newest`, the ticket or the program fails. The line that's read and written, the error's words, that a good ledger is accepted, and that the file outlasts a power cut are only tested.
 8. **A log that's found to have changed stops the revision or the swap,** as 1 and 3 say. That this is no error, nor is a design that changes, is only tested.
+9. **A garment is only found whole if its programs agree and it lacks no panel that it needs,** by the same ledger as in 6. Every open garment is listed once, in order, with its revision and just the panels that it lacks. Turning that into lines, joining neighbors, the last line's counts and when `status` is printed instead are only tested.
+10. **A `spoiled` entry changes neither the position nor what's begun.** That spoiling and closing change no revision, program or ticket is only tested.
+11. **While the ledger has another machine for a panel, a log that isn't blank is neither credited nor audited.** Telling that a log is blank, making the position unknown in a round, and forgetting the old log afterward are only tested.
 
 The bytes of a draft, of a copy in records/ and of a staged program are checked against their digest on every use, and it's proved that a swap only moves a file after such a check of it. Nothing stops someone from changing a staged file between that check and the swap, which the next round would notice.
 
-The compiler checks that the function which makes the report for `status` writes no file, and that only the functions listed in src/main.stet write any.
+The compiler checks that the function which makes the report for `status` and `garments` writes no file, and that only the functions listed in src/main.stet write any.
 
 ## What's only tested
-- src/model.tests runs `once` and `watch` beside a plain model of the six rules, on generated days of knitting, edits, garbled logs and power cuts. It also restores a backup of the ledger from any point of such a day, and src/restore.tests tries each state that `newest` can be in.
+- src/model.tests runs `once` and `watch` beside a plain model of the rules, on generated days of knitting, edits, spoiled panels, closed garments, garbled and fresh logs, and power cuts. It compares the count of old panels and all that `garments` prints. It also restores a backup of the ledger from any point of such a day, and src/restore.tests tries each state that `newest` can be in.
 - src/faults.tests tries a kill, a power cut, a failing disk, a machine that starts a panel and a log or design that changes or goes, at the file operations of a round. src/midround.tests checks the report after such a change, and that real failures stay errors. src/machine.tests and src/records.tests cut the power after a run that died before it synced.
 - src/waiting.tests tries each kind of wrong ticket beside each kind of unknown position, and src/audit.tests compares `knit again` with a plain model across fresh logs.
+- src/stock.tests, src/closed.tests and src/handover.tests try missing panels, lists of closed garments and new machines. src/linking.tests plays a whole day, opens the ledgers of an earlier release and mends a backup.
 - Other tests cover following logs, noticing that a file has changed, settling, taking a panel out, finding overruns, and the rest of the report's words.
-- test/run.sh runs the built watcher beside four copies of examples/machine.sh while killing it, and compares what they knitted. test/large.sh runs a changeover of 200 machines, and test/adapter.sh fails the example machine's writes to its log.
+- test/run.sh runs the built watcher beside four copies of examples/machine.sh while killing it, and compares what they knitted. test/large.sh runs a changeover of 200 machines and lists 750,000 garments, and test/adapter.sh fails the example machine's writes to its log.
 
 Network disks haven't been tried.
