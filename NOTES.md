@@ -1,8 +1,7 @@
 # Notes
 
 ## Open questions
-- **Should `spoiled` for another style leave the position known?** It's a line that names another style, so for now it makes the position unknown like any other, and spoils nothing. That would matter if inspection reports an aran panel after its machine has moved on to cable.
-- **Does revision 0 of an earlier release's ledger need a panel that it has no program for?** Such a ledger doesn't say whether the panel's machine came with no program, or the panel was added before revision 1. For now it's needed, so that no garment is wrongly called whole. If it was added, stop the watcher and set its `is_original` to false in ledger.json.
+- **May a remark end like an entry, as in `# restarted aran 41`?** That's also what the log holds if the note `# re` lacks its newline, and the machine then writes `started aran 41`. Taking it for a remark could replace a program in the middle of a panel, or give a begun garment another revision. So rules 1 to 3 win, and for now it makes the position unknown. So does a `spoiled`, for rule 9. The exact rule is below.
 
 ## Rules that must always hold
 1. All panels of one garment are assigned the same revision, even across a crash or a power cut.
@@ -16,19 +15,24 @@
 9. A garment is never called whole while a panel that it needs is missing, or its revision's programs disagree.
 10. Spoiling a panel or closing a garment never changes a revision, a program or a ticket.
 11. When a panel is given another machine, what that machine's log already held is neither credited to the panel nor blamed under `knit again`.
+12. A note never starts, ends or spoils a panel, and never makes a position known.
 
 ## Other rules that a user would notice
+- A remark that ends with `started` or `spoiled`, this style and a garment is reported as a line that isn't an entry, and makes a known position unknown. That holds even if the event is only the end of a word, or another note follows. An entry before the note still counts. It's an ordinary remark if it starts the very panel that's in progress, or if `spoiled` is its first word, as when an entry is commented out.
+- A style may be named `#`. In an entry, that's the style and begins no note.
+- A `spoiled` for another style makes the position unknown and spoils nothing, since that's the only sign that a reject went into the wrong log.
 - A panel has one machine, which knits it for one garment after another. Two machines can't share a panel's work.
 - A panel exists once `finished` ends it while it's in progress, until a later `started` or `spoiled` for it. So a `spoiled` during the panel doesn't stop its `finished` from counting, and a garbled line or a fresh log during the panel does.
 - What a round reads of panels and open garments is saved in the ledger, even while a position is unknown. While there's no ledger to save it in, it's only remembered until the watcher stops.
 - A garment needs the panels in factory.json that were also there when its revision was made, even one whose machine came with no program, or that was taken out for a while.
+- An earlier release's ledger may not show whether a panel with no program in revision 0 was there at first, or was added before revision 1. Such a panel is needed. If it was added, stop the watcher and set its `is_original` to false in ledger.json.
 - A line of closed/STYLE may have spaces around it, but none inside. Garments are numbered from 1 to 9223372036854775807, so any other number is a bad line. A missing list closes nothing, and is no error.
-- A panel's new machine is accepted by the first round that reads all of its log and finds no entry for this style but `ready`. An empty log will do, and a missing one won't. The starts in its old log still open garments and count as begun. If the panel goes back to its last machine before then, that one's log still counts, unless it has been accepted for another panel. A panel that's new to the style takes its machine's log as it is.
+- A panel's new machine is accepted by the first round that reads all of its log and finds no entry for this style but `ready`. Notes don't matter. An empty log will do, and a missing one won't. The starts in its old log still open garments and count as begun. If the panel goes back to its last machine before then, that one's log still counts, unless it has been accepted for another panel. A panel that's new to the style takes its machine's log as it is.
 - Programs are compatible when they agree on every `;;Match` that they share. The stitches themselves aren't compared.
 - No machine gets a ticket for a garment that was begun with programs that disagree, and the report says why. Once the design is mended, each machine says `ready` at the changeover. The panels that it skips count as still needed until their garments are closed.
 - Taking a panel out of factory.json makes no revision, unless the newest revision's programs disagree. Then the panels that are left become one under the usual rules, even with no edit. If none of them goes out edited, the report lists them all as waiting until then.
 - An unknown position pauses its whole style. No changeover is chosen, and one that's under way goes no further on any machine.
-- A position is unknown if the log is missing, empty, unreadable, locked for over 250 ms or stops in the middle of a line, if the program, the ticket or `newest` can't be read, or if `newest` isn't one line with a style and a revision. Such a `newest` is left for you to mend or remove. A position is also unknown after a line that isn't an entry, names another style or ends a panel that wasn't in progress, until the next `ready` or `started`. So begin a fresh log with one of those.
+- A position is unknown if the log is missing, empty but for notes, unreadable, locked for over 250 ms or stops in the middle of a line, even a note, if the program, the ticket or `newest` can't be read, or if `newest` isn't one line with a style and a revision. Such a `newest` is left for you to mend or remove. A position is also unknown after a line that's neither an entry nor a note, names another style or ends a panel that wasn't in progress, until the next `ready` or `started`. So begin a fresh log with one of those.
 - A garment counts as begun for good once the watcher has read a log that names it, even if it's aborted. While there's no ledger to save that in, it's only remembered until the watcher stops. `ready aran 41` counts 1 to 40 as begun. So a number that's mistyped too high delays later revisions. To undo that before a revision is made, stop the watcher, mend the log, and lower `begun` in ledger.json. If the number was in a `started`, take it out of `started` and `made` there too.
 - A machine that goes back to an earlier garment gets that garment's revision again.
 - A revision that nobody has begun gives way to the next one, which starts at the same garment.
