@@ -2,6 +2,8 @@
 import ./garments { Garments, Span }
 import ./tally { Tally }
 
+const max_time_words = 2  // a date, and a time of day
+
 pub type Garment = Int where 1 <= it
 
 // Garments up to this number count as begun. There's always a number for the one after it.
@@ -47,23 +49,36 @@ pub fn Position.last_begun(self) -> Begun {
 
 pub fn PanelLog.new(style: Str) -> PanelLog { PanelLog { style } }
 
-// A time may come before the entry, but not a word such as `not`. Nothing may follow it, or a line
-// that a crash cut short could swallow a `started` that was written after it.
-fn parse_entry(line: Str) -> Entry? {
-  words = line.words().list()
-  if words.size is not 3 | 4 { return none }
-  if words.size == 4 and not words[0].bytes.any(byte => byte.is_digit()) { return none }
-  [event, style, number] = words.last_items(3) else return none
-  garment = try LoggedGarment.of(try number.parse_digits(10))
-  Entry { event: try Event.from_name(event), style, garment }
+// A time may begin a line, but not a word such as `not`.
+fn is_part_of_time(word: [u8]) -> Bool {
+  word.any(byte => byte.is_digit()) and word.utf8() is not none
+}
+
+fn without_time(words: [[u8]]) -> [[u8]] {
+  time = words.first_items(max_time_words)
+  words[time.find_where(word => not is_part_of_time(word)) else time.size..]
+}
+
+fn parse_garment(word: [u8]) -> LoggedGarment? { LoggedGarment.of(try word.parse_digits(10)) }
+
+// Nothing may follow an entry, or a line that a crash cut short could swallow a `started` that was
+// written after it.
+fn parse_entry(words: [[u8]]) -> Entry? {
+  [event, style, number] = words else return none
+  Entry {
+    event: try Event.from_name(try event.utf8()),
+    style: try style.utf8(),
+    garment: try parse_garment(number),
+  }
 }
 
 pub fn PanelLog.add_line(edit self, line: [u8]) {
   claim @begun >= old @begun
 
   @line_count += 1
-  if line.trim().is_empty() { return }
-  entry = (if line.utf8() is some(text) { parse_entry(text) } else { none }) else {
+  words = line.words().list()
+  if words.is_empty() { return }
+  entry = parse_entry(without_time(words)) else {
     @reading = :unknown(:unreadable_line(@line_count))
     return
   }

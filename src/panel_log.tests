@@ -23,6 +23,24 @@ test "a time may be written in any of the usual ways" {
   expect replay("{time} started aran 7").reading == knitting(7)
 }
 
+test "a time may be two words" {
+  time = each("2027-01-09 06:00:00", "[09/Jan/2027\t06:00]", "06:00 +0100", "#1 #2")
+  expect replay("{time} started aran 7").reading == knitting(7)
+}
+
+test "a time has at most two words, each of which is text with a digit in it" {
+  time = each("Sat 06:00", "06:00 am", "2027-01-09 06:00:00 +0100")
+  expect replay("{time} started aran 7").reading == :unknown(:unreadable_line(1))
+
+  var log = PanelLog.new("aran")
+  log.add_line(concat([each("", "2027-01-09 "), "06:00", [0xff], " started aran 7"]))
+  expect log.reading == :unknown(:unreadable_line(1))
+}
+
+test "a time alone isn't an entry" {
+  expect replay(each("06:00", "2027-01-09 06:00")).reading == :unknown(:unreadable_line(1))
+}
+
 test "an entry that's part of a remark says nothing" (remark: Text, event: Event, is_before: Bool) {
   words = remark.bytes.filter(byte => not byte.is_digit() and byte != '\n')
   if words.trim().is_empty() { return }
