@@ -61,10 +61,11 @@ fn without_time(words: [[u8]]) -> [[u8]] {
 
 fn parse_garment(word: [u8]) -> LoggedGarment? { LoggedGarment.of(try word.parse_digits(10)) }
 
-// Nothing may follow an entry, or a line that a crash cut short could swallow a `started` that was
-// written after it.
+// Only a note may follow an entry, or a line that a crash cut short could swallow a `started` that
+// was written after it.
 fn parse_entry(words: [[u8]]) -> Entry? {
-  [event, style, number] = words else return none
+  [event, style, number, ..] = words else return none
+  if words.size > 3 and words[3] != "#" { return none }
   Entry {
     event: try Event.from_name(try event.utf8()),
     style: try style.utf8(),
@@ -78,11 +79,18 @@ pub fn PanelLog.add_line(edit self, line: [u8]) {
   @line_count += 1
   words = line.words().list()
   if words.is_empty() { return }
-  entry = parse_entry(without_time(words)) else {
+  body = without_time(words)
+  if body is ["#", ..] { return @check_remark(body[1..]) }
+  entry = parse_entry(body) else {
     @reading = :unknown(:unreadable_line(@line_count))
     return
   }
 
+  @add_entry(entry)
+  if body.size > 3 { @check_remark(body[4..]) }
+}
+
+fn PanelLog.add_entry(edit self, entry: Entry) {
   if entry.style != @style {
     @reading = :unknown(:other_style(@line_count))
     return
@@ -91,6 +99,29 @@ pub fn PanelLog.add_line(edit self, line: [u8]) {
   if entry.event is not :ready { @has_panels = true }
   if entry.event is :started { @add_to_runs(entry.garment) }
   @apply(entry.event, entry.garment)
+}
+
+// A note that lacks its newline swallows the next line, as in `# yarn brstarted aran 8`. That can't
+// be told from a remark, so it doesn't count as an entry, but the position can't be trusted either.
+fn PanelLog.check_remark(edit self, remark: [[u8]]) {
+  :known(position) = copy @reading else return
+  for at in 0..remark.size - 2 {
+    if may_hide_entry(remark, at, @style, position) {
+      @reading = :unknown(:unreadable_line(@line_count))
+      return
+    }
+  }
+}
+
+// Whether the words from `at` on could end a line that it would be unsafe to miss. Missing a
+// `ready`, a `finished` or an `aborted` only holds the machine up.
+fn may_hide_entry(remark: [[u8]], at: Size, style: Str, position: Position) -> Bool {
+  if remark[at + 1] != style or (at + 3 < remark.size and remark[at + 3] != "#") { return false }
+  garment = parse_garment(remark[at + 2]) else return false
+  event = remark[at]
+  if event.ends_with("started") { return position != Position { garment, is_knitting: true } }
+  is_commented_out = at == 0 and event == "spoiled"
+  event.ends_with("spoiled") and not is_commented_out
 }
 
 // Returns what the lines since the last call say of the panels, with all the starts so far.

@@ -43,7 +43,7 @@ test "a time alone isn't an entry" {
 
 test "an entry that's part of a remark says nothing" (remark: Text, event: Event, is_before: Bool) {
   words = remark.bytes.filter(byte => not byte.is_digit() and byte != '\n')
-  if words.trim().is_empty() { return }
+  if words.trim().is_empty() or words.words().first() == "#" { return }  // That would be a note.
   entry = "{event.name} aran 7"
   var log = replay("started aran 7")
   log.add_line(if is_before { concat([words, " ", entry]) } else { concat([entry, " ", words]) })
@@ -115,4 +115,94 @@ test "a panel exists once it's finished while in progress, until it's started or
 test "another style's spoiled panel isn't ours" {
   var log = replay("started aran 7\nfinished aran 7\nspoiled polo 7")
   expect log.reading == :unknown(:other_style(3)) and log.take_tally().made.spans == [Span.only(7)]
+}
+
+fn PanelLog.facts(self) -> (Reading, Begun, List<Run>, Bool, Map<LoggedGarment, Bool>) {
+  (@reading, @begun, @runs, @has_panels, @news)
+}
+
+fn some_log() -> Text {
+  each("", "ready aran 7", "started aran 7", "started aran 7\nfinished aran 7", "needle broke")
+}
+
+fn some_time() -> Text { each("", "06:00 ", "2027-01-09 06:00:00 ") }
+
+test "a note on a line of its own changes nothing" {
+  text = some_log()
+  note = each(
+    "#",
+    " #\t\r",
+    "# yarn break at needle 14",
+    "# # #",
+    "# restarted needle 14",
+    "# started aran 8 too fast",
+    "# started aran sleeves",
+    "# ready aran 9",
+    "# finished aran 7",
+    "# aborted aran 7",
+    "# spoiled aran 7",
+    "# spoiled aran 7 # hole",
+  )
+  expect replay("{text}\n{some_time()}{note}").facts() == replay(text).facts()
+}
+
+test "an entry that has a note counts as usual" {
+  text = "{some_log()}\n{some_time()}{each(Event.all).name} {each("aran", "polo")} 7"
+  expect replay("{text} {each("#", "# dropped stitch")}").facts() == replay(text).facts()
+}
+
+test "a remark may be any bytes" (remark: List<u8>, follows_entry: Bool) {
+  // This byte isn't UTF-8. Before each # and at the end, it keeps a remark from ending like an
+  // entry.
+  ending = concat([remark.replace("#", [0xff, ' ', '#']), [0xff]])
+  var log = replay("started aran 7")
+  log.add_line(concat([if follows_entry { "spoiled aran 3 # " } else { "# " }, ending]))
+  log.add_line("finished aran 7")
+  expect log.reading == idle(8) and log.take_tally().made.spans == [Span.only(7)]
+}
+
+test "any other line isn't an entry, and notes count in its number" {
+  line = each(
+    "#oiled",
+    "## oiled",
+    "06:00# oiled",
+    "oiled # today",
+    "Sat 06:00 # oiled",
+    "2027-01-09 06:00:00 +0100 # oiled",
+    "finished aran # 7",
+    "finished aran 7 OK",
+    "finished aran 7 OK # cone 7",
+    "finished aran 7 #cone",
+    "finished aran 7# cone",
+  )
+  expect replay("# oiled\nstarted aran 7\n#\n{line}\n#").reading == :unknown(:unreadable_line(4))
+}
+
+test "a style that's named # begins no note" {
+  var log = PanelLog.new("#")
+  log.add_line("started # 7{each("", " # slow")}")
+  expect log.reading == knitting(7) and replay("started # 7").reading == :unknown(:other_style(1))
+}
+
+test "a start isn't missed, wherever the line before it was cut short" {
+  line = "{some_time()}{each("", "finished aran 7 ")}# yarn break at needle 14"
+  start = "{some_time()}started aran 8{each("", "\r", " # slow speed")}"
+  event = each("ready", "started")
+  for size in 0..=line.size {
+    reading = replay("{event} aran 7\n{line[..size]}{start}").reading
+    expect reading is :unknown(_) or reading == knitting(8)
+  }
+}
+
+test "a remark that may hide a start or a spoiled panel loses the position, and nothing else" {
+  text = "started aran 7\n{each("finished aran 7\n", "finished aran 7 ")}"
+  hidden = each("started aran 8", "restarted aran 7", "holespoiled aran 7", "06:15 spoiled aran 7")
+  var expected = replay(text)
+  expected.reading = :unknown(:unreadable_line(expected.line_count))
+  expect replay("{text}# {hidden}").facts() == expected.facts()
+}
+
+test "a remark hides nothing if it starts the panel in progress, or the position is unknown" {
+  text = each("started aran 7", "", "needle broke")
+  expect replay("{text}\n# restarted aran 7").facts() == replay(text).facts()
 }
