@@ -22,6 +22,8 @@ type Step =
   | close(Near, Near)   // Make this range the list of closed garments.
   | start_afresh(Part)  // Begin a fresh log that says where the machine is.
   | garble(Part)        // Write a line that isn't an entry.
+  | jot(Part)           // Write a note on a line of its own.
+  | switch_form         // Begin or stop writing entries with a date, a time and a note.
   | restyle(Part)       // Edit a design file, and keep its armhole.
   | reshape(Part)       // Change one file's armhole.
   | reshape_all
@@ -54,6 +56,7 @@ data Model {
   begun: Int = 0,
   stock: Stock = Stock {},
   has_unread_lines: Bool = false,
+  is_verbose: Bool = false,
   knitted_with: Map<Int, Text> = Map(),  // the revision on the ticket that first began each garment
 }
 
@@ -147,6 +150,10 @@ fn Model.expect_same(self) {
   }
 }
 
+fn Model.log_entry(self, part: Part, entry: Str) {
+  log(part.machine, if @is_verbose { "2027-01-09 06:00:00 {entry} # cone 7" } else { entry })
+}
+
 // The machine goes by its real ticket. Whatever the model says, no garment may come out mixed.
 fn Model.try_to_start(edit self, i: Int) {
   garment = @machines[i].garment
@@ -154,7 +161,7 @@ fn Model.try_to_start(edit self, i: Int) {
   expect @knitted_with.get_or_insert(garment, revision) == revision
   expect program(Part.all[i].machine)
     == @revisions[@revision_of(garment)].sources[i].text(Part.all[i])
-  log(Part.all[i].machine, "started aran {garment}")
+  @log_entry(Part.all[i], "started aran {garment}")
   @machines[i] = ModelMachine { ..@machines[i], is_knitting: true, is_known: true }
   @begun = max(@begun, garment)
   @stock.started.add(garment)
@@ -162,9 +169,9 @@ fn Model.try_to_start(edit self, i: Int) {
 }
 
 fn Model.end_panel(edit self, i: Int, event: Str) {
+  if not @machines[i].is_knitting { return }
+  @log_entry(Part.all[i], "{event} aran {@machines[i].garment}")
   edit machine = @machines[i]
-  if not machine.is_knitting { return }
-  log(Part.all[i].machine, "{event} aran {machine.garment}")
   machine.is_knitting = false
   if event != "finished" { return }
   if machine.is_known { @stock.made.add((Part.all[i], machine.garment)) }
@@ -183,12 +190,12 @@ fn Model.take_step(edit self, step: Step) {
     :work(part) => @try_to_start(Int(part))
     :abort(part) => @end_panel(Int(part), "aborted")
     :move_to(part, garment) => {
-      log(part.machine, "ready aran {garment}")
+      @log_entry(part, "ready aran {garment}")
       @machines[Int(part)] = ModelMachine { garment, source: @machines[Int(part)].source }
       @begun = max(@begun, garment - 1)
     }
     :spoil(part, garment) => {
-      log(part.machine, "spoiled aran {garment}")
+      @log_entry(part, "spoiled aran {garment}")
       _ = @stock.made.swap_remove((part, garment))
     }
     :close(one, other) => {
@@ -206,6 +213,8 @@ fn Model.take_step(edit self, step: Step) {
       log(part.machine, "needle broke")
       @machines[Int(part)].is_known = false
     }
+    :jot(part) => log(part.machine, "06:09 # yarn break at needle 14")
+    :switch_form => @is_verbose = not @is_verbose
     :restyle(part) => @save_draft(part, @drafts[Int(part)].is_wide)
     :reshape(part) => @save_draft(part, not @drafts[Int(part)].is_wide)
     :reshape_all => {
@@ -270,7 +279,7 @@ fn long_day(seed: Int) -> List<Turn> {
   var rng = random.new(seed)
   List.filled_by(150, _ => {
     part = Part.all[rng.below(3)]
-    step: Step = match rng.below(46) {
+    step: Step = match rng.below(50) {
       0 => :abort(part)
       1 => :garble(part)
       2 | 3 => :move_to(part, 1 + rng.below(6))
@@ -281,6 +290,8 @@ fn long_day(seed: Int) -> List<Turn> {
       11..=13 => :spoil(part, 1 + rng.below(6))
       14 => :start_afresh(part)
       15 => :close(1 + rng.below(6), 1 + rng.below(6))
+      16..=18 => :jot(part)
+      19 => :switch_form
       else => :work(part)
     }
 
