@@ -73,21 +73,62 @@ fn parse_entry(words: [[u8]]) -> Entry? {
   }
 }
 
+// Nothing has changed, except that the position may have been lost.
+spec fn adds_only_doubt(was: PanelLog, now: PanelLog) -> Bool {
+  now.begun == was.begun
+    and now.has_panels == was.has_panels
+    and identical(now.runs, was.runs)
+    and identical(now.news, was.news)
+    and (now.reading == was.reading or (was.reading is :known(_) and now.reading is :unknown(_)))
+}
+
+// A # comes first, or just after a time of one word or two.
+spec fn is_lone_note(words: [[u8]]) -> Bool {
+  any at in 0..min(3, words.size) {
+    words[at] == "#" and every earlier in 0..at { is_part_of_time(words[earlier]) }
+  }
+}
+
+// If the words end as a machine's `started` does, whatever is before it, that panel is in progress.
+spec fn shows_any_start(position: Position, words: [[u8]], style: Str) -> Bool {
+  if words.size >= 3
+      and words[words.size - 3].ends_with("started")
+      and words[words.size - 2] == style
+      and words[words.size - 1].parse_digits(10) is some(garment)
+      and 1 <= garment < Int.max_value() {
+    position.is_knitting and position.garment == garment
+  }
+}
+
 pub fn PanelLog.add_line(edit self, line: [u8]) {
   claim @begun >= old @begun
 
   @line_count += 1
-  words = line.words().list()
+  @add_words(line.words().list())
+}
+
+fn PanelLog.add_words(edit self, words: [[u8]]) {
+  claim @begun >= old @begun
+  claim if is_lone_note(words) { adds_only_doubt(old self, self) }
+
+  // A note that doesn't name the style leaves the position as it was.
+  claim if is_lone_note(words) and every word in words { word != old @style } {
+    @reading == old @reading
+  }
+
+  // No note can hide a start. The machine is never taken to be idle, or on another garment.
+  claim if @reading is :known(position) { shows_any_start(position, words, old @style) }
+
   if words.is_empty() { return }
   body = without_time(words)
-  if body is ["#", ..] { return @check_remark(body[1..]) }
+  if body is ["#", ..] { return @check_note(words) }
   entry = parse_entry(body) else {
     @reading = :unknown(:unreadable_line(@line_count))
     return
   }
 
   @add_entry(entry)
-  if body.size > 3 { @check_remark(body[4..]) }
+  if body.size > 3 { @check_note(body[3..]) }
 }
 
 fn PanelLog.add_entry(edit self, entry: Entry) {
@@ -103,10 +144,16 @@ fn PanelLog.add_entry(edit self, entry: Entry) {
 
 // A note that lacks its newline swallows the next line, as in `# yarn brstarted aran 8`. That can't
 // be told from a remark, so it doesn't count as an entry, but the position can't be trusted either.
-fn PanelLog.check_remark(edit self, remark: [[u8]]) {
+fn PanelLog.check_note(edit self, words: [[u8]]) {
+  claim adds_only_doubt(old self, self)
+  claim if every word in words { word != old @style } { @reading == old @reading }
+  claim if @reading is :known(position) { shows_any_start(position, words, old @style) }
+
   :known(position) = copy @reading else return
-  for at in 0..remark.size - 2 {
-    if may_hide_entry(remark, at, @style, position) {
+  for at in 0..words.size - 2 {
+    invariant at == 0 or not may_hide_entry(words, at - 1, @style, position)
+
+    if may_hide_entry(words, at, @style, position) {
       @reading = :unknown(:unreadable_line(@line_count))
       return
     }
@@ -115,12 +162,12 @@ fn PanelLog.check_remark(edit self, remark: [[u8]]) {
 
 // Whether the words from `at` on could end a line that it would be unsafe to miss. Missing a
 // `ready`, a `finished` or an `aborted` only holds the machine up.
-fn may_hide_entry(remark: [[u8]], at: Size, style: Str, position: Position) -> Bool {
-  if remark[at + 1] != style or (at + 3 < remark.size and remark[at + 3] != "#") { return false }
-  garment = parse_garment(remark[at + 2]) else return false
-  event = remark[at]
+fn may_hide_entry(words: [[u8]], at: Size, style: Str, position: Position) -> Bool {
+  if words[at + 1] != style or (at + 3 < words.size and words[at + 3] != "#") { return false }
+  garment = parse_garment(words[at + 2]) else return false
+  event = words[at]
   if event.ends_with("started") { return position != Position { garment, is_knitting: true } }
-  is_commented_out = at == 0 and event == "spoiled"
+  is_commented_out = event == "spoiled" and at > 0 and words[at - 1] == "#"
   event.ends_with("spoiled") and not is_commented_out
 }
 

@@ -184,6 +184,12 @@ test "a style that's named # begins no note" {
   expect log.reading == knitting(7) and replay("started # 7").reading == :unknown(:other_style(1))
 }
 
+test "a start isn't taken for a time and a note, if its style is named #" {
+  var log = PanelLog.new("#")
+  for line in ["ready # 7", "06:0started # 7"] { log.add_line(line) }
+  expect log.reading == :unknown(:unreadable_line(2))
+}
+
 test "a start isn't missed, wherever the line before it was cut short" {
   line = "{some_time()}{each("", "finished aran 7 ")}# yarn break at needle 14"
   start = "{some_time()}started aran 8{each("", "\r", " # slow speed")}"
