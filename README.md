@@ -41,7 +41,7 @@ Build it with `stet build`, which writes tmp/main. This runs four pretend machin
 
 **Programmers** say what has to match with lines such as `;;Match armhole: 84 rows`. An edit is held back until every other panel that names `armhole` agrees. Edits become a revision once the design folder has been left alone for `--settle`.
 
-**A log** has a line for each of these, which may begin with one word for the time. That word has to have a digit in it.
+**A log** has a line for each of these, which may begin with one word or two for the time, as in `2027-01-09 06:00:00 started aran 41`. Each of those words has to have a digit in it.
 
 | Line | Meaning |
 |-|-|
@@ -50,6 +50,16 @@ Build it with `stet build`, which writes tmp/main. This runs four pretend machin
 | `finished aran 41` | It's done, and 42 is next |
 | `aborted aran 41` | It was given up, and 41 is next |
 | `spoiled aran 41` | This machine's panel for garment 41 was rejected. It may come at any time, and changes neither the position nor what's begun |
+
+**A note** is a `#`, as a word of its own, and then a remark for people to read. The remark may be empty, and needn't be UTF-8. A note may have a line to itself, with or without a time, or follow an entry, which counts as usual:
+
+    # new needles
+    2027-01-09 06:09:30 # yarn break at needle 14
+    aborted aran 41 # dropped stitch
+
+A note never starts, ends or spoils a panel, and never makes a position known, so a log that has only notes is reported as empty. Notes count in the report's line numbers, and are never printed. Any other line that isn't blank makes the position unknown, such as `#oiled`, `finished aran 41 OK` or one with three words for the time.
+
+**End every note with a newline, and don't end a remark like an entry.** A note with no newline swallows the machine's next line, as in `# yarn brstarted aran 42`. So a remark that ends like a `started` or a `spoiled` for the log's style is reported as a line that isn't an entry, and makes the position unknown. Write `# restarted aran 42 by hand`, and not `# restarted aran 42`. NOTES.md has the exact rule.
 
 **To start a panel,** a machine takes an exclusive `flock` on its log, checks that its ticket covers the garment, appends and syncs `started`, and unlocks. If the ticket is missing or doesn't cover the garment, it unlocks and tries again later. If it can't write or sync the line, it mustn't knit. [examples/machine.sh](examples/machine.sh) does this. A machine that skips these steps can run past a changeover, or start in the instant between the watcher's last look at its log and the swap. The report lists the overrun panels that it finds as `knit again`.
 
@@ -67,7 +77,7 @@ Build it with `stet build`, which writes tmp/main. This runs four pretend machin
 
 Garments whose revision's programs disagree say only `programs disagree`. For a style with an error, no ledger or an unknown position, it prints what `status` does.
 
-**Logs that were never read count for nothing.** What `watch` or `once` has read is saved in the style's ledger, and outlasts restarts and fresh logs. `status` and `garments` save nothing, and nor can a round while the style has no ledger that it can use. So let a round read a log before you start it afresh, or its last panels stay missing and its last `spoiled` lines are lost. A ledger from an earlier release has no panels, and learns them from the logs that are there. It doesn't know which machine had which panel either, so run a round before you change that.
+**Logs that were never read count for nothing.** What `watch` or `once` has read is saved in the style's ledger, and outlasts restarts and fresh logs. `status` and `garments` save nothing, and nor can a round while the style has no ledger that it can use. So let a round read a log before you start it afresh, or its last panels stay missing and its last `spoiled` lines are lost. A ledger from an earlier release has no panels, and learns them from the logs that are there. It doesn't know which machine had which panel either, so run a round before you change that. Lines with notes or two-word times that an earlier release couldn't read now count. Their starts are audited against the program that the machine has now, if at all, so check `knit again` by hand if it has changed over since.
 
 **To give a panel another machine,** let a round read the old machine's log, change factory.json, and start the new machine's log afresh with `ready`. Its position is unknown until a round finds no other entry there for this style. The panels that exist still do, and a `spoiled` for one of them now goes in the new machine's log, after that round.
 
@@ -111,17 +121,19 @@ These are about one round, and the positions, programs and ledger that it has re
 9. **A garment is only found whole if its programs agree and it lacks no panel that it needs,** by the same ledger as in 6. Every open garment is listed once, in order, with its revision and just the panels that it lacks. Turning that into lines, joining neighbors, the last line's counts and when `status` is printed instead are only tested.
 10. **A `spoiled` entry changes neither the position nor what's begun.** That spoiling and closing change no revision, program or ticket is only tested.
 11. **While the ledger has another machine for a panel, a log that isn't blank is neither credited nor audited.** Telling that a log is blank, making the position unknown in a round, and forgetting the old log afterward are only tested.
+12. **A note on a line of its own starts, ends and spoils no panel, and makes no position known.** If it doesn't name the style, the position stays as it was. After a line that ends like a `started` for the style, whatever comes before that, the position is unknown or that very panel is in progress. Splitting a line into words, telling which are a time, that an entry with a note counts as usual, and noticing a swallowed `spoiled` or a swallowed `started` that has its own note are only tested.
 
 The bytes of a draft, of a copy in records/ and of a staged program are checked against their digest on every use, and it's proved that a swap only moves a file after such a check of it. Nothing stops someone from changing a staged file between that check and the swap, which the next round would notice.
 
 The compiler checks that the function which makes the report for `status` and `garments` writes no file, and that only the functions listed in src/main.stet write any.
 
 ## What's only tested
-- src/model.tests runs `once` and `watch` beside a plain model of the rules, on generated days of knitting, edits, spoiled panels, closed garments, garbled and fresh logs, and power cuts. It compares the count of old panels and all that `garments` prints. It also restores a backup of the ledger from any point of such a day, and src/restore.tests tries each state that `newest` can be in.
+- src/model.tests runs `once` and `watch` beside a plain model of the rules, on generated days of knitting, edits, spoiled panels, closed garments, notes, garbled and fresh logs, and power cuts. It compares the count of old panels and all that `garments` prints. It also restores a backup of the ledger from any point of such a day, and src/restore.tests tries each state that `newest` can be in.
 - src/faults.tests tries a kill, a power cut, a failing disk, a machine that starts a panel and a log or design that changes or goes, at the file operations of a round. src/midround.tests checks the report after such a change, and that real failures stay errors. src/machine.tests and src/records.tests cut the power after a run that died before it synced.
 - src/waiting.tests tries each kind of wrong ticket beside each kind of unknown position, and src/audit.tests compares `knit again` with a plain model across fresh logs.
 - src/stock.tests, src/closed.tests and src/handover.tests try missing panels, lists of closed garments and new machines. src/linking.tests plays a whole day, opens the ledgers of an earlier release and mends a backup.
+- src/log_notes.tests plays a shift with dates and notes, and src/panel_log.tests cuts a note short at each byte before a `started`.
 - Other tests cover following logs, noticing that a file has changed, settling, taking a panel out, finding overruns, and the rest of the report's words.
-- test/run.sh runs the built watcher beside four copies of examples/machine.sh while killing it, and compares what they knitted. test/large.sh runs a changeover of 200 machines and lists 750,000 garments, and test/adapter.sh fails the example machine's writes to its log.
+- test/run.sh runs the built watcher beside four copies of examples/machine.sh while killing it, and compares what they knitted. test/large.sh runs a changeover of 200 machines, lists 750,000 garments and reads a million notes, and test/adapter.sh fails the example machine's writes to its log.
 
 Network disks haven't been tried.
