@@ -151,8 +151,6 @@ fn PanelLog.check_note(edit self, words: [[u8]]) {
 
   :known(position) = copy @reading else return
   for at in 0..words.size - 2 {
-    invariant at == 0 or not may_hide_entry(words, at - 1, @style, position)
-
     if may_hide_entry(words, at, @style, position) {
       @reading = :unknown(:unreadable_line(@line_count))
       return
