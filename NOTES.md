@@ -18,7 +18,7 @@
 12. A note never starts, ends or spoils a panel, and never makes a position known.
 
 ## Other rules that a user would notice
-- A remark that ends with `started` or `spoiled`, this style and a garment is reported as a line that isn't an entry, and makes a known position unknown. That holds even if the event is only the end of a word, or another note follows. An entry before the note still counts. It's an ordinary remark if it starts the very panel that's in progress, or if `spoiled` is its first word, as when an entry is commented out.
+- A remark that ends with `started` or `spoiled`, this style and a garment is reported as a line that isn't an entry, and makes a known position unknown. That holds even if the event is only the end of a word, or another note follows. An entry before the note still counts. It's an ordinary remark if it starts the very panel that's in progress, or if that `spoiled` comes just after a `#`, as when an entry is commented out. So is one that names another style, which can't be told from `# restarted needle 14`.
 - A style may be named `#`. In an entry, that's the style and begins no note.
 - A `spoiled` for another style makes the position unknown and spoils nothing, since that's the only sign that a reject went into the wrong log.
 - A panel has one machine, which knits it for one garment after another. Two machines can't share a panel's work.
