@@ -108,22 +108,30 @@ If the ledger lacks a revision that a machine's ticket or `newest` names, nothin
 **This forgets which revision each garment had.** Revision 0 is whatever each machine has then, which in the middle of a changeover is a mix of revisions, and only `;;Match` lines can show that. So a garment below N that's unfinished, or has a panel knitted again, may not match, and the report won't say so. The `knit again` list is lost too, and so are the panels that the logs no longer show. Finish those garments by hand or scrap them, and list them in closed/STYLE, since `garments` could call them whole. If you skip step 4 and a log was restarted, a new revision may also take over garments that were already begun.
 
 ## What's proved
-These are about one round, and the positions, programs and ledger that it has read. Reading those from the files is only tested, as is finding a program's `;;Match` lines. The numbers are those of the rules in NOTES.md.
+A **round** is one look at a style's logs and files, and the deliveries that follow from it. `once` runs one, and `watch` repeats them. The proofs are about one round, and the positions, programs and ledger that it has read. The rules below share these gaps, which are only tested:
 
-1. **A garment has one revision.** The text that's saved as a ticket allows just the garments that the ledger assigns to its revision, and only goes to a machine that has that revision's program. A delivery that succeeds leaves the ticket that's due or none, and an idle machine does get its program and ticket if its revision has a usable program for it. A revision is only scheduled after every ticket is withdrawn, and every log is then found unchanged. Tickets are issued after that, from the ledger that the round last saved. A withdrawal is synced, and so is a machine's folder before a ticket goes in. That these steps are enough across a crash, a power cut or a race is only tested.
-2. **A begun garment keeps its revision.** A new revision starts just after the last garment that the ledger or a log counts as begun. Following a log never lowers that count, even if the log is replaced. No change to a ledger alters the revision or the programs of a garment that's begun.
-3. **A program is only moved into place when its machine is idle,** after its ticket is withdrawn and its log is then found unchanged. A machine only counts as idle if it said `ready`, or ended the panel that it started. A log is locked before it's read. That it stays locked for the round is only tested.
-4. **While any of a style's positions is unknown,** no revision is scheduled, no program is replaced and no ticket is issued. A ticket that's checked then, and isn't withdrawn, only allows garments whose program the machine has. That every ticket is found and checked, and that a right one stays, is only tested.
-5. **Programs that disagree on a `;;Match` never go out together.** No such revision is scheduled, and one that the machines came with gets no ticket and no swap. This holds because the agreement is checked on every call, and that check is proved to be exact. A new revision has a program for every panel, which is checked in the same way. A term only gets a new value if every panel whose draft names it goes out with that value, which is also checked on every call. If all the drafts agree, none is held back for a conflict, and they're grouped to replace programs that disagree even with no edit. Programs that agree are only replaced for an edit. Where drafts disagree, that no more are held back than need be is only tested.
-6. **The report's total of old panels is exact** for what the ledger says of the panels. Each machine's count is the open garments below the newest revision that need its panel and lack it. The number in the report's line is their sum, after `at least` just when a position is unknown. An entry makes, loses or leaves a panel as the rule says, and the ledger takes on the last word about each. Gathering the entries of a log, which panels a revision needs, reading closed/STYLE, the shares in brackets and printing the line are only tested.
-7. **A ledger that lacks a revision which a `newest` names delivers nothing.** No revision is scheduled from it, no program is staged or replaced, no ticket is issued and no `newest` is written. No fresh ledger is begun while a `newest` names a revision of the style. A machine only gets a ticket once its `newest` was found to name the ledger's newest revision, or has been saved. A position is unknown if reading `newest`, the ticket or the program fails. The line that's read and written, the error's words, that a good ledger is accepted, and that the file outlasts a power cut are only tested.
-8. **A log that's found to have changed stops the revision or the swap,** as 1 and 3 say. That this is no error, nor is a design that changes, is only tested.
-9. **A garment is only found whole if its programs agree and it lacks no panel that it needs,** by the same ledger as in 6. Every open garment is listed once, in order, with its revision and just the panels that it lacks. Turning that into lines, joining neighbors, the last line's counts and when `status` is printed instead are only tested.
-10. **A `spoiled` entry changes neither the position nor what's begun.** That spoiling and closing change no revision, program or ticket is only tested.
-11. **While the ledger has another machine for a panel, a log that isn't blank is neither credited nor audited.** Telling that a log is blank, making the position unknown in a round, and forgetting the old log afterward are only tested.
-12. **A note on a line of its own starts, ends and spoils no panel, and makes no position known.** If it doesn't name the style, the position stays as it was. After a line that ends like a `started` for the style, whatever comes before that, the position is unknown or that very panel is in progress. Splitting a line into words, telling which are a time, that an entry with a note counts as usual, and noticing a swallowed `spoiled` or a swallowed `started` that has its own note are only tested.
+- **Reading the files:** turning a log's lines into entries, finding a program's `;;Match` lines, and reading `newest` and closed/STYLE.
+- **Which panels are listed under `knit again`.** Rules 6 and 9 take that list as it is, so nothing proves that a whole garment's panels were knitted with the right programs. The list can be wrong in both directions after a log's earlier lines are edited or put back, or a note is added above them. [REVIEWS.md](REVIEWS.md) has the cases.
+- **That work gets done:** that a round makes a revision of the edits that are ready, and attends to every machine.
+- **Crashes, power cuts and races.** The order of a round's steps is proved, but not that this order survives them.
+- **The report's words.**
 
-The bytes of a draft, of a copy in records/ and of a staged program are checked against their digest on every use, and it's proved that a swap only moves a file after such a check of it. Nothing stops someone from changing a staged file between that check and the swap, which the next round would notice.
+The numbers are those of the rules in NOTES.md.
+
+1. **A garment has one revision.** A ticket allows just the garments that the ledger gives its revision, and only goes to a machine that has that revision's program. A delivery that succeeds leaves the right ticket or none. It gives an idle machine its program and ticket, if its revision has a program for it and the programs agree. Before a revision is made, every ticket is withdrawn and every log is then found unchanged. New tickets come from the ledger that the round last saved. A withdrawal is synced to the disk, and so is a machine's folder before a ticket goes in.
+2. **A begun garment keeps its revision and its programs.** A new revision starts just after the last garment that the ledger or a log counts as begun. Following a log never lowers that count, even if the log is replaced. This doesn't cover a ledger that you edit or restore.
+3. **A program is only replaced while its machine is idle,** after its ticket is withdrawn and its log is then found unchanged. A machine only counts as idle if it said `ready`, or ended the panel that it started. A log is locked before it's read. That it stays locked for the round is only tested.
+4. **While any of a style's positions is unknown, no revision is made, no program is replaced and no ticket is issued.** A ticket that's checked then is withdrawn, unless the machine has the right program for every garment that it allows. That a right ticket stays is only tested.
+5. **Programs that disagree on a `;;Match` never go out together.** No such revision is made, and one that the machines came with gets no ticket and no swap. The agreement is checked on every call, and that check is proved to be exact. When edits are grouped, two more things are checked on every call: every panel has a program, and a term's new value goes to every panel whose design file names it. If the design files all agree, none is held back for a conflict, and they're grouped to replace programs that disagree even with no edit. Programs that agree are only replaced for an edit. Where the files disagree, that no more are held back than need be is only tested.
+6. **The total of old panels is exact, by what the ledger says of the panels.** It counts the missing panels that open garments need, below the newest revision. If a machine's position is unknown, its panels are left out, and the total says `at least`. Each entry makes or loses a panel as "Panels and garments" says, and the ledger takes the last word on each. Which garments were started, which panels a revision needs, and the shares in brackets are only tested.
+7. **A ledger that lacks a revision which a `newest` names delivers nothing.** No revision is made, no program is staged or replaced, no ticket is issued and no `newest` is written. No fresh ledger is begun while a `newest` names a revision of the style. A machine only gets a ticket once its `newest` is up to date. Its position is unknown if `newest`, the ticket or the program can't be read. That a ticket also gives away an old ledger, and that a good ledger is accepted, are only tested.
+8. **A log that's found to have changed stops the revision or the swap,** as 1 and 3 say. That a changed log or design is no error is only tested.
+9. **A garment is only called whole if its revision's programs agree and the ledger has every panel that it needs,** with the same gaps as in 6. Every open garment is listed once, in order, with its revision and just the panels that it lacks. The last line's counts, and when `status` is printed instead, are only tested.
+10. **A `spoiled` for the log's own style changes neither the position nor what's begun.** That spoiling and closing change no revision, program or ticket is only tested.
+11. **What a new machine's log already held is neither credited to its panel nor blamed under `knit again`,** while the ledger still has the old machine. Telling when the log is fresh enough to accept, keeping the position unknown until then, and forgetting the old lines afterward are only tested.
+12. **A note on a line of its own starts, ends and spoils no panel, and makes no position known.** If it doesn't name the style, the position stays as it was. After a line that ends like a `started` for the style, the position is unknown or that very panel is in progress. That an entry with a note counts as usual is only tested. So is noticing a swallowed `spoiled`, or a swallowed `started` that has its own note.
+
+A design file, a copy in records/ and a staged program are each checked against their digest before they're delivered, and it's proved that a swap only follows such a check. Nothing stops someone from changing a staged file between that check and the swap, which the next round would notice.
 
 The compiler checks that the function which makes the report for `status` and `garments` writes no file, and that only the functions listed in src/main.stet write any.
 
