@@ -78,3 +78,87 @@ These follow the rules as they're written, or are gaps that README.md or NOTES.m
 
 12. **A swallowed `finished` at the changeover.** After `# yarn brfinished aran 3`, the report goes on saying `knitting garment 3`, and m2 gets no ticket for 4. Nothing points to the line.
 13. **An innocent remark,** `# front has already started aran 4`, during the back's garment 3, makes the position unknown, so its `finished` doesn't count. This is the open question in NOTES.md.
+
+## 2027-01-09, a second look, at 80210c6
+I looked where the review above didn't, and found three more bugs. Its own two are still there, since no code has changed.
+
+These gave no wrong answer:
+- 600 generated days through the built program, in which panels were added, taken out, traded and given new machines, amid conflicting edits, overruns and rejects. A model of the real panels agreed with `garments` and the old panels after every round.
+- `status` and `garments`, 5,000 times each, beside a watcher, two example machines and a stream of edits.
+- machines/, records/ and the whole factory replaced under a watcher, `nohup`, a full output, a locked log, and a design that was written 140,000 times in 15 s.
+- Odd style names, terms and `--settle` values, and ledgers that were wrongly edited by hand.
+- A ledger of 5,000 revisions (0.3 s), 50,000 terms (0.1 s) and a program of 600 MB (4 s).
+
+I didn't try real power cuts, network disks, or running as another user. Every case below starts afresh from the factory at the top of this file, and every round exits with 0 unless I say so.
+
+### Bug 3. After a round has seen a log emptied, a wrong panel in it is called whole
+The back has changed over. Its log is emptied, and a round reports that. Then it knits garment 2 again, without waiting for its ticket, and so with revision 1:
+
+```sh
+knit m2 2 3; sweater once .
+: > machines/m2/log; sweater once .
+say m2 'ready aran 2'; knit m2 2
+sweater once .; sweater garments .
+```
+
+**Right answer:** `knit again: the back had the wrong program for garment 2`, one old panel needed, and `garment 2, revision 0: missing back`. That's what it says if the log isn't emptied. NOTES.md only lets a start in a fresh log be missed if "no round saw that log before it or during its panel", and here one did, unlike in item 4 above. Rules 6 and 9 apply.
+
+**What it did:** it listed nothing. Garment 2 has an armhole of 84 in front and 90 in the back.
+
+    aran: revision 1 starts at garment 4; old panels still needed: 0
+    aran: garments 1-3, revision 0: whole
+
+It's the same if the round sees a fresh log that has only a note, such as `# new shift`.
+
+It also keeps a good panel listed. Run `knit m1 4; knit m2 2 3 4` and a round, which rightly lists garment 4. Empty m2's log, run a round, then `say m2 'ready aran 4'; knit m2 4`, by its ticket and with the right program. The next round still says to knit garment 4 again, and `garments` says `missing back`.
+
+### Bug 4. A fresh log that starts the same garment as the last one hides a wrong panel, even from a round in mid-panel
+This is a controller that begins a log for each panel. It knits garment 3, changes over, and knits 3 again without waiting for its ticket:
+
+```sh
+knit m2 2; sweater once .
+fresh() { printf 'ready aran 3\nstarted aran 3\n' > new; mv new machines/m2/log; }
+fresh; sweater once .; say m2 'finished aran 3'; sweater once .
+fresh; sweater once .; say m2 'finished aran 3'; sweater once .
+sweater garments .
+```
+
+**Right answer:** garment 3 is listed under `knit again`, and is missing its back, by the same sentence of NOTES.md: a round saw the log during the panel.
+
+**What it did:** that round said `knitting garment 3, but its program isn't revision 0's`, but listed nothing. Once the panel was finished, it said `old panels still needed: 0` and `garments 1-3, revision 0: whole`. It does so under `watch` too. The test in src/audit.tests gives this very case an extra round, but neither README.md nor NOTES.md says that it needs one.
+
+### Bug 5. A machine that's moved to a new style keeps its old style's ticket, and a garment that it begins changes revision
+The front goes to m5, and m1 goes to a style that has no ledger yet:
+
+```sh
+mkdir -p designs/cable machines/m5; echo cable > designs/cable/body.k
+echo '{"styles": [{"name": "aran", "panels": [
+  {"name": "front", "machine": "m5", "file": "front.k"},
+  {"name": "back", "machine": "m2", "file": "back.k"}]},
+ {"name": "cable", "panels": [{"name": "body", "machine": "m1", "file": "body.k"}]}]}' > factory.json
+say m5 'ready aran 4'; sweater once .; cat machines/m1/ticket
+```
+
+**Right answer:** m1 has no ticket. NOTES.md says that one "that isn't the ledger's, such as another style's", is withdrawn "even while a position is unknown". It only leaves a ticket to be removed by hand if the machine is taken out of factory.json, as in item 9 above, and m1 is still there.
+
+**What it did:** it reported m1's position as unknown, and left it `aran revision 1 from 4`, which m5 has too. No later round withdraws that while m1 goes on with aran. After `knit m1 4 5`, by that ticket, and `sed -i s/90/96/ designs/aran/*.k`, a round says `aran: revision 2 starts at garment 4`. So there are two fronts with an armhole of 90 for garments that now get 96, against rule 2.
+
+### For the owner to decide
+These follow the rules as they're written, or the rules don't clearly cover them. I saw each one. The numbers carry on from the list above.
+
+**A machine gets or keeps a ticket for the wrong program:**
+
+14. **Another style's program becomes a new style's revision 0, if its ticket was removed,** as NOTES.md says to do when a machine is taken out. I took m1 out of aran, removed its ticket, and later gave it to cable, with `ready cable 1`. While the design settled, `watch` gave it `cable revision 0 from 1` for aran's front, and that garment was whole. Its `newest` still said `aran revision 1`. Should that count as a sign of another style's program, as a ticket does?
+15. **An empty `program` becomes revision 0** too, and gets a ticket, though an empty design file is held back.
+16. **A design file that's a link goes out while it's half written.** With front.k a link to v2.k beside it, which was still open for writing, `once` delivered its first four bytes. NOTES.md only promises to wait "where Linux can tell". By `stet doc io.is_open_for_writing`, it also can't for another user's file, unless the watcher is root, which may well be every programmer's file.
+17. **While the ledger can't be saved, a program that's changed at the machine keeps its ticket.** The round exits with 1, but only names the ledger. NOTES.md says that such a program loses its ticket, but also that machines go on while the watcher is down.
+18. **Two machines' folders may be one.** With machines/m2 a link to m1, the back was reported `on revision 1` with the front's program, and nothing pointed to the link.
+
+**Work is held up or wasted:**
+
+19. **A note can finish an entry that was cut short,** if its time is one word of digits. `started aran 3` with no newline, and then `1799488800 # power cut`, made the position known, at garment 31799488800. The next revision started after that, so no machine will reach it. Rule 12 rules this out, but the line can't be told from an entry with a note. Should a time need more than digits?
+20. **Good panels are blamed if the program goes before a round has seen them.** After `knit m2 2 3`, by its ticket, and `rm machines/m2/program`, a round says that 2-3 "had the wrong program". That's likeliest under `once`, or while the watcher is down.
+21. **A new panel whose `;;Match` conflicts holds back every edit,** since a revision needs a program for it. An edit to the back that changed no term was held too, and the report didn't name it. NOTES.md says that "the others go ahead".
+22. **A lost copy in records/ isn't made again from a design file that has the same bytes.** With its staged copy gone as well, the back waits for revision 1 and later edits wait too, with exit code 1, until the copy is put back by hand.
+23. **A swap drops the program's permissions.** One with mode 660 and a group of its own became 644, in the watcher's group, so anyone could read it.
+24. **Removing records/.lock lets `once` run beside a watcher.** After that made a revision, the watcher went by its own copy and reported one "which the ledger lacks", though the file had it.
