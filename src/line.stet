@@ -79,6 +79,12 @@ pub fn Line.run_round(edit self) -> Report {
 
   claim before Records.save(_, _) { Line.deliver_all never called }
 
+  // However the round ends, it leaves no other style's ticket without reporting an error.
+  claim after Line.visit_machines(_) returned found {
+    result.has_failed
+      or every machine in found { machine.foreign_heading() is none or is_withdrawn(machine) }
+  }
+
   var outcome = Report.new(@style.name)
   closed = @read_closed(edit outcome)
   @designs.refresh()
@@ -322,6 +328,11 @@ fn credit_log(edit ledger: Ledger, machine: Machine) {
 }
 
 fn Line.adopt_programs(self, machines: [Machine]) -> Programs {
+  // A program is only adopted from a folder that has no sign of another style.
+  claim before Machine.read_program(machine) {
+    machine.foreign_heading() is none and machine.newest is not :other_style
+  }
+
   var programs = Programs()
   for machine in machines {
     if machine.ticket is not none { continue }  // Its program is another style's.

@@ -159,6 +159,13 @@ pub fn Machine.ticketed_revision(self) -> Int? { named_revision(try @ticket, @st
 
 pub fn Machine.has_ticket_with_end(self) -> Bool { @ticket is some(text) and text.contains(" to ") }
 
+// If its ticket is another style's, returns how that begins, as a line for `newest`.
+pub fn Machine.foreign_heading(self) -> Text? {
+  text = try @ticket
+  heading = text.words().list().first_items(3).join(" ") + "\n"
+  if parse_newest(heading, @style) is :other_style { heading } else { none }
+}
+
 pub fn Machine.issue_ticket(edit self, ticket: Ticket) {
   claim before io.save(_, _, _) { io.sync((old self).folder) returned _ }
   claim before io.save(path, written, _) {

@@ -1,6 +1,8 @@
 // A machine that factory.json moves to another style, through the real main.
-import server/scenarios { remove_file, write_file }
-import ./mill { edit_config, log, once, report_of, start_log_afresh, ticket, with_mill }
+import server/scenarios { main_host, power_loss, remove_file, run_command, write_file }
+import ./mill {
+  edit_config, log, once, replace_with_folder, report_of, start_log_afresh, ticket, with_mill,
+}
 
 with scenarios
 
@@ -43,5 +45,45 @@ test "a program that came with another style's newest isn't adopted" {
       no_program,
       "cable: all edits held back: body.k is empty",
     ]
+  })
+}
+
+const cable_ledger = "mill/records/cable/ledger.json"
+
+type Obstacle = no_ledger | damaged_ledger | no_log | bad_program | denied_log | denied_ticket
+
+test "whatever is in its way, a round withdraws another style's ticket or reports an error" {
+  with_m1_moved(() => {
+    if each(false, true) { remove_file("mill/machines/m1/newest") }
+    obstacle = each(Obstacle.all)
+    match obstacle {
+      :no_ledger => {}
+      :damaged_ledger => write_file(cable_ledger, "[")
+      :no_log => remove_file("mill/machines/m1/log")
+      :bad_program => replace_with_folder("mill/machines/m1/program")
+      :denied_log => main_host().edit_disk(disk => disk.denied = ["mill/machines/m1/log"])
+      :denied_ticket => main_host().edit_disk(disk => disk.denied = ["mill/machines/m1/ticket"])
+    }
+
+    _ = report_of("once", if obstacle is :damaged_ledger | :denied_ticket { 1 } else { 0 })
+    main_host().edit_disk(disk => disk.denied = [])
+    expect (ticket("m1") is none) == (obstacle is not :denied_ticket)
+
+    if obstacle is :bad_program { return }
+    if obstacle is :damaged_ledger { remove_file(cable_ledger) }
+    start_log_afresh("m1", "ready cable 1")
+    expect report_of("once").has(no_program)
+  })
+}
+
+test "whatever fails, a moved machine's program never becomes the new style's" {
+  set_time_limit(120s)
+  with_m1_moved(() => {
+    remove_file("mill/machines/m1/newest")
+    outcome = simulate(() => run_command("once mill"))
+    if outcome.exit_code == 0 { expect ticket("m1") is none }
+    power_loss()
+    start_log_afresh("m1", "ready cable 1")
+    expect report_of("once").has(no_program) and ticket("m1") is none
   })
 }

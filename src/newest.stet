@@ -2,8 +2,8 @@
 // ledger, so that it gives away one that was lost, or restored from a backup.
 import ./factory
 
-// What the file says of a style. It's `unrecorded` if it's missing, or is another style's.
-pub type Newest = revision(Int) | unrecorded | unreadable
+// What the file says of a style. It's `unrecorded` if it's missing.
+pub type Newest = revision(Int) | unrecorded | other_style | unreadable
 
 pub fn newest_line(style: Str, number: Size) -> Text { "{style} revision {number}\n" }
 
@@ -15,5 +15,5 @@ pub fn parse_newest(source: [u8], style: Str) -> Newest {
 
   // An editor's byte order mark mustn't make it another style's, which would be overwritten.
   if name == style or name == "\u{feff}{style}" { return :revision(number) }
-  if factory.Name.of(name) is not none { :unrecorded } else { :unreadable }
+  if factory.Name.of(name) is not none { :other_style } else { :unreadable }
 }

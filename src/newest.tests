@@ -2,8 +2,8 @@ test parse_newest {
   "aran revision 2\n", "aran"                    => :revision(2)
   "aran revision 0", "aran"                      => :revision(0)
   "\u{feff}aran  revision 12 \r\n", "aran"       => :revision(12)
-  "cable revision 7\n", "aran"                   => :unrecorded
-  "arans revision 7\n", "aran"                   => :unrecorded
+  "cable revision 7\n", "aran"                   => :other_style
+  "arans revision 7\n", "aran"                   => :other_style
   "", "aran"                                     => :unreadable
   "aran revision\n", "aran"                      => :unreadable
   "aran revision -1\n", "aran"                   => :unreadable
