@@ -80,6 +80,7 @@ pub fn Line.run_round(edit self) -> Report {
   claim before Records.save(_, _) { Line.deliver_all never called }
 
   // However the round ends, it leaves no other style's ticket without reporting an error.
+  claim Line.visit_machines called
   claim after Line.visit_machines(_) returned found {
     result.has_failed
       or every machine in found { machine.foreign_heading() is none or is_withdrawn(machine) }
@@ -89,6 +90,13 @@ pub fn Line.run_round(edit self) -> Report {
   closed = @read_closed(edit outcome)
   @designs.refresh()
   var machines = @visit_machines()
+  spec visited = machines
+  withdraw_foreign_tickets(edit machines, edit outcome)
+  spec is_cleared = every machine in visited {
+    machine.foreign_heading() is none or is_withdrawn(machine)
+  }
+
+  prove outcome.has_failed or is_cleared
   loaded = @load_ledger(machines) catch e { return outcome.stopped_by("{e}", machines) }
   @disown_logs(edit machines, loaded)
   (@begin_changeover(edit machines) catch Outdated {}) catch e { outcome.add_failure("{e}") }
@@ -97,6 +105,11 @@ pub fn Line.run_round(edit self) -> Report {
   ledger = @update_ledger(machines) catch e { return outcome.stopped_by("{e}", machines) }
   if ledger is some(saved) { @deliver_all(edit machines, saved, edit outcome) }
   @describe(edit outcome, ledger, closed, machines)
+  prove outcome.has_failed or is_cleared
+  prove if is_cleared {
+    every machine in visited { machine.foreign_heading() is none or is_withdrawn(machine) }
+  }
+
   outcome
 }
 
@@ -116,6 +129,7 @@ fn Line.describe(
   machines: [Machine],
 ) {
   claim if ledger is some(saved) { outcome.counts_old_panels(saved, closed, machines) }
+  claim outcome.has_failed == old outcome.has_failed
 
   outcome.add_machines(ledger, closed, machines)
   outcome.add_flaws(@designs.flaws())
@@ -214,6 +228,17 @@ fn Line.visit_machines(edit self) -> List<Machine> {
   var machines = List<Machine>()
   for edit station in @stations { machines.push(station.visit()) }
   machines
+}
+
+// This can't wait for a ledger, since a machine would go on with garments that its old style's
+// ledger takes to be free.
+fn withdraw_foreign_tickets(edit machines: List<Machine>, edit outcome: Report) {
+  claim outcome.has_failed
+    or every machine in old machines { machine.foreign_heading() is none or is_withdrawn(machine) }
+
+  for edit machine in machines {
+    machine.withdraw_foreign_ticket() catch e { outcome.add_failure("{e}") }
+  }
 }
 
 // Sets aside the logs of the machines that are new to their panels.
@@ -335,7 +360,7 @@ fn Line.adopt_programs(self, machines: [Machine]) -> Programs {
 
   var programs = Programs()
   for machine in machines {
-    if machine.ticket is not none { continue }  // Its program is another style's.
+    if machine.ticket is not none or machine.newest is :other_style { continue }
     source = machine.read_program() else continue
     terms = design.read_terms(source) catch e {
       fail Trouble {
@@ -352,6 +377,7 @@ fn Line.adopt_programs(self, machines: [Machine]) -> Programs {
 
 fn Line.deliver_all(self, edit machines: List<Machine>, ledger: Ledger, edit outcome: Report) {
   proved require has_recorded_revisions(ledger, machines)
+  claim if old outcome.has_failed { outcome.has_failed }
   claim before Machine.record_newest(_, number) { number == ledger.revisions.size - 1 }
   claim before Machine.issue_ticket(holder, _) {
     holder.newest == :revision(ledger.revisions.size - 1)

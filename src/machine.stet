@@ -32,6 +32,7 @@ pub type Machine {
   pub readonly is_log_blank: Bool = false,  // All of it was read, and it says nothing of a panel.
   pub readonly program: Digest? = none,
   pub readonly ticket: Text? = none,
+  ticket_error: io.Error? = none,  // why it couldn't be read
   pub readonly newest: Newest = :unreadable,
 }
 
@@ -64,7 +65,7 @@ pub fn Station.visit(edit self) -> Machine {
   }
 
   {
-    machine.ticket = read_if_present(machine.ticket_path()).map(text => text.utf8_lossy())
+    machine.read_ticket()
     machine.program = program_file.summary(edit @program, "{@folder}/program", digest_of)
   } catch e {
     machine.add_doubt(:unavailable(e.unquoted()))
@@ -125,6 +126,15 @@ fn Machine.ticket_path(self) -> Path { "{@folder}/ticket" }
 fn Machine.newest_path(self) -> Path { "{@folder}/newest" }
 
 pub fn Machine.read_program(self) -> List<u8>? { read_if_present("{@folder}/program") }
+
+fn Machine.read_ticket(edit self) {
+  source = read_if_present(@ticket_path()) catch e {
+    @ticket_error = e
+    fail e
+  }
+
+  @ticket = source.map(text => text.utf8_lossy())
+}
 
 fn Machine.read_newest(self) -> Newest {
   source = read_if_present(@newest_path()) else return :unrecorded
@@ -188,6 +198,25 @@ pub fn Machine.withdraw_ticket(edit self) {
   @ticket = none
   io.remove(@ticket_path(), durable: false)
   io.sync(@folder)  // A run that died may have removed it without syncing.
+}
+
+// A ticket that can't be read may be another style's too, so that's a failure, unless it's no file.
+pub fn Machine.withdraw_foreign_ticket(edit self) {
+  // The folder still shows that its program is another style's, so no later round can adopt it.
+  claim before Machine.withdraw_ticket(holder) { holder.newest is not :unrecorded }
+  claim before io.save(path, _, durable) {
+    path == (old self).newest_path() and old @newest is :unrecorded and durable
+  }
+
+  if @ticket_error is some(e) and e.reason is not :is_folder | :not_folder | :not_file { fail e }
+  heading = @foreign_heading() else return
+  if @newest is :unrecorded {
+    io.save(@newest_path(), heading)
+    @newest = :other_style
+  }
+
+  io.sync(@folder)  // A run that died may have saved that without syncing.
+  @withdraw_ticket()
 }
 
 fn Machine.staged_path(self, revision: Size) -> Path { "{@folder}/staged/revision-{revision}" }

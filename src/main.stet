@@ -29,6 +29,7 @@ claim never uses files except [
   Machine.record_newest,
   Machine.issue_ticket,
   Machine.withdraw_ticket,
+  Machine.withdraw_foreign_ticket,
 ]
 
 // Delivers revised knitting programs so that all panels of a garment match.

@@ -68,7 +68,7 @@ test "a backup is refused by folders that were first another style's, or had no 
     expect report_of("once") == [
       "revision 1 starts at garment 3; old panels still needed: 2 (back 2)",
       "front on m1: next is garment 3, on revision 1",
-      "back on m2: next is garment 1, on revision 0",
+      "back on m2: next is garment 1, but revision 0 has no program for this panel",
     ]
 
     backup = read_file(ledger_path) else panic("the first round saved a ledger")
@@ -78,7 +78,7 @@ test "a backup is refused by folders that were first another style's, or had no 
     expect report_of("once") == [
       "revision 2 starts at garment 5; old panels still needed: 4 (back 4)",
       "front on m1: next is garment 1, on revision 0",
-      "back on m2: next is garment 1, on revision 0",
+      "back on m2: next is garment 1, but revision 0 has no program for this panel",
     ]
 
     write_file(ledger_path, backup)
