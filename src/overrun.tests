@@ -1,6 +1,6 @@
 // Machines that ignore their tickets.
 import server/scenarios { write_file }
-import ./mill { knit, log, once, program, report_of, save_design, ticket, with_mill }
+import ./mill { closed_path, knit, log, once, program, report_of, save_design, ticket, with_mill }
 
 with scenarios
 
@@ -93,5 +93,17 @@ test "an overrun isn't called whole because its log was garbled and then started
 
     knit("m1", 6)
     expect mismatches("once") == [] and report_of("garments").has("garment 6, revision 1: whole")
+  })
+}
+
+test "a scrapped garment isn't listed, until it's reopened" {
+  with_changeover(() => {
+    knit("m1", 6)
+    listed: List<Text> = ["knit again: the front had the wrong program for garment 6"]
+    expect mismatches("once") == listed
+    write_file(closed_path, "6\n")
+    expect mismatches("once") == []
+    write_file(closed_path, "")
+    expect mismatches("once") == listed
   })
 }
