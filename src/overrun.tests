@@ -107,3 +107,24 @@ test "a scrapped garment isn't listed, until it's reopened" {
     expect mismatches("once") == listed
   })
 }
+
+test "just the wrong panels of open garments are listed, whichever are closed" {
+  with_changeover(() => {
+    for garment in [6, 7, 8, 10] { knit("m1", garment) }
+    once()
+    is_closed = [6, 7, 8, 9, 10].map(garment => (garment, each(false, true)))
+    write_file(closed_path, is_closed.filter(row => row.1).map(row => "{row.0}\n").join(""))
+    open = is_closed.filter(row => not row.1 and row.0 != 9).map(row => row.0)
+    noun = if open.size == 1 { "garment" } else { "garments" }
+    ranges = open
+      .map(garment => "{garment}")
+      .join(", ")
+      .replace("6, 7, 8", "6-8")
+      .replace("6, 7", "6-7")
+      .replace("7, 8", "7-8")
+    line = "knit again: the front had the wrong program for {noun} {ranges}"
+    for command in ["status", "once"] {
+      expect mismatches(command).first() == if open.is_empty() { none } else { some(line) }
+    }
+  })
+}
