@@ -44,7 +44,7 @@
 - A program that's changed at the machine, or can't be read, loses its ticket, even while a position is unknown. A changed one is put back between panels. A ticket that isn't the ledger's, such as one from before a changeover, is withdrawn just as promptly.
 - Another style's ticket is withdrawn even if there's no usable ledger. If that machine has no `newest`, it first gets one that names the ticket's style and revision, to show whose program it has. If that can't be saved, it's an error, and the ticket stays until there's a ledger. A ticket that can't be read is an error in a round, since it may be another style's, unless it's no file at all, such as a folder.
 - A machine whose garment's revision has no program for its panel gets no ticket. That happens to one that had no program at first, or came with another style's ticket or `newest`, and to a panel that was added later. It can say `ready` at the changeover.
-- A `knit again` line stays until the machine starts that garment again with the right program, or the garment is taken out of `mismatched` in ledger.json while the watcher is stopped. One that's found while its machine's position is unknown is listed once that's known. A start can be missed if its log was rotated before the watcher read it, or if it's in a fresh log and no round saw that log before it or during its panel.
+- A `knit again` line stays until the machine starts that garment again with the right program, or the garment is taken out of `mismatched` in ledger.json while the watcher is stopped. It leaves out garments while they're closed. One that's found while its machine's position is unknown is listed once that's known. A start can be missed if its log was rotated before the watcher read it, or if it's in a fresh log and no round saw that log before it or during its panel.
 - If the ledger is damaged, or lacks a revision that a ticket names or ends at or that a `newest` names, nothing is delivered for that style and no `newest` that's there is changed until it's restored. The first machine in factory.json whose ticket shows it is reported, or else the first whose `newest` does. But once a running watcher has saved a ledger, it goes by its own copy, and overwrites the file at the next change. So stop it before you restore or edit one.
 - `watch` and `once` rewrite a `newest` that's missing, behind or another style's, even while a position is unknown. If that fails, it's an error, and that machine gets no ticket and no swap until it works, even across a crash or a power cut. A right ticket that it already has stays.
 - A log or a design that changes or goes during a round is no error. The swap or the revision that relied on it waits for a later round, and the report gives what the round had read. So `once` can exit with 0 and leave edits waiting.

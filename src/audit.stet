@@ -60,17 +60,3 @@ fn new_panels(runs: [Run], checked: Run?) -> List<(Garment, Garment)> {
   [(max(runs[at].first, seen.last + 1), runs[at].last)]
     + runs[at + 1..].map(run => (run.first, run.last))
 }
-
-// Lists the mismatched garments as ranges, such as "6-8, 12".
-pub fn Audit.describe(self) -> Text {
-  var ranges = List<(Garment, Garment)>()
-  for garment in @mismatched.keys().sorted() {
-    if edit ranges.last() is some(range) and range.1 == garment - 1 {
-      range.1 = garment
-    } else {
-      ranges.push((garment, garment))
-    }
-  }
-
-  ranges.map(((first, last)) => if first == last { "{first}" } else { "{first}-{last}" }).join(", ")
-}

@@ -135,7 +135,7 @@ fn Line.describe(
   outcome.add_flaws(@designs.flaws())
   known = ledger else return
   outcome.add_edits(known, @group_edits(known))
-  outcome.add_mismatches(known)
+  outcome.add_mismatches(known, closed)
 }
 
 fn Line.group_edits(self, ledger: Ledger) -> Grouping {

@@ -5,7 +5,7 @@ import ./garments { Garments, Span }
 import ./ledger { Ledger }
 import ./machine { Machine }
 import ./panel_log { Doubt, Position }
-import ./stock { Stretch, old_panels }
+import ./stock { Stretch, old_panels, to_knit_again }
 
 pub type Report {
   style: Text,
@@ -58,11 +58,21 @@ pub fn Report.add_edits(edit self, ledger: Ledger, grouping: Grouping) {
   }
 }
 
-pub fn Report.add_mismatches(edit self, ledger: Ledger) {
-  for panel, audit in ledger.audits {
-    if audit.mismatched.is_empty() { continue }
-    noun = if audit.mismatched.size == 1 { "garment" } else { "garments" }
-    @add("knit again: the {panel} had the wrong program for {noun} {audit.describe()}")
+// Such as "garment 4", or "garments 6-8, 12".
+fn describe_garments(spans: [Span]) -> Text {
+  if spans is [span] and span.first == span.last { return "garment {span.first}" }
+  ranges = spans.map(span => {
+    if span.first == span.last { "{span.first}" } else { "{span.first}-{span.last}" }
+  })
+
+  "garments {ranges.join(", ")}"
+}
+
+pub fn Report.add_mismatches(edit self, ledger: Ledger, closed: Garments) {
+  for panel, _ in ledger.audits {
+    wrong = to_knit_again(ledger, closed, panel)
+    if wrong.spans.is_empty() { continue }
+    @add("knit again: the {panel} had the wrong program for {describe_garments(wrong.spans)}")
   }
 }
 

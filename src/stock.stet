@@ -54,8 +54,23 @@ fn usable(ledger: Ledger, panel: Str) -> Garments {
   }
 
   record = ledger.panels.get(panel) else return Garments.new()
-  audit = ledger.audits.get(panel) else return record.made
-  record.made.without(Garments.of(audit.mismatched.keys().map(Span.only)))
+  record.made.without(mismatched(ledger, panel))
+}
+
+fn mismatched(ledger: Ledger, panel: Str) -> Garments {
+  claim every garment: Garment { result.has(garment) == ledger.is_mismatched(garment, panel) }
+
+  audit = ledger.audits.get(panel) else return Garments.new()
+  Garments.of(audit.mismatched.keys().map(Span.only))
+}
+
+// Returns the garments whose panel had the wrong program, unless they're closed.
+pub fn to_knit_again(ledger: Ledger, closed: Garments, panel: Str) -> Garments {
+  claim every garment: Garment {
+    result.has(garment) == (ledger.is_mismatched(garment, panel) and not closed.has(garment))
+  }
+
+  mismatched(ledger, panel).without(closed)
 }
 
 // Counts the open garments that lack the panel, below the newest revision's first.
