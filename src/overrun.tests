@@ -128,3 +128,35 @@ test "just the wrong panels of open garments are listed, whichever are closed" {
     }
   })
 }
+
+test "a wrong panel in progress is listed, though its fresh log repeats the last start" {
+  with_changeover(() => {
+    write_file("mill/machines/m1/log", "ready aran 5\nstarted aran 5\nfinished aran 5\n")
+    once()
+    write_file("mill/machines/m1/log", "ready aran 5\nstarted aran 5\n")
+    lines = report_of("once")
+    expect lines.has("front on m1: knitting garment 5, but its program isn't revision 0's")
+    expect lines.has("knit again: the front had the wrong program for garment 5")
+
+    for machine in ["m2", "m3"] { knit(machine, 5) }
+    log("m1", "finished aran 5")
+    expect report_of("garments").has("garment 5, revision 0: missing front")
+  })
+}
+
+test "a panel whose program is changed in progress stays listed, though it's changed back" {
+  with_changeover(() => {
+    log("m2", "started aran 1")
+    once()
+    listed: List<Text> = ["knit again: the back had the wrong program for garment 1"]
+    for source in ["tweaked", "back 0"] {
+      write_file("mill/machines/m2/program", source)
+      expect mismatches("once") == listed
+    }
+
+    log("m2", "finished aran 1")
+    expect mismatches("once") == listed
+    knit("m2", 1)
+    expect mismatches("once") == []
+  })
+}
