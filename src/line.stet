@@ -342,6 +342,15 @@ fn credit_log(edit ledger: Ledger, machine: Machine) {
     }
   }
 
+  // Whatever the log held before, a panel that's in progress with the wrong program is listed.
+  claim if not (old ledger).awaits_handover(machine.panel)
+      and machine.reading is :known(at)
+      and at.is_knitting
+      and ledger.digest_for(at.garment, machine.panel.name) is some(assigned)
+      and machine.program != assigned {
+    ledger.is_mismatched(at.garment, machine.panel.name)
+  }
+
   if ledger.awaits_handover(machine.panel) and not machine.is_log_blank { return }
   ledger.accept_machine(machine.panel)
   ledger.note_panels(machine.panel, machine.tally)
