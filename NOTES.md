@@ -17,6 +17,7 @@
 11. When a panel is given another machine, what that machine's log already held is neither credited to the panel nor blamed under `knit again`.
 12. A note never starts, ends or spoils a panel, and never makes a position known.
 13. A round that reports no error leaves no machine in factory.json with another style's ticket, and another style's program never becomes revision 0 while a `ticket` or `newest` shows whose it is.
+14. A panel that a round finds in progress with the wrong program is missing until its log shows it started again with the right one.
 
 ## Other rules that a user would notice
 - A remark that ends with `started` or `spoiled`, this style and a garment is reported as a line that isn't an entry, and makes a known position unknown. That holds even if the event is only the end of a word, or another note follows. An entry before the note still counts. It's an ordinary remark if it starts the very panel that's in progress, or if that `spoiled` comes just after a `#`, as when an entry is commented out. So is one that names another style, which can't be told from `# restarted needle 14`.
@@ -41,7 +42,7 @@
 - A design file that's missing, empty, unreadable or has a bad `;;Match` holds back all of its style's edits. So does an edited file that's still open for writing, where Linux can tell.
 - A `;;Match` has to begin its line, and is bad if anything but a space or a letter follows the word. It's found in UTF-8, and in UTF-16 that has a byte order mark, with any line endings. A program in a binary format has no terms, so it agrees with every other.
 - Names of terms ignore case, and values don't. Both ignore extra spaces.
-- A program that's changed at the machine, or can't be read, loses its ticket, even while a position is unknown. A changed one is put back between panels. A ticket that isn't the ledger's, such as one from before a changeover, is withdrawn just as promptly.
+- A program that's changed at the machine, or can't be read, loses its ticket, even while a position is unknown. A changed one is put back between panels, and a panel that a round finds in progress with it is listed under `knit again`. A ticket that isn't the ledger's, such as one from before a changeover, is withdrawn just as promptly.
 - Another style's ticket is withdrawn even if there's no usable ledger. If that machine has no `newest`, it first gets one that names the ticket's style and revision, to show whose program it has. If that can't be saved, it's an error, and the ticket stays until there's a ledger. A ticket that can't be read is an error in a round, since it may be another style's, unless it's no file at all, such as a folder.
 - A machine whose garment's revision has no program for its panel gets no ticket. That happens to one that had no program at first, or came with another style's ticket or `newest`, and to a panel that was added later. It can say `ready` at the changeover.
 - A `knit again` line stays until the machine starts that garment again with the right program, or the garment is taken out of `mismatched` in ledger.json while the watcher is stopped. It leaves out garments while they're closed. One that's found while its machine's position is unknown is listed once that's known. A start can be missed if its log was rotated before the watcher read it, or if it's in a fresh log and no round saw that log before it or during its panel.

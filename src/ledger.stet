@@ -206,9 +206,15 @@ fn Ledger.seems_original(self, panel: Str) -> Bool {
 }
 
 // `program` is the one in the folder of the machine whose log has these runs.
-pub fn Ledger.audit_panel(edit self, panel: Str, runs: [Run], is_knitting: Bool, program: Digest?) {
+pub fn Ledger.audit_panel(edit self, panel: Str, runs: [Run], at: Position, program: Digest?) {
   var findings = copy @audits.get(panel) else Audit.new(runs)
-  findings.catch_up(runs, is_knitting, garment => @is_right_program(program, garment, panel))
+  findings.catch_up(runs, at.is_knitting, garment => @is_right_program(program, garment, panel))
+
+  // Its start needn't be new, since a program may be read at any time during the panel.
+  if at.is_knitting and not @is_right_program(program, at.garment, panel) {
+    findings.mismatched.add(at.garment)
+  }
+
   @audits[panel] = findings
 }
 

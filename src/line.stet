@@ -355,7 +355,7 @@ fn credit_log(edit ledger: Ledger, machine: Machine) {
   ledger.accept_machine(machine.panel)
   ledger.note_panels(machine.panel, machine.tally)
   if machine.reading is :known(position) {
-    ledger.audit_panel(machine.panel.name, machine.runs, position.is_knitting, machine.program)
+    ledger.audit_panel(machine.panel.name, machine.runs, position, machine.program)
   } else if machine.program is some(program) {
     ledger.suspect_panel(machine.panel.name, machine.runs, program)
   }
