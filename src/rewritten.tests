@@ -1,0 +1,154 @@
+// What `knit again` lists after a log is emptied, edited or put back, through the real main.
+import server/scenarios { read_file, write_file }
+import ./mill {
+  closed_path, drop_sleeves, install, knit, log, once, report_of, save_design, start_log_afresh,
+  with_mill,
+}
+
+with scenarios
+
+const back_log = "mill/machines/m2/log"
+
+fn knit_all(machine: Str, first: Int, last: Int) {
+  for garment in first..=last { knit(machine, garment) }
+}
+
+// Revision 1 starts at garment 4. The back has knitted garment 1, and has revision 0's program.
+fn with_changeover(scene: fn()) {
+  with_mill(() => {
+    drop_sleeves()
+    for (machine, file) in [("m1", "front"), ("m2", "back")] {
+      install(machine, file, ";;Match armhole: 84\n{file}\n")
+      save_design(file, ";;Match armhole: 90\n{file}\n")
+    }
+
+    knit_all("m1", 1, 3)
+    knit("m2", 1)
+    once()
+    scene()
+  })
+}
+
+fn back_lines() -> Text { read_file(back_log) else panic("the back has a log") }
+
+// Runs a round, and returns the garments that it lists for the back, such as "garments 4-5".
+fn wrong_backs() -> Text? {
+  prefix = "knit again: the back had the wrong program for "
+  report_of("once").filter_map(line => line.strip_prefix(prefix).map(rest => copy rest)).first()
+}
+
+test "putting old lines back changes no verdict" {
+  with_changeover(() => {
+    knit("m1", 4)
+    knit_all("m2", 2, 4)
+    expect wrong_backs() == "garment 4"
+    old_lines = back_lines()
+    start_log_afresh("m2", "ready aran 5")
+    once()
+    write_file(back_log, old_lines + back_lines())
+    expect wrong_backs() == "garment 4"
+    expect report_of("garments")[..2]
+      == ["garments 1-3, revision 0: whole", "garment 4, revision 1: missing back"]
+  })
+}
+
+test "correcting a mistyped garment blames no good panel" {
+  with_changeover(() => {
+    knit_all("m2", 2, 3)
+    once()
+    knit("m2", 4)
+    lines = back_lines()
+    log("m2", "started aran 1")
+    expect wrong_backs() == "garment 1"
+    write_file(back_log, "{lines}started aran 5\n")
+    expect wrong_backs() == "garment 1"
+  })
+}
+
+test "notes above earlier lines blame no good panel" {
+  with_changeover(() => {
+    log("m2", "started aran 2\naborted aran 2\nstarted aran 2\naborted aran 2")
+    knit_all("m2", 2, 3)
+    once()
+    write_file(back_log, "# oiled\n# new needles\n{back_lines()}")
+    expect wrong_backs() is none
+  })
+}
+
+test "a wrong panel is listed in a log that a round found empty" {
+  with_changeover(() => {
+    knit_all("m2", 2, 3)
+    once()
+    write_file(back_log, each("", "# new shift\n"))
+    once()
+    log("m2", "ready aran 2")
+    knit("m2", 2)
+    expect wrong_backs() == "garment 2"
+  })
+}
+
+fn overrun_under_a_note() {
+  knit_all("m1", 4, 5)
+  knit_all("m2", 2, 4)
+  log("m2", "started aran 5\naborted aran 5")
+  knit("m2", 5)
+  write_file(back_log, "# new needles\n{back_lines()}")
+  expect report_of("once") == [
+    "revision 1 starts at garment 4; old panels still needed: 0",
+    "front on m1: next is garment 6, on revision 1",
+    "back on m2: next is garment 6, on revision 1",
+    "knit again: the back had the wrong program for garments 4-5",
+  ]
+}
+
+fn empty_logs_and_put_them_back() {
+  old_lines = back_lines()
+  write_file("mill/machines/m1/log", "")
+  start_log_afresh("m2", "ready aran 6")
+  write_file(closed_path, "5\n")
+  expect wrong_backs() == "garment 4"
+
+  log("m1", "ready aran 1")
+  knit_all("m1", 1, 5)
+  write_file(back_log, old_lines + back_lines())
+  write_file(closed_path, "")
+  expect report_of("garments") == [
+    "garments 1-3, revision 0: whole",
+    "garments 4-5, revision 1: missing back",
+    "whole garments: 3 of 5",
+  ]
+}
+
+fn knit_again_in_emptied_logs() {
+  write_file("mill/machines/m1/log", "")
+  start_log_afresh("m2", "# new shift")
+  expect wrong_backs() == "garments 4-5"
+
+  log("m1", "ready aran 2")
+  knit("m1", 2)
+  log("m2", "ready aran 4\nstarted aran 4\nfinished aran 4\nready aran 2")
+  expect report_of("once") == [
+    "revision 1 starts at garment 4; old panels still needed: 1 (front 1)",
+    "front on m1: next is garment 3, on revision 0",
+    "back on m2: next is garment 2, on revision 0",
+    "knit again: the front had the wrong program for garment 2",
+    "knit again: the back had the wrong program for garment 5",
+  ]
+
+  start_log_afresh("m1", "ready aran 2\nstarted aran 2")
+  start_log_afresh("m2", "# new shift\nready aran 4\nstarted aran 4")
+  expect report_of("once") == [
+    "revision 1 starts at garment 4; old panels still needed: 1 (front 1)",
+    "front on m1: knitting garment 2, on revision 0",
+    "back on m2: knitting garment 4, but its program isn't revision 1's",
+    "knit again: the back had the wrong program for garments 4-5",
+  ]
+}
+
+test "a day of overruns in logs that get notes, are emptied and are put back" {
+  with_changeover(() => {
+    overrun_under_a_note()
+    empty_logs_and_put_them_back()
+    knit_again_in_emptied_logs()
+  })
+}
