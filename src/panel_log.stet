@@ -1,5 +1,6 @@
 // Works out where a machine is from the lines of its log, such as `started aran 41`.
 import ./garments { Garments, Span }
+import ./history { Fingerprints, History }
 import ./tally { Tally }
 
 const max_time_words = 2  // a date, and a time of day
@@ -37,6 +38,7 @@ pub type PanelLog {
   line_count: Int = 0,
   pub readonly reading: Reading = :unknown(:no_entries),
   pub readonly runs: List<Run> = [],
+  fingerprints: Fingerprints = Fingerprints.new(),
   pub readonly begun: Begun = 0,  // It stays put when the machine goes back to an earlier garment.
   pub readonly has_panels: Bool = false,  // It has an entry for this style other than `ready`.
   news: Map<LoggedGarment, Bool> = Map(),  // whether each panel exists, if it's not yet in a tally
@@ -48,6 +50,11 @@ pub fn Position.last_begun(self) -> Begun {
 }
 
 pub fn PanelLog.new(style: Str) -> PanelLog { PanelLog { style } }
+
+pub fn PanelLog.history(self) -> History {
+  in_progress = if @reading is :known(at) and at.is_knitting { some(at.garment) } else { none }
+  History { runs: @runs, fingerprints: @fingerprints, in_progress }
+}
 
 // A time may begin a line, but not a word such as `not`.
 fn is_part_of_time(word: [u8]) -> Bool {
@@ -78,6 +85,7 @@ spec fn adds_only_doubt(was: PanelLog, now: PanelLog) -> Bool {
   now.begun == was.begun
     and now.has_panels == was.has_panels
     and identical(now.runs, was.runs)
+    and identical(now.fingerprints, was.fingerprints)
     and identical(now.news, was.news)
     and (now.reading == was.reading or (was.reading is :known(_) and now.reading is :unknown(_)))
 }
@@ -127,6 +135,8 @@ fn PanelLog.add_words(edit self, words: [[u8]]) {
     return
   }
 
+  is_start = entry.event is :started and entry.style == @style
+  @fingerprints.add(words[..words.size - body.size + 3], is_start)
   @add_entry(entry)
   if body.size > 3 { @check_note(body[3..]) }
 }
