@@ -1,7 +1,8 @@
 # Notes
 
 ## Open questions
-- **May a remark end like an entry, as in `# restarted aran 41`?** That's also what the log holds if the note `# re` lacks its newline, and the machine then writes `started aran 41`. Taking it for a remark could replace a program in the middle of a panel, or give a begun garment another revision. So rules 1 to 3 win, and for now it makes the position unknown. So does a `spoiled`, for rule 9. The exact rule is below.
+- **Is a panel in progress started again, if only its log's earlier lines have changed?** The rule for judging starts would clear it, if someone had put the right program in meanwhile. Rule 14 wins, so for now it stays listed if its `started` and the entry before that are the same as when it was last read in progress.
+- **Should a log that's caught half saved count as read?** It does, since it can't be told from a fresh log that repeats the old one's first entries. So saving a long log in place beside `watch`, even to add a note, can have its old starts judged again, against rule 15. README.md says how to edit a log safely.
 
 ## Rules that must always hold
 1. All panels of one garment are assigned the same revision, even across a crash or a power cut.
@@ -18,6 +19,7 @@
 12. A note never starts, ends or spoils a panel, and never makes a position known.
 13. A round that reports no error leaves no machine in factory.json with another style's ticket, and another style's program never becomes revision 0 while a `ticket` or `newest` shows whose it is.
 14. A panel that a round finds in progress with the wrong program is missing until its log shows it started again with the right one.
+15. Adding a note anywhere in a log never changes which panels are listed under `knit again`, unless it ends like an entry.
 
 ## Other rules that a user would notice
 - A remark that ends with `started` or `spoiled`, this style and a garment is reported as a line that isn't an entry, and makes a known position unknown. That holds even if the event is only the end of a word, or another note follows. An entry before the note still counts. It's an ordinary remark if it starts the very panel that's in progress, or if that `spoiled` comes just after a `#`, as when an entry is commented out. So is one that names another style, which can't be told from `# restarted needle 14`.
@@ -45,7 +47,8 @@
 - A program that's changed at the machine, or can't be read, loses its ticket, even while a position is unknown. A changed one is put back between panels, and a panel that a round finds in progress with it is listed under `knit again`. A ticket that isn't the ledger's, such as one from before a changeover, is withdrawn just as promptly.
 - Another style's ticket is withdrawn even if there's no usable ledger. If that machine has no `newest`, it first gets one that names the ticket's style and revision, to show whose program it has. If that can't be saved, it's an error, and the ticket stays until there's a ledger. A ticket that can't be read is an error in a round, since it may be another style's, unless it's no file at all, such as a folder.
 - A machine whose garment's revision has no program for its panel gets no ticket. That happens to one that had no program at first, or came with another style's ticket or `newest`, and to a panel that was added later. It can say `ready` at the changeover.
-- A `knit again` line stays until the machine starts that garment again with the right program, or the garment is taken out of `mismatched` in ledger.json while the watcher is stopped. It leaves out garments while they're closed. One that's found while its machine's position is unknown is listed once that's known. A start can be missed if its log was rotated before the watcher read it, or if it's in a fresh log and no round saw that log before it or during its panel.
+- A panel stays under `knit again` until a start for that garment is judged to have the right program, as README.md says, or the garment is taken out of `mismatched` in ledger.json while the watcher is stopped. A start that's judged while its machine's position is unknown is only listed or cleared once that's known. If the program is missing or unreadable then, the log counts as not yet read.
+- When logs are compared, another style's entries count, and spacing and lines that aren't entries don't. A log with no entries leaves those that were last read as they were. A start isn't in progress while its log stops in the middle of a line.
 - If the ledger is damaged, or lacks a revision that a ticket names or ends at or that a `newest` names, nothing is delivered for that style and no `newest` that's there is changed until it's restored. The first machine in factory.json whose ticket shows it is reported, or else the first whose `newest` does. But once a running watcher has saved a ledger, it goes by its own copy, and overwrites the file at the next change. So stop it before you restore or edit one.
 - `watch` and `once` rewrite a `newest` that's missing, behind or another style's, even while a position is unknown. If that fails, it's an error, and that machine gets no ticket and no swap until it works, even across a crash or a power cut. A right ticket that it already has stays.
 - A log or a design that changes or goes during a round is no error. The swap or the revision that relied on it waits for a later round, and the report gives what the round had read. So `once` can exit with 0 and leave edits waiting.

@@ -1,62 +1,97 @@
 // Finds the panels that a machine began with the wrong program, because it ignored its ticket.
-// Each round audits before it replaces anything, so the panels that are new in the log were all
-// begun with the program that's now in the machine's folder.
+// Each round audits before it replaces anything, so the starts that are new in the log were all
+// made with the program that's now in the machine's folder. README.md says which count as new.
+import ./garments { Garments, Span }
+import ./history { Bookmark, History, count_starts }
 import ./panel_log { Garment, Run }
 
 pub data Audit {
-  checked: Run?,  // the log's last run at the last audit, if it had one
   mismatched: Set<Garment> = Set(),
-  suspected: Set<Garment> = Set(),  // found while the position was unknown, and not yet listed
+  suspected: Set<Garment> = Set(),  // judged wrong while the position was unknown, so not listed
+  cleared: Set<Garment> = Set(),  // judged right while it was unknown, so still listed
+  ever_started: Garments = Garments.new(),  // on any machine that has had the panel
+  bookmark: Bookmark? = none,  // of the entries that were last read
+  was_emptied: Bool = false,  // A round has reported the log as empty since.
+  checked: Run? = none,  // the log's last run, which earlier releases kept in place of a bookmark
 }
 
 // What a log held when it was first seen can't be audited.
-pub fn Audit.new(runs: [Run]) -> Audit { Audit { checked: copy runs.last() } }
+pub fn Audit.new(log: History) -> Audit {
+  var audit = Audit {}
+  audit.mark_as_read(log)
+  audit
+}
 
-pub fn Audit.catch_up(
-  edit self,
-  runs: [Run],
-  is_knitting: Bool,
-  has_right_program: fn(Garment) -> Bool,
-) {
-  @mismatched.add_all(replace(edit @suspected, Set()))
-  var stretches = new_panels(runs, @checked)
+// The panel has a new machine, all of whose starts are new.
+pub fn Audit.forget_log(edit self) {
+  @checked = none
+  @bookmark = none
+}
 
-  // Whatever became of the log, the panel in progress was begun with the program that's there now.
-  if is_knitting and runs.last() is some(run) and run != @checked {
-    stretches.push((run.last, run.last))
+// Earlier releases didn't record which garments a panel was started for, but these were.
+pub fn Audit.recall_starts(edit self, made: Garments) {
+  var spans = (@mismatched.keys() + @suspected.keys()).map(Span.only)
+  if @checked is some(run) and run.first <= run.last {
+    spans.push(Span { first: run.first, last: run.last })
   }
 
-  for (first, last) in stretches {
-    for garment in first..=last {
+  @ever_started = @ever_started.union(made).union(Garments.of(spans))
+}
+
+// Judges the starts that count as new. The verdicts wait for `publish`.
+pub fn Audit.judge(edit self, log: History, has_right_program: fn(Garment) -> Bool) {
+  for span in @new_starts(log).spans {
+    for garment in span.first..=span.last {
       if has_right_program(garment) {
-        _ = @mismatched.swap_remove(garment)
+        _ = @suspected.swap_remove(garment)
+        if @mismatched.has(garment) { @cleared.add(garment) }
       } else {
-        @mismatched.add(garment)
+        _ = @cleared.swap_remove(garment)
+        @suspected.add(garment)
       }
     }
   }
 
-  @checked = runs.last()
+  @mark_as_read(log)
 }
 
-// There's no audit while the position is unknown. But the log's panels already count as made, and
-// it may be started afresh before the next audit, which then lists the wrong ones that this found.
-pub fn Audit.look_ahead(edit self, runs: [Run], has_right_program: fn(Garment) -> Bool) {
-  for (first, last) in new_panels(runs, @checked) {
-    for garment in first..=last {
-      if not has_right_program(garment) { @suspected.add(garment) }
-    }
+pub fn Audit.publish(edit self) {
+  for garment in replace(edit @cleared, Set()) { _ = @mismatched.swap_remove(garment) }
+  @mismatched.add_all(replace(edit @suspected, Set()))
+}
+
+fn Audit.new_starts(self, log: History) -> Garments {
+  if @count_read_starts(log) is some(count) { return log.started_after(count) }
+  if @was_emptied { return log.started_after(0) }
+  first_starts = log.started_after(0).without(@ever_started)
+  garment = log.in_progress else return first_starts
+
+  // An edit to earlier lines doesn't start the panel in progress again, so it mustn't clear it.
+  if log.bookmark()?.start_in_progress == @bookmark?.start_in_progress { return first_starts }
+  first_starts.union(Garments.of([Span.only(garment)]))
+}
+
+// If the log begins with the entries that were last read, returns how many of those are starts.
+fn Audit.count_read_starts(self, log: History) -> Size? {
+  if @bookmark is some(earlier) {
+    return if log.begins_with(earlier) { earlier.starts } else { none }
   }
+
+  // An earlier release only knew its place by a run, which notes may since have pushed down.
+  seen = @checked else return 0
+  at = try log.runs.find_where(run => {
+    run.line >= seen.line and run.first == seen.first <= seen.last <= run.last
+  })
+
+  count_starts(log.runs[..at]) + count_starts([seen])
 }
 
-// Returns the first and last garment of each stretch that was started after `checked`.
-fn new_panels(runs: [Run], checked: Run?) -> List<(Garment, Garment)> {
-  seen = checked else return runs.map(run => (run.first, run.last))
-  if runs.is_empty() { return [] }
-
-  // In a log that was rotated or trimmed, only the end of the last run is surely new.
-  at = runs.find_last_where(run => run.line == seen.line and run.first == seen.first)
-    else runs.size - 1
-  [(max(runs[at].first, seen.last + 1), runs[at].last)]
-    + runs[at + 1..].map(run => (run.first, run.last))
+// A log with no entries leaves the bookmark where it was, since its lines may be put back.
+fn Audit.mark_as_read(edit self, log: History) {
+  bookmark = log.bookmark() else return
+  @was_emptied = false
+  if @bookmark == bookmark { return }
+  @bookmark = bookmark
+  @checked = none
+  @ever_started = @ever_started.union(log.started_after(0))
 }

@@ -5,27 +5,26 @@ type Near = Int where 1 <= it <= 4
 // A machine knits one panel, and may begin a fresh log before it does.
 data Knit { garment: Near, has_right_program: Bool, is_log_fresh: Bool }
 
+fn Audit.look_at(edit self, log: PanelLog, is_right: Bool) {
+  @judge(log.history(), _ => is_right)
+  @publish()
+}
+
 test "a garment is listed just if its last panel was wrong, in any log" (knits: List<Knit>) {
   // The watcher looks during every panel, or else after each panel and at each fresh log.
   sees_knitting = each(true, false)
-  var log = PanelLog.new("aran"), audit = Audit.new([]), wrong = Set<Garment>()
+  var log = PanelLog.new("aran"), audit = Audit.new(History {}), wrong = Set<Garment>()
   for knit in knits {
     if knit.is_log_fresh {
       log = PanelLog.new("aran")
       log.add_line("ready aran {knit.garment}")
-
-      // A fresh log that repeats the old one's last start can only be told from it before that.
-      is_repeat = audit.checked == Run { line: 2, first: knit.garment, last: knit.garment }
-      if is_repeat or not sees_knitting { audit.catch_up(log.runs, is_knitting: false, _ => true) }
+      if not sees_knitting { audit.look_at(log, is_right: true) }
     }
 
     log.add_line("started aran {knit.garment}")
-    if sees_knitting {
-      audit.catch_up(log.runs, is_knitting: true, _ => knit.has_right_program)
-    }
-
+    if sees_knitting { audit.look_at(log, knit.has_right_program) }
     log.add_line("finished aran {knit.garment}")
-    audit.catch_up(log.runs, is_knitting: false, _ => knit.has_right_program)
+    audit.look_at(log, knit.has_right_program)
 
     if knit.has_right_program {
       _ = wrong.swap_remove(knit.garment)

@@ -1,6 +1,7 @@
 // Follows a machine's log as it grows, and starts over if it's replaced, cut or edited.
 import io
-import ./panel_log { Begun, PanelLog, Reading, Run }
+import ./history { History }
+import ./panel_log { Begun, PanelLog, Reading }
 import ./tally { Tally }
 
 // How much of what was last read is compared with the file, to tell that it has only grown.
@@ -27,11 +28,16 @@ pub fn Follower.reading(self) -> Reading {
 }
 
 pub fn Follower.begun(self) -> Begun { max(@begun_earlier, @log.begun) }
-pub fn Follower.runs(self) -> [Run] { @log.runs }
 pub fn Follower.has_panels(self) -> Bool { @log.has_panels }
 
 // Half a line may turn out to be a panel's, too.
 pub fn Follower.is_blank(self) -> Bool { not @log.has_panels and @partial_line.is_empty() }
+
+// Half a line may turn out to end the panel in progress.
+pub fn Follower.history(self) -> History {
+  if @partial_line.is_empty() { return @log.history() }
+  History { ..@log.history(), in_progress: none }
+}
 
 pub fn Follower.forget_panels(edit self) { @tally = @tally.starts_only() }
 

@@ -6,7 +6,8 @@ import ./audit { Audit }
 import ./design { Digest, Programs, all_match, first_conflict }
 import ./factory { Panel }
 import ./garments { Garments }
-import ./panel_log { Begun, Garment, Position, Reading, Run }
+import ./history { History }
+import ./panel_log { Begun, Garment, Position, Reading }
 import ./tally { Tally }
 import ./ticket { Ticket, revision_allowed }
 
@@ -163,7 +164,7 @@ pub fn Ledger.accept_machine(edit self, panel: Panel) {
   }
 
   if @awaits_handover(panel) {
-    @audits.get_or_insert(panel.name, Audit.new([])).checked = none
+    @audits.get_or_insert(panel.name, Audit {}).forget_log()
   } else if @panels.has(panel.name) {
     return
   }
@@ -205,23 +206,32 @@ fn Ledger.seems_original(self, panel: Str) -> Bool {
   @audits.has(panel) and @revisions.get(1)?.programs.has(panel) != false
 }
 
-// `program` is the one in the folder of the machine whose log has these runs.
-pub fn Ledger.audit_panel(edit self, panel: Str, runs: [Run], at: Position, program: Digest?) {
-  var findings = copy @audits.get(panel) else Audit.new(runs)
-  findings.catch_up(runs, at.is_knitting, garment => @is_right_program(program, garment, panel))
-
-  // Its start needn't be new, since a program may be read at any time during the panel.
-  if at.is_knitting and not @is_right_program(program, at.garment, panel) {
-    findings.mismatched.add(at.garment)
+// `reading` and `program` are those of the machine that has this log. What's found while its
+// position is unknown is only listed once that's known.
+pub fn Ledger.audit_panel(edit self, panel: Str, log: History, reading: Reading, program: Digest?) {
+  is_known = reading is :known(_)
+  if not is_known and not @audits.has(panel) { return }
+  var findings = copy @audits.get(panel) else Audit.new(log)
+  if findings.bookmark is none and @panels.get(panel) is some(record) {
+    findings.recall_starts(record.made)
   }
 
-  @audits[panel] = findings
-}
+  if reading is :unknown(:no_entries) { findings.was_emptied = true }
 
-// The same, for a machine whose position is unknown.
-pub fn Ledger.suspect_panel(edit self, panel: Str, runs: [Run], program: Digest) {
-  var findings = copy @audits.get(panel) else return
-  findings.look_ahead(runs, garment => @is_right_program(program, garment, panel))
+  // A program that couldn't be read may be the right one, so its starts are left for later.
+  if is_known or program is not none {
+    findings.judge(log, garment => @is_right_program(program, garment, panel))
+  }
+
+  if reading is :known(at) {
+    findings.publish()
+
+    // Its start needn't be new, since a program may be read at any time during the panel.
+    if at.is_knitting and not @is_right_program(program, at.garment, panel) {
+      findings.mismatched.add(at.garment)
+    }
+  }
+
   @audits[panel] = findings
 }
 

@@ -353,12 +353,8 @@ fn credit_log(edit ledger: Ledger, machine: Machine) {
 
   if ledger.awaits_handover(machine.panel) and not machine.is_log_blank { return }
   ledger.accept_machine(machine.panel)
+  ledger.audit_panel(machine.panel.name, machine.history, machine.reading, machine.program)
   ledger.note_panels(machine.panel, machine.tally)
-  if machine.reading is :known(position) {
-    ledger.audit_panel(machine.panel.name, machine.runs, position, machine.program)
-  } else if machine.program is some(program) {
-    ledger.suspect_panel(machine.panel.name, machine.runs, program)
-  }
 }
 
 fn Line.adopt_programs(self, machines: [Machine]) -> Programs {

@@ -5,9 +5,10 @@ import io
 import ./design { Digest }
 import ./factory { Panel }
 import ./follower { Follower }
+import ./history { History }
 import ./ledger
 import ./newest { Newest, newest_line, parse_newest }
-import ./panel_log { Begun, Doubt, Garment, Reading, Run }
+import ./panel_log { Begun, Doubt, Garment, Reading }
 import ./program_file { Cache, digest_of, read_if_present }
 import ./tally { Tally }
 import ./ticket { Ticket, named_revision }
@@ -27,7 +28,7 @@ pub type Machine {
   pub readonly reading: Reading,
   pub readonly begun: Begun,
   pub readonly tally: Tally,
-  pub readonly runs: List<Run> = [],
+  pub readonly history: History = History {},
   pub readonly has_panels: Bool = false,
   pub readonly is_log_blank: Bool = false,  // All of it was read, and it says nothing of a panel.
   pub readonly program: Digest? = none,
@@ -115,7 +116,7 @@ fn Station.lock_and_read_log(edit self) -> Machine {
     reading: @log.reading(),
     begun: @log.begun(),
     tally: @log.tally,
-    runs: @log.runs(),
+    history: @log.history(),
     has_panels: @log.has_panels(),
     is_log_blank: @log.is_blank(),
   }

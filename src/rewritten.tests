@@ -1,8 +1,8 @@
 // What `knit again` lists after a log is emptied, edited or put back, through the real main.
-import server/scenarios { read_file, write_file }
+import server/scenarios { main_host, read_file, write_file }
 import ./mill {
-  closed_path, drop_sleeves, install, knit, log, once, report_of, save_design, start_log_afresh,
-  with_mill,
+  closed_path, drop_sleeves, install, knit, ledger_path, log, once, report_of, save_design,
+  start_log_afresh, with_mill,
 }
 
 with scenarios
@@ -150,5 +150,74 @@ test "a day of overruns in logs that get notes, are emptied and are put back" {
     overrun_under_a_note()
     empty_logs_and_put_them_back()
     knit_again_in_emptied_logs()
+  })
+}
+
+test "an edit to earlier lines doesn't clear the panel in progress, but a new start does" {
+  with_changeover(() => {
+    knit_all("m2", 2, 4)
+    log("m2", "started aran 5")
+    expect wrong_backs() == "garments 4-5"
+    write_file("mill/machines/m2/program", ";;Match armhole: 90\nback\n")
+    write_file(back_log, back_lines().trim_prefix("ready aran 1\n"))
+    expect wrong_backs() == "garments 4-5"
+    start_log_afresh("m2", "ready aran 5\nstarted aran 5")
+    expect wrong_backs() == "garment 4"
+  })
+}
+
+test "a note that lacks its newline changes no verdict on the entry that it follows" {
+  with_changeover(() => {
+    knit_all("m2", 2, 3)
+    once()
+    write_file(back_log, "{back_lines().trim_end()} # cone 7")
+    once()
+    log("m2", "")
+    expect wrong_backs() is none
+  })
+}
+
+test "starts wait to be judged while the program can't be read" {
+  with_changeover(() => {
+    knit_all("m2", 2, 4)
+    main_host().edit_disk(disk => disk.denied = ["mill/machines/m2/program"])
+    once()
+    main_host().edit_disk(disk => disk.denied = [])
+    expect wrong_backs() == "garment 4"
+  })
+}
+
+// Leaves the back's audit as an earlier release would have, with garment 4 listed.
+fn age_ledger(line: Int, first: Int, last: Int) {
+  ledger = read_file(ledger_path) else panic("a round saved a ledger")
+  rest = ledger.cut_text("\n  \"started\"").1 else panic("it has that field")
+  run = "\{\"line\": {line}, \"first\": {first}, \"last\": {last}}"
+  audits = "\"audits\": \{\"back\": \{\"checked\": {run}, \"mismatched\": [4]}}"
+  write_file(ledger_path, "{ledger.cut_text("\"audits\"").0}{audits}, \"started\"{rest}")
+}
+
+test "an earlier release's ledger carries on from where it had read, despite notes" {
+  with_changeover(() => {
+    log("m2", "started aran 2\naborted aran 2\nstarted aran 2\naborted aran 2")
+    knit_all("m2", 2, 4)
+    expect wrong_backs() == "garment 4"
+    age_ledger(line: 8, first: 2, last: 4)
+    write_file(back_log, "# oiled\n".repeat(each(0..5)) + back_lines())
+    expect report_of("status").last()?.ends_with("garment 4") == true
+    for garment in [4, 1] { knit("m2", garment) }
+    expect wrong_backs() == "garment 1"
+  })
+}
+
+test "an earlier release's ledger knows which starts in a rewritten log are old" {
+  with_changeover(() => {
+    knit_all("m2", 2, 4)
+    once()
+    old_lines = back_lines()
+    start_log_afresh("m2", "started aran 5\nfinished aran 5")
+    once()
+    age_ledger(line: 1, first: 5, last: 5)
+    write_file(back_log, old_lines + back_lines())
+    expect wrong_backs() == "garment 4"
   })
 }
