@@ -221,3 +221,29 @@ test "an earlier release's ledger knows which starts in a rewritten log are old"
     expect wrong_backs() == "garment 4"
   })
 }
+
+test "a note changes no verdict, in whichever line a round catches the log being saved" {
+  set_time_limit(120s)
+  with_changeover(() => {
+    knit_all("m2", 2, 4)
+    expect wrong_backs() == "garment 4"
+    text = "# oiled\n{back_lines()}"
+    size = each(1..text.size)
+    if text[size - 1] == '\n' { return }  // That can't be told from a fresh log.
+    for saved in [text[..each(0, 1)], text[..size], text[..text.size - 1], text] {
+      write_file(back_log, saved)
+      expect wrong_backs() == "garment 4"
+    }
+  })
+}
+
+test "a fresh log that a round catches in the middle of a line counts as read" {
+  with_changeover(() => {
+    knit_all("m2", 2, 3)
+    once()
+    write_file(back_log, "ready aran 2\nstarted ar")
+    once()
+    log("m2", "an 2\nfinished aran 2")
+    expect wrong_backs() == "garment 2"
+  })
+}
