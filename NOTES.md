@@ -2,7 +2,7 @@
 
 ## Open questions
 - **Is a panel in progress started again, if only its log's earlier lines have changed?** The rule for judging starts would clear it, if someone had put the right program in meanwhile. Rule 14 wins, so for now it stays listed if its `started` and the entry before that are the same as when it was last read in progress.
-- **Should a log that's caught half saved count as read?** It does, since it can't be told from a fresh log that repeats the old one's first entries. So saving a long log in place beside `watch`, even to add a note, can have its old starts judged again, against rule 15. README.md says how to edit a log safely.
+- **Does a log that's caught half saved count as read?** If so, the rest of it would be judged again, even if the edit only added a note. Rule 15 wins, so for now a log that stops in the middle of a line is disregarded if the entries that it lost then come back. One that's caught exactly at the end of a line can't be told from a fresh log, and still counts. README.md says how to edit a log safely.
 
 ## Rules that must always hold
 1. All panels of one garment are assigned the same revision, even across a crash or a power cut.

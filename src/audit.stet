@@ -12,8 +12,12 @@ pub data Audit {
   ever_started: Garments = Garments.new(),  // on any machine that has had the panel
   bookmark: Bookmark? = none,  // of the entries that were last read
   was_emptied: Bool = false,  // A round has reported the log as empty since.
+  before_cut: Checkpoint? = none,
   checked: Run? = none,  // the log's last run, which earlier releases kept in place of a bookmark
 }
+
+// How things stood before the log lost entries and stopped in the middle of a line.
+pub data Checkpoint { bookmark: Bookmark, suspected: Set<Garment>, cleared: Set<Garment> }
 
 // What a log held when it was first seen can't be audited.
 pub fn Audit.new(log: History) -> Audit {
@@ -26,6 +30,7 @@ pub fn Audit.new(log: History) -> Audit {
 pub fn Audit.forget_log(edit self) {
   @checked = none
   @bookmark = none
+  @before_cut = none
 }
 
 // Earlier releases didn't record which garments a panel was started for, but these were.
@@ -40,6 +45,7 @@ pub fn Audit.recall_starts(edit self, made: Garments) {
 
 // Judges the starts that count as new. The verdicts wait for `publish`.
 pub fn Audit.judge(edit self, log: History, has_right_program: fn(Garment) -> Bool) {
+  @allow_for_half_saved(log)
   for span in @new_starts(log).spans {
     for garment in span.first..=span.last {
       if has_right_program(garment) {
@@ -58,6 +64,20 @@ pub fn Audit.judge(edit self, log: History, has_right_program: fn(Garment) -> Bo
 pub fn Audit.publish(edit self) {
   for garment in replace(edit @cleared, Set()) { _ = @mismatched.swap_remove(garment) }
   @mismatched.add_all(replace(edit @suspected, Set()))
+}
+
+// A round may catch a log while an editor is saving it. If the lost entries then come back, it's as
+// if they had never gone. The position was unknown meanwhile, so nothing was published.
+fn Audit.allow_for_half_saved(edit self, log: History) {
+  if @before_cut.take() is some(earlier) {
+    if log.begins_with(earlier.bookmark) {
+      (@bookmark, @suspected, @cleared) = (earlier.bookmark, earlier.suspected, earlier.cleared)
+    } else if log.is_cut_short or log.bookmark() is none {
+      @before_cut = earlier
+    }
+  } else if log.is_cut_short and @bookmark is some(bookmark) and not log.begins_with(bookmark) {
+    @before_cut = Checkpoint { bookmark, suspected: @suspected, cleared: @cleared }
+  }
 }
 
 fn Audit.new_starts(self, log: History) -> Garments {

@@ -36,7 +36,7 @@ pub fn Follower.is_blank(self) -> Bool { not @log.has_panels and @partial_line.i
 // Half a line may turn out to end the panel in progress.
 pub fn Follower.history(self) -> History {
   if @partial_line.is_empty() { return @log.history() }
-  History { ..@log.history(), in_progress: none }
+  History { ..@log.history(), in_progress: none, is_cut_short: true }
 }
 
 pub fn Follower.forget_panels(edit self) { @tally = @tally.starts_only() }

@@ -27,6 +27,7 @@ pub data History {
   runs: List<Run> = [],
   fingerprints: Fingerprints = Fingerprints.new(),
   in_progress: Garment? = none,
+  is_cut_short: Bool = false,  // It stops in the middle of a line.
 }
 
 // How far a log had got when it was read.
