@@ -22,7 +22,7 @@
 15. Adding a note anywhere in a log never changes which panels are listed under `knit again`, unless it ends like an entry.
 
 ## Other rules that a user would notice
-- A remark that ends with `started` or `spoiled`, this style and a garment is reported as a line that isn't an entry, and makes a known position unknown. That holds even if the event is only the end of a word, or another note follows. An entry before the note still counts. It's an ordinary remark if it starts the very panel that's in progress, or if that `spoiled` comes just after a `#`, as when an entry is commented out. So is one that names another style, which can't be told from `# restarted needle 14`.
+- A remark that ends with `started` or `spoiled`, this style and a garment is reported as a line that isn't an entry, and makes a known position unknown, since a note with no newline may have swallowed that entry. That holds even if the event is only the end of a word, or another note follows. An entry before the note still counts. It's an ordinary remark if it starts the very panel that's in progress, or if that `spoiled` comes just after a `#`, as when an entry is commented out. So is one that names another style, which can't be told from `# restarted needle 14`.
 - A style may be named `#`. In an entry, that's the style and begins no note.
 - A `spoiled` for another style makes the position unknown and spoils nothing, since that's the only sign that a reject went into the wrong log.
 - A panel has one machine, which knits it for one garment after another. Two machines can't share a panel's work.
@@ -53,7 +53,7 @@
 - `watch` and `once` rewrite a `newest` that's missing, behind or another style's, even while a position is unknown. If that fails, it's an error, and that machine gets no ticket and no swap until it works, even across a crash or a power cut. A right ticket that it already has stays.
 - A log or a design that changes or goes during a round is no error. The swap or the revision that relied on it waits for a later round, and the report gives what the round had read. So `once` can exit with 0 and leave edits waiting.
 - Machines go on to the end of their tickets while the watcher is down. If it dies or can't save its ledger in the middle of scheduling, they have no tickets until it's working again.
-- factory.json is read at the start, so restart the watcher after a change. A machine that's taken out of it keeps its ticket, so remove that by hand.
+- factory.json is read at the start, so restart the watcher after a change. A machine that's taken out of it keeps its ticket, so remove that by hand, and leave its `newest`.
 - Only one `watch` or `once` runs on a factory at a time.
 - The folders may be mounts, which are polled each second, but a link can't lead out of the folder that it's in, even to elsewhere in the factory.
 - Old programs are never removed from records/.

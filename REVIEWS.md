@@ -1,4 +1,5 @@
 # Reviews
+Bugs 1 to 5 and items 2 and 14 have since been fixed, within the limits that README.md gives under "Knit again". The owner chose to keep the behavior in the other items.
 
 ## 2027-01-09, at 72c0f0a
 I read the code and ran the built program. I tried each form of note and time, notes with no newline, and logs that were edited, cut short, started afresh, put back, linked or replaced by a pipe. I tried swapped machines, a change of style and back, a renamed panel, a damaged, lost and restored ledger, the highest garment number, a second watcher, a signal under load, and kills while four example machines knitted. Two logs of 500,000 garments with dates and notes took half a second. I found two bugs, both in `knit again`, and so in the count of old panels and in which garments are whole. No garment's revision changed in either.
