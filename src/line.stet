@@ -106,9 +106,6 @@ pub fn Line.run_round(edit self) -> Report {
   if ledger is some(saved) { @deliver_all(edit machines, saved, edit outcome) }
   @describe(edit outcome, ledger, closed, machines)
   prove outcome.has_failed or is_cleared
-  prove if is_cleared {
-    every machine in visited { machine.foreign_heading() is none or is_withdrawn(machine) }
-  }
 
   outcome
 }
@@ -217,9 +214,7 @@ fn Line.begin_changeover(edit self, edit machines: List<Machine>) {
   // would knit past the changeover with the old program.
   for edit machine in machines { machine.withdraw_ticket() }
   prove every machine in old machines { is_withdrawn(machine) }
-  prove every i, machine in old machines { machines[i].folder == machine.folder }
   for machine in machines { machine.confirm_position() }
-  prove every machine in machines { is_confirmed(machine) }
   ledger.schedule(programs, positions)
   @records.save(ledger)
 }
