@@ -36,7 +36,7 @@
 - No machine gets a ticket for a garment that was begun with programs that disagree, and the report says why. Once the design is mended, each machine says `ready` at the changeover. The panels that it skips count as still needed until their garments are closed.
 - Taking a panel out of factory.json makes no revision, unless the newest revision's programs disagree. Then the panels that are left become one under the usual rules, even with no edit. If none of them goes out edited, the report lists them all as waiting until then.
 - An unknown position pauses its whole style. No changeover is chosen, and one that's under way goes no further on any machine.
-- A position is unknown if the log is missing, empty but for notes, unreadable, locked for over 250 ms or stops in the middle of a line, even a note, if the program, the ticket or `newest` can't be read, or if `newest` isn't one line with a style and a revision. Such a `newest` is left for you to mend or remove. A position is also unknown after a line that's neither an entry nor a note, names another style or ends a panel that wasn't in progress, until the next `ready` or `started`. So begin a fresh log with one of those.
+- A position is unknown if the log is missing, empty but for notes, unreadable, locked for over 250 ms or stops in the middle of a line, even a note, if the program, the ticket or `newest` can't be read, or if `newest` isn't one line with a style and a revision. Such a `newest` is left for you to mend or remove, but don't remove it from beside another style's program. A position is also unknown after a line that's neither an entry nor a note, names another style or ends a panel that wasn't in progress, until the next `ready` or `started`. So begin a fresh log with one of those.
 - A garment counts as begun for good once the watcher has read a log that names it, even if it's aborted. While there's no ledger to save that in, it's only remembered until the watcher stops. `ready aran 41` counts 1 to 40 as begun. So a number that's mistyped too high delays later revisions. To undo that before a revision is made, stop the watcher, mend the log, and lower `begun` in ledger.json. If the number was in a `started`, take it out of `started` and `made` there too.
 - A machine that goes back to an earlier garment gets that garment's revision again.
 - A revision that nobody has begun gives way to the next one, which starts at the same garment.

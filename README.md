@@ -148,7 +148,7 @@ The numbers are those of the rules in NOTES.md.
 10. **A `spoiled` for the log's own style changes neither the position nor what's begun.** That spoiling and closing change no revision, program or ticket is only tested.
 11. **What a new machine's log already held is neither credited to its panel nor blamed under `knit again`,** while the ledger still has the old machine. Telling when the log is fresh enough to accept, keeping the position unknown until then, and forgetting the old lines afterward are only tested.
 12. **A note on a line of its own starts, ends and spoils no panel, and makes no position known.** If it doesn't name the style, the position stays as it was. After a line that ends like a `started` for the style, the position is unknown or that very panel is in progress. That an entry with a note counts as usual is only tested. So is noticing a swallowed `spoiled`, or a swallowed `started` that has its own note.
-13. **A round that reports no error has withdrawn each ticket that it read as another style's,** and no program is adopted from a folder whose ticket or `newest` it read as another style's. Before such a ticket goes, a `newest` that was missing is saved. Telling whose a ticket is, what that `newest` says, and that an unreadable ticket is an error are only tested.
+13. **A round that reports no error has withdrawn each ticket that it read as another style's,** and no program is adopted from a machine whose ticket or `newest` is then known to be another style's. The step that withdraws those first saves a `newest` that was missing. Telling whose a ticket is, that the `newest` keeps the program out of a later ledger, and that an unreadable ticket is an error are only tested.
 14. **A machine that's known to be in mid-panel with the wrong program has that panel listed** when its log is credited, unless the machine is new to the panel. The garments for the `knit again` line are just the listed ones that aren't closed. That a panel stays listed until it's started again is only tested.
 15. **A note on a line of its own changes neither a log's starts nor the fingerprints that its entries are compared by.** That no note changes which panels are listed is only tested.
 

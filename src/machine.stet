@@ -204,14 +204,17 @@ pub fn Machine.withdraw_ticket(edit self) {
 // A ticket that can't be read may be another style's too, so that's a failure, unless it's no file.
 pub fn Machine.withdraw_foreign_ticket(edit self) {
   // The folder still shows that its program is another style's, so no later round can adopt it.
-  claim before Machine.withdraw_ticket(holder) { holder.newest is not :unrecorded }
+  claim before Machine.withdraw_ticket(_) {
+    io.exists((old self).newest_path()) returned true or io.save returned _
+  }
+
   claim before io.save(path, _, durable) {
-    path == (old self).newest_path() and old @newest is :unrecorded and durable
+    path == (old self).newest_path() and io.exists(path) returned false and durable
   }
 
   if @ticket_error is some(e) and e.reason is not :is_folder | :not_folder | :not_file { fail e }
   heading = @foreign_heading() else return
-  if @newest is :unrecorded {
+  if not io.exists(@newest_path()) {
     io.save(@newest_path(), heading)
     @newest = :other_style
   }

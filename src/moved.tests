@@ -87,3 +87,14 @@ test "whatever fails, a moved machine's program never becomes the new style's" {
     expect report_of("once").has(no_program) and ticket("m1") is none
   })
 }
+
+test "a ticket isn't withdrawn without a trace because a missing newest couldn't be read" {
+  with_m1_moved(() => {
+    remove_file("mill/machines/m1/newest")
+    main_host().edit_disk(disk => disk.denied = ["mill/machines/m1/newest"])
+    _ = report_of("once", 1)
+    main_host().edit_disk(disk => disk.denied = [])
+    start_log_afresh("m1", "ready cable 1")
+    expect report_of("once").has(no_program) and ticket("m1") is none
+  })
+}
