@@ -1,9 +1,5 @@
 # Notes
 
-## Open questions
-- **Is a panel in progress started again, if only its log's earlier lines have changed?** The rule for judging starts would clear it, if someone had put the right program in meanwhile. Rule 14 wins, so for now it stays listed if its `started` and the entry before that are the same as when it was last read in progress.
-- **Does a log that's caught half saved count as read?** If so, the rest of it would be judged again, even if the edit only added a note. Rule 15 wins, so for now a log that stops in the middle of a line is disregarded if the entries that it lost then come back. One that's caught exactly at the end of a line can't be told from a fresh log, and still counts. README.md says how to edit a log safely.
-
 ## Rules that must always hold
 1. All panels of one garment are assigned the same revision, even across a crash or a power cut.
 2. A new revision starts at the first garment that no machine has begun, so a garment that has been begun never changes revision.
@@ -19,7 +15,7 @@
 12. A note never starts, ends or spoils a panel, and never makes a position known.
 13. A round that reports no error leaves no machine in factory.json with another style's ticket, and another style's program never becomes revision 0 while a `ticket` or `newest` shows whose it is.
 14. A panel that a round finds in progress with the wrong program is missing until its log shows it started again with the right one.
-15. Adding a note anywhere in a log never changes which panels are listed under `knit again`, unless it ends like an entry.
+15. Adding a note anywhere in a log never changes which panels are listed under `knit again`, unless it ends like an entry. The limit is a save that a round catches exactly at the end of a line, which can't be told from a fresh log.
 
 ## Other rules that a user would notice
 - A remark that ends with `started` or `spoiled`, this style and a garment is reported as a line that isn't an entry, and makes a known position unknown, since a note with no newline may have swallowed that entry. That holds even if the event is only the end of a word, or another note follows. An entry before the note still counts. It's an ordinary remark if it starts the very panel that's in progress, or if that `spoiled` comes just after a `#`, as when an entry is commented out. So is one that names another style, which can't be told from `# restarted needle 14`.
@@ -48,6 +44,8 @@
 - Another style's ticket is withdrawn even if there's no usable ledger. If that machine has no `newest`, it first gets one that names the ticket's style and revision, to show whose program it has. If that can't be saved, it's an error, and the ticket stays until there's a ledger. A ticket that can't be read is an error in a round, since it may be another style's, unless it's no file at all, such as a folder.
 - A machine whose garment's revision has no program for its panel gets no ticket. That happens to one that had no program at first, or came with another style's ticket or `newest`, and to a panel that was added later. It can say `ready` at the changeover.
 - A panel stays under `knit again` until a start for that garment is judged to have the right program, as README.md says, or the garment is taken out of `mismatched` in ledger.json while the watcher is stopped. A start that's judged while its machine's position is unknown is only listed or cleared once that's known. If the program is missing or unreadable then, the log counts as not yet read.
+- An edit to a log's earlier lines doesn't start the panel in progress again. If its `started` and the entry before that are the same as when it was last read in progress, it stays under `knit again`, even if someone has put the right program in meanwhile.
+- A log that a round catches half saved, in the middle of a line, doesn't count as read if the entries that it lost then come back.
 - When logs are compared, another style's entries count, and spacing and lines that aren't entries don't. A log with no entries leaves those that were last read as they were. A start isn't in progress while its log stops in the middle of a line.
 - If the ledger is damaged, or lacks a revision that a ticket names or ends at or that a `newest` names, nothing is delivered for that style and no `newest` that's there is changed until it's restored. The first machine in factory.json whose ticket shows it is reported, or else the first whose `newest` does. But once a running watcher has saved a ledger, it goes by its own copy, and overwrites the file at the next change. So stop it before you restore or edit one.
 - `watch` and `once` rewrite a `newest` that's missing, behind or another style's, even while a position is unknown. If that fails, it's an error, and that machine gets no ticket and no swap until it works, even across a crash or a power cut. A right ticket that it already has stays.
