@@ -35,3 +35,14 @@ test "a garment is listed just if its last panel was wrong, in any log" (knits: 
     expect audit.mismatched == wrong
   }
 }
+
+test "a garment that's judged twice before it's published keeps only the later verdict" {
+  var log = PanelLog.new("aran"), audit = Audit { mismatched: Set.of([1]) }
+  is_right = each(true, false)
+  for verdict in [not is_right, is_right] {
+    log.add_line("started aran 1")
+    audit.judge(log.history(), _ => verdict)
+  }
+
+  expect (audit.cleared.has(1), audit.suspected.has(1)) == (is_right, not is_right)
+}

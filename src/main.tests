@@ -1,7 +1,8 @@
 // These tests run the real main on a simulated machine.
 import server/scenarios { CommandResult, read_file, remove_file, run_command, write_file }
 import ./mill {
-  allowed_revision, log, machines, once, program, report_of, save_design, ticket, with_mill,
+  allowed_revision, edit_config, install, log, machines, once, program, report_of, save_design,
+  start_log_afresh, ticket, with_mill,
 }
 
 with scenarios
@@ -21,6 +22,26 @@ test "status says where each machine is, and changes nothing" {
     log("m3", "ready aran 1")
     _ = report_of("status")
     expect ticket("m1") is none and read_file("mill/records/aran/ledger.json") is none
+  })
+}
+
+test "status says what's wrong with each machine and each design file" {
+  with_mill(() => {
+    edit_config("sleeves", "sleeve")
+    log("m1", "started cable 1")
+    start_log_afresh("m2", "started aran 2\nfinished aran 1")
+    write_file("mill/machines/m3/newest", "aran revision two\n")
+    remove_file("mill/designs/aran/front.k")
+    save_design("back", "back\n;;Match armhole 90\n")
+    expect report_of("status") == [
+      "front on m1: position unknown (line 2 of its log is for another style), so changeovers wait",
+      "back on m2: position unknown (line 2 of its log ends a panel that wasn't in progress), "
+        + "so changeovers wait",
+      "sleeve on m3: position unknown (its file newest doesn't give a style and a revision), "
+        + "so changeovers wait",
+      "all edits held back: front.k is missing",
+      "all edits held back: back.k has a bad ;;Match on line 2",
+    ]
   })
 }
 
@@ -100,6 +121,25 @@ test "a program that came with another style's ticket isn't adopted" {
   })
 }
 
+test "any ticket keeps a program from being adopted, even one that names no style" {
+  with_mill(() => {
+    edit_config("sleeves", "sleeve")
+    for (machine, file) in [("m1", "front"), ("m2", "back"), ("m3", "sleeve")] {
+      install(machine, file, ";;Match armhole: 84\n{file}\n")
+    }
+
+    start_log_afresh("m3", "ready aran 3")
+    write_file("mill/machines/m1/ticket", "hello\n")
+    write_file("mill/machines/m2/ticket", "polo revision 4 from 9 to 12\n")
+    expect report_of("once") == [
+      "revision 1 starts at garment 3; old panels still needed: 0",
+      "front on m1: next is garment 1, but revision 0 has no program for this panel",
+      "back on m2: next is garment 1, but revision 0 has no program for this panel",
+      "sleeve on m3: next is garment 3, on revision 1",
+    ]
+  })
+}
+
 test "a ledger that's lost or damaged stops deliveries" {
   with_mill(() => {
     once()
@@ -123,5 +163,15 @@ test "a factory.json that's missing or wrong is refused" {
     write_file("mill/factory.json", `{"styles": [], "stiles": []}`)
     outcome = run_command("status mill")
     expect outcome.exit_code == 2 and outcome.stderr.contains("stiles")
+  })
+}
+
+test "a factory.json that gives a machine two panels is refused" {
+  with_mill(() => {
+    edit_config("m3", "m1")
+    expect run_command("once mill") == CommandResult {
+      exit_code: 2,
+      stderr: "sweater: factory.json: machine m1 is listed twice\n",
+    }
   })
 }

@@ -1,8 +1,8 @@
 // What `knit again` lists after a log is emptied, edited or put back, through the real main.
 import server/scenarios { main_host, read_file, write_file }
 import ./mill {
-  closed_path, drop_sleeves, install, knit, ledger_path, log, once, report_of, save_design,
-  start_log_afresh, with_mill,
+  closed_path, drop_sleeves, edit_config, install, knit, ledger_path, log, once, report_of,
+  save_design, start_log_afresh, with_mill,
 }
 
 with scenarios
@@ -245,5 +245,83 @@ test "a fresh log that a round catches in the middle of a line counts as read" {
     once()
     log("m2", "an 2\nfinished aran 2")
     expect wrong_backs() == "garment 2"
+  })
+}
+
+const whole_log = "ready aran 1\nstarted aran 1\nfinished aran 1\n"
+
+// Every machine has knitted garment 1 with revision 0, and has since changed over.
+fn change_over_after_one_garment() {
+  edit_config("sleeves", "sleeve")
+  for (machine, file) in [("m1", "front"), ("m2", "back"), ("m3", "sleeve")] {
+    install(machine, file, ";;Match armhole: 84\n{file}\n")
+    save_design(file, ";;Match armhole: 90\n{file}\n")
+    knit(machine, 1)
+  }
+
+  expect report_of("once") == [
+    "revision 1 starts at garment 2; old panels still needed: 0",
+    "front on m1: next is garment 2, on revision 1",
+    "back on m2: next is garment 2, on revision 1",
+    "sleeve on m3: next is garment 2, on revision 1",
+  ]
+}
+
+fn catch_every_log_half_saved() {
+  write_file("mill/machines/m1/log", "# oiled\nready aran 1\nstarted ar")
+  write_file(back_log, "ready aran 1\nstarted aran 1\nfini")
+  write_file("mill/machines/m3/log", "started aran 1\nfini")
+  doubt = "position unknown (its log stops in the middle of a line), so changeovers wait"
+  expect report_of("once") == [
+    "revision 1 starts at garment 2; old panels still needed: at least 0 "
+      + "(front unknown, back unknown, sleeve unknown)",
+    "front on m1: {doubt}",
+    "back on m2: {doubt}",
+    "sleeve on m3: {doubt}",
+  ]
+}
+
+// The sleeve's start wasn't in progress while its log was cut short, so it was never judged again.
+fn empty_the_front_and_move_the_back() {
+  edit_config("m2", "m7")
+  for machine in ["m1", "m7"] { write_file("mill/machines/{machine}/log", "") }
+  write_file("mill/machines/m7/program", "something else\n")
+  start_log_afresh("m3", "started aran 1\nfinished aran 1")
+  expect report_of("once") == [
+    "revision 1 starts at garment 2; old panels still needed: at least 0 "
+      + "(front unknown, back unknown)",
+    "front on m1: position unknown (its log is empty), so changeovers wait",
+    "back on m7: position unknown (its log is empty), so changeovers wait",
+    "sleeve on m3: next is garment 2, on revision 1",
+  ]
+}
+
+// The front's entries are its old ones. The back's are new, though its last machine had the same.
+fn fill_both_logs() {
+  write_file("mill/machines/m1/log", "# oiled\n{whole_log}")
+  write_file("mill/machines/m7/log", whole_log)
+  expect report_of("once") == [
+    "revision 1 starts at garment 2; old panels still needed: 1 (back 1)",
+    "front on m1: next is garment 2, on revision 1",
+    "back on m7: next is garment 2, on revision 1",
+    "sleeve on m3: next is garment 2, on revision 1",
+    "knit again: the back had the wrong program for garment 1",
+  ]
+}
+
+test "half-saved logs blame no old start, and hide none on a new machine" {
+  with_mill(() => {
+    change_over_after_one_garment()
+    catch_every_log_half_saved()
+    empty_the_front_and_move_the_back()
+    fill_both_logs()
+
+    write_file("mill/machines/m7/ticket", "aran revision 1 from 2 to 5\n")
+    expect report_of("once", 1) == [
+      "error: m7 has a ticket that ends at a changeover, which the ledger lacks",
+      "front on m1: next is garment 2",
+      "back on m7: next is garment 2",
+      "sleeve on m3: next is garment 2",
+    ]
   })
 }
