@@ -6,9 +6,10 @@ import ./design { Grouping, Program, Programs, all_match }
 import ./design_folder { DesignFolder }
 import ./factory { Factory, Style }
 import ./garments { Garments }
-import ./ledger { Ledger, known_positions }
-import ./machine { Machine, Station }
-import ./panel_log { Garment, Position }
+import ./ledger { Ledger }
+import ./ledger_check { has_recorded_revisions, load_ledger }
+import ./machine { Machine, Station, is_confirmed, is_withdrawn, positions_of }
+import ./panel_log { Garment }
 import ./program_file { digest_of }
 import ./records { Records }
 import ./report { Report }
@@ -50,7 +51,10 @@ pub fn Line.survey(edit self, subject: Subject) -> Report {
   // be loaded is reported below.
   earlier = @records.load() catch _ { none }
   var machines = @visit_machines()
-  var ledger = @load_ledger(machines) catch e { return outcome.stopped_by("{e}", machines) }
+  var ledger = load_ledger(@records, machines) catch e {
+    return outcome.stopped_by("{e}", machines)
+  }
+
   @disown_logs(edit machines, earlier)
   @disown_logs(edit machines, ledger)
   if edit ledger is some(known) { note_progress(edit known, machines) }
@@ -97,7 +101,7 @@ pub fn Line.run_round(edit self) -> Report {
   }
 
   prove outcome.has_failed or is_cleared
-  loaded = @load_ledger(machines) catch e { return outcome.stopped_by("{e}", machines) }
+  loaded = load_ledger(@records, machines) catch e { return outcome.stopped_by("{e}", machines) }
   @disown_logs(edit machines, loaded)
   (@begin_changeover(edit machines) catch Outdated {}) catch e { outcome.add_failure("{e}") }
 
@@ -138,21 +142,6 @@ fn Line.describe(
 fn Line.group_edits(self, ledger: Ledger) -> Grouping {
   drafts = @designs.drafts() else return Grouping { programs: none, conflicts: [] }
   design.group(@style.panels.map(panel => panel.name), ledger.newest().programs, drafts)
-}
-
-spec fn is_withdrawn(machine: Machine) -> Bool {
-  any Machine.withdraw_ticket(holder) returned _ { holder.folder == machine.folder }
-}
-
-spec fn is_confirmed(machine: Machine) -> Bool {
-  any Machine.confirm_position(checked) returned _ { checked.folder == machine.folder }
-}
-
-// The ledger has every revision that the machines' folders record.
-spec fn has_recorded_revisions(ledger: Ledger, machines: [Machine]) -> Bool {
-  every machine in machines {
-    if machine.newest is :revision(number) { number < ledger.revisions.size }
-  }
 }
 
 // Makes a revision of the edits that are ready, if there are any, and stages its programs.
@@ -244,41 +233,6 @@ fn Line.disown_logs(edit self, edit machines: List<Machine>, ledger: Ledger?) {
   }
 }
 
-fn positions_of(machines: [Machine]) -> List<Position>? {
-  known_positions(machines.map(machine => machine.reading))
-}
-
-// A ticket or a `newest` that names a revision which the ledger lacks, or a ticket that ends where
-// one begins, means that the ledger was lost, or restored from a backup. Carrying on would assign
-// garments a second time.
-fn Line.load_ledger(self, machines: [Machine]) -> Ledger? {
-  ledger = @records.load()
-  newest = (ledger?.revisions.size else 0) - 1
-  for machine in machines {
-    number = machine.ticketed_revision() else continue
-    lacking = if ledger is none or number > newest {
-      "for revision {number}"
-    } else if number == newest and machine.has_ticket_with_end() {
-      "that ends at a changeover"
-    } else {
-      continue
-    }
-
-    fail Trouble {
-      message: "{machine.panel.machine} has a ticket {lacking}, which the ledger lacks",
-    }
-  }
-
-  for machine in machines {
-    if machine.newest is :revision(number) and (ledger is none or number > newest) {
-      name = machine.panel.machine
-      fail Trouble { message: "{name}'s folder records revision {number}, which the ledger lacks" }
-    }
-  }
-
-  ledger
-}
-
 // Saves how far the machines have got. There's no ledger until all of them have been found.
 fn Line.update_ledger(edit self, machines: [Machine]) -> Ledger? {
   claim if succeeds and result is some(updated) {
@@ -300,7 +254,7 @@ fn Line.update_ledger(edit self, machines: [Machine]) -> Ledger? {
       }
   }
 
-  var ledger = @load_ledger(machines) else {
+  var ledger = load_ledger(@records, machines) else {
     if positions_of(machines) is none { return none }
     Ledger.new(@adopt_programs(machines), @style.panels)
   }

@@ -6,9 +6,9 @@ import ./design { Digest }
 import ./factory { Panel }
 import ./follower { Follower }
 import ./history { History }
-import ./ledger
+import ./ledger { known_positions }
 import ./newest { Newest, newest_line, parse_newest }
-import ./panel_log { Begun, Doubt, Garment, Reading }
+import ./panel_log { Begun, Doubt, Garment, Position, Reading }
 import ./program_file { Cache, digest_of, read_if_present }
 import ./tally { Tally }
 import ./ticket { Ticket, named_revision }
@@ -122,6 +122,11 @@ fn Station.lock_and_read_log(edit self) -> Machine {
   }
 }
 
+// Returns none if any is unknown.
+pub fn positions_of(machines: [Machine]) -> List<Position>? {
+  known_positions(machines.map(machine => machine.reading))
+}
+
 fn Machine.log_path(self) -> Path { "{@folder}/log" }
 fn Machine.ticket_path(self) -> Path { "{@folder}/ticket" }
 fn Machine.newest_path(self) -> Path { "{@folder}/newest" }
@@ -201,6 +206,10 @@ pub fn Machine.withdraw_ticket(edit self) {
   io.sync(@folder)  // A run that died may have removed it without syncing.
 }
 
+pub spec fn is_withdrawn(machine: Machine) -> Bool {
+  any Machine.withdraw_ticket(holder) returned _ { holder.folder == machine.folder }
+}
+
 // A ticket that can't be read may be another style's too, so that's a failure, unless it's no file.
 pub fn Machine.withdraw_foreign_ticket(edit self) {
   // The folder still shows that its program is another style's, so no later round can adopt it.
@@ -262,6 +271,10 @@ pub fn Machine.confirm_position(self) {
 
   is_unchanged = @locked_log is some(log) and io.stat(@log_path()) == log.stat
   if not is_unchanged { fail Outdated {} }
+}
+
+pub spec fn is_confirmed(machine: Machine) -> Bool {
+  any Machine.confirm_position(checked) returned _ { checked.folder == machine.folder }
 }
 
 // Moves a staged program into place. The old ticket goes first, so that a crash can't leave it
