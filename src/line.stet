@@ -1,21 +1,20 @@
 // A line is the machines that knit one style. Each round looks at all of them with their logs
 // locked, and brings each one's program, ticket and `newest` into agreement with the ledger.
 import io
+import ./bookkeeping { note_progress, update_ledger }
 import ./closed { ClosedList }
 import ./delivery { deliver_all, withdraw_foreign_tickets }
-import ./design { Grouping, Program, Programs }
+import ./design { Grouping }
 import ./design_folder { DesignFolder }
 import ./factory { Factory, Style }
 import ./garments { Garments }
 import ./ledger { Ledger }
 import ./ledger_check { has_recorded_revisions, load_ledger }
 import ./machine { Machine, Station, is_confirmed, is_withdrawn, positions_of }
-import ./panel_log { Garment }
-import ./program_file { digest_of }
 import ./records { Records }
 import ./report { Report }
 import ./stock
-import ./trouble { Outdated, Trouble }
+import ./trouble { Outdated }
 
 pub type Line {
   style: Style,
@@ -74,7 +73,7 @@ pub fn Line.run_round(edit self) -> Report {
   claim never uses Machine.replace_program except [deliver_all]
   claim never uses Machine.issue_ticket except [deliver_all]
   claim never uses Machine.record_newest except [deliver_all]
-  claim never uses Records.save except [Line.update_ledger, Line.begin_changeover]
+  claim never uses Records.save except [update_ledger, Line.begin_changeover]
 
   // Deliveries come last, and go by the ledger that the round has saved.
   claim before deliver_all(_, used, _, _) {
@@ -106,7 +105,10 @@ pub fn Line.run_round(edit self) -> Report {
   (@begin_changeover(edit machines) catch Outdated {}) catch e { outcome.add_failure("{e}") }
 
   // This reads the ledger again if a save failed, since the save may still have taken effect.
-  ledger = @update_ledger(machines) catch e { return outcome.stopped_by("{e}", machines) }
+  ledger = update_ledger(edit @records, @style.panels, machines) catch e {
+    return outcome.stopped_by("{e}", machines)
+  }
+
   if ledger is some(saved) { deliver_all(edit machines, saved, @records, edit outcome) }
   @describe(edit outcome, ledger, closed, machines)
   prove outcome.has_failed or is_cleared
@@ -169,7 +171,7 @@ fn Line.begin_changeover(edit self, edit machines: List<Machine>) {
 
   // Nothing is staged or scheduled from a ledger that a folder shows to be old.
   claim before Machine.stage(_, _, _) {
-    last Line.update_ledger(_, _) returned some(ledger)
+    last update_ledger(_, _, _) returned some(ledger)
       and has_recorded_revisions(ledger, old machines)
   }
 
@@ -182,7 +184,7 @@ fn Line.begin_changeover(edit self, edit machines: List<Machine>) {
 
   if not @designs.is_settled { return }
   positions = positions_of(machines) else return
-  var ledger = @update_ledger(machines) else return
+  var ledger = update_ledger(edit @records, @style.panels, machines) else return
   programs = @group_edits(ledger).programs else return
   if @designs.is_being_written(ledger.newest().programs) { return }
 
@@ -220,100 +222,4 @@ fn Line.disown_logs(edit self, edit machines: List<Machine>, ledger: Ledger?) {
   for at, edit machine in machines {
     if known.awaits_handover(machine.panel) { @stations[at].disown_log(edit machine) }
   }
-}
-
-// Saves how far the machines have got. There's no ledger until all of them have been found.
-fn Line.update_ledger(edit self, machines: [Machine]) -> Ledger? {
-  claim if succeeds and result is some(updated) {
-    every machine in machines { machine.begun <= updated.begun }
-  }
-
-  claim if succeeds and result is some(updated) { has_recorded_revisions(updated, machines) }
-
-  // No ledger is begun while a folder records a revision.
-  claim before Line.adopt_programs(_, _) {
-    every machine in machines { machine.newest is not :revision(_) }
-  }
-
-  // What's saved carries on from what was loaded, so a ledger is never begun a second time.
-  claim before Records.save(_, now) {
-    last Records.load(_) returned loaded
-      and if loaded is some(was) {
-        identical(now.revisions, was.revisions) and was.begun <= now.begun
-      }
-  }
-
-  var ledger = load_ledger(@records, machines) else {
-    if positions_of(machines) is none { return none }
-    Ledger.new(@adopt_programs(machines), @style.panels)
-  }
-
-  note_progress(edit ledger, machines)
-  @records.save(ledger)
-  ledger
-}
-
-fn note_progress(edit ledger: Ledger, machines: [Machine]) {
-  claim identical(ledger.revisions, old ledger.revisions) and ledger.begun >= old ledger.begun
-  claim every machine in machines { machine.begun <= ledger.begun }
-  claim ledger.begun == old ledger.begun
-    or any machine in machines { machine.begun == ledger.begun }
-
-  for machine in machines {
-    ledger.note_begun(machine.begun)
-    ledger.note_started(machine.tally.started)
-    credit_log(edit ledger, machine)
-  }
-}
-
-// Notes the panels that the machine has made, and audits them.
-fn credit_log(edit ledger: Ledger, machine: Machine) {
-  claim identical(ledger.revisions, old ledger.revisions) and ledger.begun == old ledger.begun
-
-  // A log from before the machine had its panel is neither credited nor blamed.
-  claim if (old ledger).awaits_handover(machine.panel) and not machine.is_log_blank {
-    identical(ledger, old ledger)
-  } else {
-    every garment: Garment {
-      ledger.has_made(garment, machine.panel.name)
-        == machine.tally.leaves(garment, (old ledger).has_made(garment, machine.panel.name))
-    }
-  }
-
-  // Whatever the log held before, a panel that's in progress with the wrong program is listed.
-  claim if not (old ledger).awaits_handover(machine.panel)
-      and machine.reading is :known(at)
-      and at.is_knitting
-      and ledger.digest_for(at.garment, machine.panel.name) is some(assigned)
-      and machine.program != assigned {
-    ledger.is_mismatched(at.garment, machine.panel.name)
-  }
-
-  if ledger.awaits_handover(machine.panel) and not machine.is_log_blank { return }
-  ledger.accept_machine(machine.panel)
-  ledger.audit_panel(machine.panel.name, machine.history, machine.reading, machine.program)
-  ledger.note_panels(machine.panel, machine.tally)
-}
-
-fn Line.adopt_programs(self, machines: [Machine]) -> Programs {
-  // A program is only adopted from a folder that has no sign of another style.
-  claim before Machine.read_program(machine) {
-    machine.foreign_heading() is none and machine.newest is not :other_style
-  }
-
-  var programs = Programs()
-  for machine in machines {
-    if machine.ticket is not none or machine.newest is :other_style { continue }
-    source = machine.read_program() else continue
-    terms = design.read_terms(source) catch e {
-      fail Trouble {
-        message: "line {e.line_number} of {machine.panel.machine}'s program is a bad ;;Match",
-      }
-    }
-
-    @records.keep_program(source)
-    programs[machine.panel.name] = Program { digest: digest_of(source), terms }
-  }
-
-  programs
 }
