@@ -1,6 +1,5 @@
 // Begins a style's ledger, and credits it with what the machines' logs say.
 import ./design { Program, Programs }
-import ./factory { Panel }
 import ./ledger { Ledger }
 import ./ledger_check { has_recorded_revisions, load_ledger }
 import ./machine { Machine, positions_of }
@@ -10,7 +9,7 @@ import ./records { Records }
 import ./trouble { Trouble }
 
 // Saves how far the machines have got. There's no ledger until all of them have been found.
-pub fn update_ledger(edit records: Records, panels: [Panel], machines: [Machine]) -> Ledger? {
+pub fn update_ledger(edit records: Records, machines: [Machine]) -> Ledger? {
   claim if succeeds and result is some(updated) {
     every machine in machines { machine.begun <= updated.begun }
   }
@@ -32,7 +31,7 @@ pub fn update_ledger(edit records: Records, panels: [Panel], machines: [Machine]
 
   var ledger = load_ledger(records, machines) else {
     if positions_of(machines) is none { return none }
-    Ledger.new(adopt_programs(records, machines), panels)
+    Ledger.new(adopt_programs(records, machines), machines.map(machine => machine.panel))
   }
 
   note_progress(edit ledger, machines)

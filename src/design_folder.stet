@@ -1,6 +1,6 @@
 // A style's design folder, where programmers save their edits.
 import io
-import ./design { Digest, Program, Programs }
+import ./design { Digest, Grouping, Program, Programs }
 import ./factory { Panel }
 import ./program_file { Cache, digest_of }
 import ./trouble { Outdated }
@@ -53,7 +53,7 @@ pub fn DesignFolder.refresh(edit self) {
 }
 
 // Returns none if any file can't be used, since it may hold the other half of an edit.
-pub fn DesignFolder.drafts(self) -> Programs? {
+fn DesignFolder.drafts(self) -> Programs? {
   var programs = Programs()
   for panel in @panels {
     :usable(program) = @sources[panel.file].draft else return none
@@ -61,6 +61,12 @@ pub fn DesignFolder.drafts(self) -> Programs? {
   }
 
   programs
+}
+
+// Groups the drafts that can replace the `current` programs together.
+pub fn DesignFolder.group_edits(self, current: Programs) -> Grouping {
+  drafts = @drafts() else return Grouping { programs: none, conflicts: [] }
+  design.group(@panels.map(panel => panel.name), current, drafts)
 }
 
 // Lists the files that can't be used, by name.
