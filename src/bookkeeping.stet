@@ -43,12 +43,14 @@ pub fn update_ledger(edit records: Records, machines: [Machine]) -> Ledger? {
 fn adopt_programs(records: Records, machines: [Machine]) -> Programs {
   // A program is only adopted from a folder that has no sign of another style.
   claim before Machine.read_program(machine) {
-    machine.foreign_heading() is none and machine.newest is not :other_style
+    not machine.has_foreign_ticket() and machine.newest is not :other_style
   }
 
   var programs = Programs()
   for machine in machines {
-    if machine.ticket is not none or machine.newest is :other_style { continue }
+    // This style has issued no ticket yet. So any at all, even one that names no style, shows that
+    // the program was put there for some other work.
+    if machine.ticket is not :missing or machine.newest is :other_style { continue }
     source = machine.read_program() else continue
     terms = design.read_terms(source) catch e {
       fail Trouble {

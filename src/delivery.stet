@@ -14,7 +14,7 @@ import ./trouble { Outdated }
 // ledger takes to be free.
 pub fn withdraw_foreign_tickets(edit machines: List<Machine>, edit outcome: Report) {
   claim outcome.has_failed
-    or every machine in old machines { machine.foreign_heading() is none or is_withdrawn(machine) }
+    or every machine in old machines { not machine.has_foreign_ticket() or is_withdrawn(machine) }
 
   for edit machine in machines {
     machine.withdraw_foreign_ticket() catch e { outcome.add_failure("{e}") }
@@ -59,7 +59,7 @@ pub fn deliver_all(
 // This can't wait for every position, since the machine would go on knitting the wrong program.
 fn withdraw_unfit_ticket(edit machine: Machine, ledger: Ledger) {
   // A ticket that's left only lets the machine knit garments whose program it has.
-  claim if succeeds and machine.ticket is some(text) {
+  claim if succeeds and machine.ticket is :present(text) {
     every garment: Garment {
       if revision_allowed(text, machine.style, garment) is some(number) {
         ledger.assigns(garment, number)
@@ -69,14 +69,14 @@ fn withdraw_unfit_ticket(edit machine: Machine, ledger: Ledger) {
     }
   }
 
-  if machine.ticket is not none and not has_fit_ticket(machine, ledger) {
+  if machine.ticket is :present(_) and not has_fit_ticket(machine, ledger) {
     machine.withdraw_ticket()
   }
 }
 
 // Whether its ticket is one that the ledger gives, and it has that revision's program.
 fn has_fit_ticket(machine: Machine, ledger: Ledger) -> Bool {
-  number = machine.ticketed_revision() else return false
+  some(:this_style(number, _)) = machine.ticket_wording() else return false
   revision = ledger.revisions.get(number) else return false
   ticket = ledger.ticket_for(revision.first_garment)
   usable = ledger.revisions[ticket.revision].usable_program(machine.panel.name)
@@ -119,7 +119,7 @@ fn deliver(edit machine: Machine, ledger: Ledger, records: Records) {
     if usable is not none and (not at.is_knitting or usable == (old machine).program) {
       machine.program == usable and machine.has_ticket(due)
     } else {
-      machine.ticket is none
+      machine.ticket is :missing
     }
   }
 
@@ -127,7 +127,7 @@ fn deliver(edit machine: Machine, ledger: Ledger, records: Records) {
   ticket = ledger.ticket_for(position.garment)
   assigned = ledger.revisions[ticket.revision].usable_program(machine.panel.name)
   if assigned is none or assigned != machine.program {
-    if machine.ticket is not none { machine.withdraw_ticket() }
+    if machine.ticket is not :missing { machine.withdraw_ticket() }
     digest = assigned else return
     if position.is_knitting { return }
     if not machine.has_staged(ticket.revision, digest) {

@@ -26,6 +26,13 @@ fn is_name(text: Str) -> Bool {
   is_file_name(text) and not text.starts_with(".") and not text.chars.any(c => c.is_space())
 }
 
+// Whether a file's first word is the style's name. An editor may have put a byte order mark first.
+pub fn is_this_style(word: Str, style: Str) -> Bool { word == style or word == "\u{feff}{style}" }
+
+pub fn is_other_style(word: Str, style: Str) -> Bool {
+  is_name(word) and not is_this_style(word, style)
+}
+
 pub fn Factory.open(top: Path) -> Factory {
   source = io.read("{top}/factory.json") catch e { fail Trouble { message: e.unquoted() } }
   Factory { top, styles: parse_styles(source) }

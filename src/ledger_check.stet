@@ -18,10 +18,10 @@ pub fn load_ledger(records: Records, machines: [Machine]) -> Ledger? {
   ledger = records.load()
   newest = (ledger?.revisions.size else 0) - 1
   for machine in machines {
-    number = machine.ticketed_revision() else continue
+    some(:this_style(number, has_end)) = machine.ticket_wording() else continue
     lacking = if ledger is none or number > newest {
       "for revision {number}"
-    } else if number == newest and machine.has_ticket_with_end() {
+    } else if number == newest and has_end {
       "that ends at a changeover"
     } else {
       continue

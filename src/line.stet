@@ -87,7 +87,7 @@ pub fn Line.run_round(edit self) -> Report {
   claim Line.visit_machines called
   claim after Line.visit_machines(_) returned found {
     result.has_failed
-      or every machine in found { machine.foreign_heading() is none or is_withdrawn(machine) }
+      or every machine in found { not machine.has_foreign_ticket() or is_withdrawn(machine) }
   }
 
   var outcome = Report.new(@style.name)
@@ -97,7 +97,7 @@ pub fn Line.run_round(edit self) -> Report {
   spec visited = machines
   withdraw_foreign_tickets(edit machines, edit outcome)
   spec is_cleared = every machine in visited {
-    machine.foreign_heading() is none or is_withdrawn(machine)
+    not machine.has_foreign_ticket() or is_withdrawn(machine)
   }
 
   prove outcome.has_failed or is_cleared

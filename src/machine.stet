@@ -11,7 +11,7 @@ import ./newest { Newest, newest_line, parse_newest }
 import ./panel_log { Begun, Doubt, Garment, Position, Reading }
 import ./program_file { Cache, digest_of, read_if_present }
 import ./tally { Tally }
-import ./ticket { Ticket, named_revision }
+import ./ticket { Ticket, Wording, parse_ticket }
 import ./trouble { Outdated }
 
 // A machine only needs the lock for a moment, and the style's other machines wait meanwhile.
@@ -32,10 +32,11 @@ pub type Machine {
   pub readonly has_panels: Bool = false,
   pub readonly is_log_blank: Bool = false,  // All of it was read, and it says nothing of a panel.
   pub readonly program: Digest? = none,
-  pub readonly ticket: Text? = none,
-  ticket_error: io.Error? = none,  // why it couldn't be read
+  pub readonly ticket: TicketFile = :missing,
   pub readonly newest: Newest = :unreadable,
 }
+
+pub type TicketFile = missing | present(Text) | unreadable(io.Error)
 
 type LockedLog { file: io.File, stat: io.Stat }
 
@@ -135,11 +136,11 @@ pub fn Machine.read_program(self) -> List<u8>? { read_if_present("{@folder}/prog
 
 fn Machine.read_ticket(edit self) {
   source = read_if_present(@ticket_path()) catch e {
-    @ticket_error = e
+    @ticket = :unreadable(e)
     fail e
   }
 
-  @ticket = source.map(text => text.utf8_lossy())
+  @ticket = if source is some(text) { :present(text.utf8_lossy()) } else { :missing }
 }
 
 fn Machine.read_newest(self) -> Newest {
@@ -165,22 +166,19 @@ pub fn Machine.record_newest(edit self, number: Size) {
 }
 
 pub fn Machine.has_ticket(self, ticket: Ticket) -> Bool {
-  claim if result { @ticket is some(text) and ticket.is_said_by(text, @style) }
+  claim if result {
+    @ticket is :present(text) and ticket.is_said_by(text, @style)
+  }
 
-  @ticket == ticket.line(@style)
+  @ticket is :present(text) and text == ticket.line(@style)
 }
 
-// Returns the revision that the machine's ticket names, if that's for this style.
-pub fn Machine.ticketed_revision(self) -> Int? { named_revision(try @ticket, @style) }
-
-pub fn Machine.has_ticket_with_end(self) -> Bool { @ticket is some(text) and text.contains(" to ") }
-
-// If its ticket is another style's, returns how that begins, as a line for `newest`.
-pub fn Machine.foreign_heading(self) -> Text? {
-  text = try @ticket
-  heading = text.words().list().first_items(3).join(" ") + "\n"
-  if parse_newest(heading, @style) is :other_style { heading } else { none }
+// Returns none if it has no ticket that could be read.
+pub fn Machine.ticket_wording(self) -> Wording? {
+  if @ticket is :present(text) { parse_ticket(text, @style) } else { none }
 }
+
+pub spec fn Machine.has_foreign_ticket(self) -> Bool { @ticket_wording() is some(:other_style(_)) }
 
 pub fn Machine.issue_ticket(edit self, ticket: Ticket) {
   claim before io.save(_, _, _) { io.sync((old self).folder) returned _ }
@@ -193,7 +191,7 @@ pub fn Machine.issue_ticket(edit self, ticket: Ticket) {
   text = ticket.line(@style)
   io.sync(@folder)  // A run that died may have replaced the program or `newest` without syncing.
   io.save(@ticket_path(), text)
-  @ticket = text
+  @ticket = :present(text)
 }
 
 // The machine starts no panel until it has a ticket again.
@@ -201,7 +199,7 @@ pub fn Machine.withdraw_ticket(edit self) {
   claim if succeeds { io.remove(@ticket_path(), _) returned _ }
   claim after io.remove(_, _) returned _ { fails or io.sync(@folder) returned _ }
 
-  @ticket = none
+  @ticket = :missing
   io.remove(@ticket_path(), durable: false)
   io.sync(@folder)  // A run that died may have removed it without syncing.
 }
@@ -221,8 +219,8 @@ pub fn Machine.withdraw_foreign_ticket(edit self) {
     path == (old self).newest_path() and io.exists(path) returned false and durable
   }
 
-  if @ticket_error is some(e) and e.reason is not :is_folder | :not_folder | :not_file { fail e }
-  heading = @foreign_heading() else return
+  if @ticket is :unreadable(e) and e.reason is not :is_folder | :not_folder | :not_file { fail e }
+  some(:other_style(heading)) = @ticket_wording() else return
   if not io.exists(@newest_path()) {
     io.save(@newest_path(), heading)
     @newest = :other_style

@@ -1,4 +1,5 @@
 // A ticket, and the line of text that a machine goes by.
+import ./factory { is_other_style }
 import ./panel_log { Garment }
 
 part ticket_lemmas
@@ -41,15 +42,29 @@ pub fn Ticket.line(self, style: Str) -> Text {
   text
 }
 
-// Returns the revision that a ticket's text names, if it's for this style.
-pub fn named_revision(text: Str, style: Str) -> Int? {
-  rest = try text.strip_prefix("{style} revision ")
-  rest.cut(' ').0.to_int()
+// What the watcher makes of a ticket that it finds, which anyone may have written.
+pub type Wording =
+  | this_style(revision: Int, has_end: Bool)
+  | other_style(heading: Text)  // its first three words, as a line for `newest`
+  | unrecognized
+
+// It only counts as this style's if it's spaced as `Ticket.line` writes it. Another style's counts
+// however it's spaced, since a machine may still knit by it.
+pub fn parse_ticket(text: Str, style: Str) -> Wording {
+  if text.strip_prefix("{style} revision ") is some(rest) {
+    revision = rest.cut(' ').0.to_int() else return :unrecognized
+    return :this_style(revision, rest.contains(" to "))
+  }
+
+  [name, "revision", digits, ..] = text.words().list() else return :unrecognized
+  if digits.parse_digits(10) is none or not is_other_style(name, style) { return :unrecognized }
+  :other_style("{name} revision {digits}\n")
 }
 
 // The watcher reads its own tickets back, which is how it notices a ledger that was lost.
 pub proof fn revision_reads_back(ticket: Ticket, style: Str) {
-  claim named_revision(ticket.line(style), style) == ticket.revision
+  claim parse_ticket(ticket.line(style), style) is :this_style(revision, _)
+    and revision == ticket.revision
 
   cut_join(signed_decimal(ticket.revision), ' ', range_text(ticket) + "\n")
 }
