@@ -10,11 +10,14 @@ import ./report { Report }
 import ./ticket { revision_allowed }
 import ./trouble { Outdated }
 
+pub spec fn are_foreign_tickets_withdrawn(machines: [Machine]) -> Bool {
+  every machine in machines { not machine.has_foreign_ticket() or is_withdrawn(machine) }
+}
+
 // This can't wait for a ledger, since a machine would go on with garments that its old style's
 // ledger takes to be free.
 pub fn withdraw_foreign_tickets(edit machines: List<Machine>, edit outcome: Report) {
-  claim outcome.has_failed
-    or every machine in old machines { not machine.has_foreign_ticket() or is_withdrawn(machine) }
+  claim outcome.has_failed or are_foreign_tickets_withdrawn(old machines)
 
   for edit machine in machines {
     machine.withdraw_foreign_ticket() catch e { outcome.add_failure("{e}") }

@@ -4,13 +4,13 @@
 import io
 import ./bookkeeping { note_progress, update_ledger }
 import ./closed { ClosedList }
-import ./delivery { deliver_all, withdraw_foreign_tickets }
+import ./delivery { are_foreign_tickets_withdrawn, deliver_all, withdraw_foreign_tickets }
 import ./design_folder { DesignFolder }
 import ./factory { Factory, Style }
 import ./garments { Garments }
 import ./ledger { Ledger }
 import ./ledger_check { load_ledger }
-import ./machine { Machine, Station, is_withdrawn, positions_of }
+import ./machine { Machine, Station, positions_of }
 import ./records { Records }
 import ./report { Report }
 import ./scheduling { begin_changeover }
@@ -86,37 +86,37 @@ pub fn Line.run_round(edit self) -> Report {
   // However the round ends, it leaves no other style's ticket without reporting an error.
   claim Line.visit_machines called
   claim after Line.visit_machines(_) returned found {
-    result.has_failed
-      or every machine in found { not machine.has_foreign_ticket() or is_withdrawn(machine) }
+    result.has_failed or are_foreign_tickets_withdrawn(found)
   }
 
   var outcome = Report.new(@style.name)
   closed = @read_closed(edit outcome)
   @designs.refresh()
   var machines = @visit_machines()
-  spec visited = machines
   withdraw_foreign_tickets(edit machines, edit outcome)
-  spec is_cleared = every machine in visited {
-    not machine.has_foreign_ticket() or is_withdrawn(machine)
+  ledger = @advance(edit machines, edit outcome) catch e {
+    return outcome.stopped_by("{e}", machines)
   }
 
-  prove outcome.has_failed or is_cleared
-  loaded = load_ledger(@records, machines) catch e { return outcome.stopped_by("{e}", machines) }
+  @describe(edit outcome, ledger, closed, machines)
+  outcome
+}
+
+// Takes the steps that go by the ledger, and returns it as it was saved. Fails if it can't be
+// loaded or saved, and only reports any other failure.
+fn Line.advance(edit self, edit machines: List<Machine>, edit outcome: Report) -> Ledger? {
+  claim if old outcome.has_failed { outcome.has_failed }
+
+  loaded = load_ledger(@records, machines)
   @disown_logs(edit machines, loaded)
   (begin_changeover(edit machines, @designs, edit @records) catch Outdated {}) catch e {
     outcome.add_failure("{e}")
   }
 
   // This reads the ledger again if a save failed, since the save may still have taken effect.
-  ledger = update_ledger(edit @records, machines) catch e {
-    return outcome.stopped_by("{e}", machines)
-  }
-
-  if ledger is some(saved) { deliver_all(edit machines, saved, @records, edit outcome) }
-  @describe(edit outcome, ledger, closed, machines)
-  prove outcome.has_failed or is_cleared
-
-  outcome
+  ledger = try update_ledger(edit @records, machines)
+  deliver_all(edit machines, ledger, @records, edit outcome)
+  ledger
 }
 
 // Only the report goes by this list, so one that can't be used stops nothing.
