@@ -5,6 +5,8 @@ import ./garments { Garments, Span }
 import ./history { Bookmark, History, count_starts }
 import ./panel_log { Garment, Run }
 
+part audit_upgrade
+
 pub data Audit {
   mismatched: Set<Garment> = Set(),
   suspected: Set<Garment> = Set(),  // judged wrong while the position was unknown, so not listed
@@ -13,7 +15,7 @@ pub data Audit {
   bookmark: Bookmark? = none,  // of the entries that were last read
   was_emptied: Bool = false,  // A round has reported the log as empty since.
   before_cut: Checkpoint? = none,
-  checked: Run? = none,  // the log's last run, which earlier releases kept in place of a bookmark
+  checked: Run? = none,  // the log's last run, which only an earlier release saves
 }
 
 // How things stood before the log lost entries and stopped in the middle of a line.
@@ -31,16 +33,6 @@ pub fn Audit.forget_log(edit self) {
   @checked = none
   @bookmark = none
   @before_cut = none
-}
-
-// Earlier releases didn't record which garments a panel was started for, but these were.
-pub fn Audit.recall_starts(edit self, made: Garments) {
-  var spans = (@mismatched.keys() + @suspected.keys()).map(Span.only)
-  if @checked is some(run) and run.first <= run.last {
-    spans.push(Span { first: run.first, last: run.last })
-  }
-
-  @ever_started = @ever_started.union(made).union(Garments.of(spans))
 }
 
 // Judges the starts that count as new. The verdicts wait for `publish`.
@@ -97,13 +89,7 @@ fn Audit.count_read_starts(self, log: History) -> Size? {
     return if log.begins_with(earlier) { earlier.starts } else { none }
   }
 
-  // An earlier release only knew its place by a run, which notes may since have pushed down.
-  seen = @checked else return 0
-  at = try log.runs.find_where(run => {
-    run.line >= seen.line and run.first == seen.first <= seen.last <= run.last
-  })
-
-  count_starts(log.runs[..at]) + count_starts([seen])
+  if @checked is some(run) { count_checked_starts(log, run) } else { 0 }
 }
 
 // A log with no entries leaves the bookmark where it was, since its lines may be put back.

@@ -212,9 +212,7 @@ pub fn Ledger.audit_panel(edit self, panel: Str, log: History, reading: Reading,
   is_known = reading is :known(_)
   if not is_known and not @audits.has(panel) { return }
   var findings = copy @audits.get(panel) else Audit.new(log)
-  if findings.bookmark is none and @panels.get(panel) is some(record) {
-    findings.recall_starts(record.made)
-  }
+  if @panels.get(panel) is some(record) { findings.recall_starts(record.made) }
 
   if reading is :unknown(:no_entries) { findings.was_emptied = true }
 

@@ -27,6 +27,7 @@ pub type Doubt =
 pub type Reading = known(Position) | unknown(Doubt)
 
 // Consecutive garments that a machine started, one after another, from this line of its log on.
+// Only audit_upgrade.stet reads `line`, to find where an earlier release had got to.
 pub data Run { line: Int, first: LoggedGarment, last: LoggedGarment }
 
 type Event = ready | started | finished | aborted | spoiled
