@@ -13,7 +13,7 @@ fn Audit.look_at(edit self, log: PanelLog, is_right: Bool) {
 test "a garment is listed just if its last panel was wrong, in any log" (knits: List<Knit>) {
   // The watcher looks during every panel, or else after each panel and at each fresh log.
   sees_knitting = each(true, false)
-  var log = PanelLog.new("aran"), audit = Audit.new(History {}), wrong = Set<Garment>()
+  var log = PanelLog.new("aran"), audit = Audit.new(), wrong = Set<Garment>()
   for knit in knits {
     if knit.is_log_fresh {
       log = PanelLog.new("aran")

@@ -164,7 +164,7 @@ pub fn Ledger.accept_machine(edit self, panel: Panel) {
   }
 
   if @awaits_handover(panel) {
-    @audits.get_or_insert(panel.name, Audit {}).forget_log()
+    @audits.get_or_insert(panel.name, Audit.new()).forget_log()
   } else if @panels.has(panel.name) {
     return
   }
@@ -206,29 +206,15 @@ fn Ledger.seems_original(self, panel: Str) -> Bool {
   @audits.has(panel) and @revisions.get(1)?.programs.has(panel) != false
 }
 
-// `reading` and `program` are those of the machine that has this log. What's found while its
-// position is unknown is only listed once that's known.
+// `reading` and `program` are those of the machine that has this log. A panel's audit begins once
+// its position is known.
 pub fn Ledger.audit_panel(edit self, panel: Str, log: History, reading: Reading, program: Digest?) {
-  is_known = reading is :known(_)
-  if not is_known and not @audits.has(panel) { return }
-  var findings = copy @audits.get(panel) else Audit.new(log)
+  if reading is :unknown(_) and not @audits.has(panel) { return }
+  var findings = copy @audits.get(panel) else Audit.starting_after(log)
   if @panels.get(panel) is some(record) { findings.recall_starts(record.made) }
-
-  if reading is :unknown(:no_entries) { findings.was_emptied = true }
-
-  // A program that couldn't be read may be the right one, so its starts are left for later.
-  if is_known or program is not none {
-    findings.judge(log, garment => @is_right_program(program, garment, panel))
-  }
-
-  if reading is :known(at) {
-    findings.publish()
-
-    // Its start needn't be new, since a program may be read at any time during the panel.
-    if at.is_knitting and not @is_right_program(program, at.garment, panel) {
-      findings.mismatched.add(at.garment)
-    }
-  }
+  findings.examine(log, reading, program is not none, garment => {
+    @is_right_program(program, garment, panel)
+  })
 
   @audits[panel] = findings
 }
