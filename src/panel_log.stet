@@ -4,6 +4,7 @@ import ./history { Fingerprints, History }
 import ./tally { Tally }
 
 const max_time_words = 2  // a date, and a time of day
+const entry_words = 3     // an event, a style and a garment
 
 pub type Garment = Int where 1 <= it
 
@@ -62,9 +63,9 @@ fn is_part_of_time(word: [u8]) -> Bool {
   word.any(byte => byte.is_digit()) and word.utf8() is not none
 }
 
-fn without_time(words: [[u8]]) -> [[u8]] {
+fn count_time_words(words: [[u8]]) -> Size {
   time = words.first_items(max_time_words)
-  words[time.find_where(word => not is_part_of_time(word)) else time.size..]
+  time.find_where(word => not is_part_of_time(word)) else time.size
 }
 
 fn parse_garment(word: [u8]) -> LoggedGarment? { LoggedGarment.of(try word.parse_digits(10)) }
@@ -73,7 +74,7 @@ fn parse_garment(word: [u8]) -> LoggedGarment? { LoggedGarment.of(try word.parse
 // was written after it.
 fn parse_entry(words: [[u8]]) -> Entry? {
   [event, style, number, ..] = words else return none
-  if words.size > 3 and words[3] != "#" { return none }
+  if words.size > entry_words and words[entry_words] != "#" { return none }
   Entry {
     event: try Event.from_name(try event.utf8()),
     style: try style.utf8(),
@@ -129,17 +130,20 @@ fn PanelLog.add_words(edit self, words: [[u8]]) {
   claim if @reading is :known(position) { shows_any_start(position, words, old @style) }
 
   if words.is_empty() { return }
-  body = without_time(words)
+  time_words = count_time_words(words)
+  body = words[time_words..]
   if body is ["#", ..] { return @check_note(words) }
   entry = parse_entry(body) else {
     @reading = :unknown(:unreadable_line(@line_count))
     return
   }
 
+  // The time helps to tell one log's entries from another's, but adding a note mustn't.
+  note_start = time_words + entry_words
   is_start = entry.event is :started and entry.style == @style
-  @fingerprints.add(words[..words.size - body.size + 3], is_start)
+  @fingerprints.add(words[..note_start], is_start)
   @add_entry(entry)
-  if body.size > 3 { @check_note(body[3..]) }
+  if note_start < words.size { @check_note(words[note_start..]) }
 }
 
 fn PanelLog.add_entry(edit self, entry: Entry) {
@@ -231,17 +235,18 @@ fn PanelLog.apply(edit self, event: Event, garment: LoggedGarment) {
           }
   }
 
-  in_progress = Reading.known(Position { garment, is_knitting: true })
+  is_in_progress = @reading == :known(Position { garment, is_knitting: true })
   if event is :started | :spoiled { @news[garment] = false }
-  if event is :finished and @reading == in_progress { @news[garment] = true }
+  if event is :finished and is_in_progress { @news[garment] = true }
   @reading = match event {
-    :spoiled => return
-    :started => in_progress
-    :ready => :known(Position { garment, is_knitting: false })
-    :finished | :aborted if @reading != in_progress => :unknown(:not_in_progress(@line_count))
+    :started => :known(Position { garment, is_knitting: true })
+    :finished | :aborted if not is_in_progress => :unknown(:not_in_progress(@line_count))
     :finished => :known(Position { garment: garment + 1, is_knitting: false })
-    :aborted => :known(Position { garment, is_knitting: false })
+    :ready | :aborted => :known(Position { garment, is_knitting: false })
+    :spoiled => @reading  // A reject may be logged at any time, wherever the machine is.
   }
 
-  @begun = max(@begun, if event is :ready { garment - 1 } else { garment })
+  if event is not :spoiled {
+    @begun = max(@begun, if event is :ready { garment - 1 } else { garment })
+  }
 }
