@@ -84,7 +84,7 @@ fn credit_log(edit ledger: Ledger, machine: Machine) {
   claim identical(ledger.revisions, old ledger.revisions) and ledger.begun == old ledger.begun
 
   // A log from before the machine had its panel is neither credited nor blamed.
-  claim if (old ledger).awaits_handover(machine.panel) and not machine.is_log_blank {
+  claim if (old ledger).awaits_handover(machine.panel) and machine.panel_entries is not :absent {
     identical(ledger, old ledger)
   } else {
     every garment: Garment {
@@ -102,7 +102,7 @@ fn credit_log(edit ledger: Ledger, machine: Machine) {
     ledger.is_mismatched(at.garment, machine.panel.name)
   }
 
-  if ledger.awaits_handover(machine.panel) and not machine.is_log_blank { return }
+  if ledger.awaits_handover(machine.panel) and machine.panel_entries is not :absent { return }
   ledger.accept_machine(machine.panel)
   ledger.audit_panel(machine.panel.name, machine.history, machine.reading, machine.program)
   ledger.note_panels(machine.panel, machine.tally)

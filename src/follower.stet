@@ -7,6 +7,10 @@ import ./tally { Tally }
 // How much of what was last read is compared with the file, to tell that it has only grown.
 const overlap = 4096
 
+// Whether a log has an entry for its style other than `ready`. To be sure that it has none takes
+// all of it.
+pub type PanelEntries = present | absent | uncertain
+
 pub type Follower {
   style: Text,
   log: PanelLog,
@@ -28,10 +32,11 @@ pub fn Follower.reading(self) -> Reading {
 }
 
 pub fn Follower.begun(self) -> Begun { max(@begun_earlier, @log.begun) }
-pub fn Follower.has_panels(self) -> Bool { @log.has_panels }
 
 // Half a line may turn out to be a panel's, too.
-pub fn Follower.is_blank(self) -> Bool { not @log.has_panels and @partial_line.is_empty() }
+pub fn Follower.panel_entries(self) -> PanelEntries {
+  if @log.has_panels { :present } else if @partial_line.is_empty() { :absent } else { :uncertain }
+}
 
 // Half a line may turn out to end the panel in progress.
 pub fn Follower.history(self) -> History {

@@ -4,7 +4,7 @@ import file_details
 import io
 import ./design { Digest }
 import ./factory { Panel }
-import ./follower { Follower }
+import ./follower { Follower, PanelEntries }
 import ./history { History }
 import ./ledger { known_positions }
 import ./newest { Newest, newest_line, parse_newest }
@@ -23,14 +23,13 @@ pub type Station { style: Text, panel: Panel, folder: Path, log: Follower, progr
 pub type Machine {
   pub readonly style: Text,
   pub readonly folder: Path,
-  locked_log: LockedLog? = none,
+  locked_log: LockedLog?,
   pub readonly panel: Panel,
   pub readonly reading: Reading,
   pub readonly begun: Begun,
   pub readonly tally: Tally,
-  pub readonly history: History = History {},
-  pub readonly has_panels: Bool = false,
-  pub readonly is_log_blank: Bool = false,  // All of it was read, and it says nothing of a panel.
+  pub readonly history: History,
+  pub readonly panel_entries: PanelEntries,
   pub readonly program: Digest? = none,
   pub readonly ticket: TicketFile = :missing,
   pub readonly newest: Newest = :unreadable,
@@ -54,18 +53,7 @@ pub fn Station.visit(edit self) -> Machine {
       and result.newest is not :unreadable
   }
 
-  var machine = @lock_and_read_log() catch e {
-    reading = Reading.unknown(:unavailable(e.unquoted()))
-    Machine {
-      style: @style,
-      folder: @folder,
-      panel: @panel,
-      reading,
-      begun: @log.begun(),
-      tally: @log.tally,
-    }
-  }
-
+  var machine = @visit_log()
   {
     machine.read_ticket()
     machine.program = program_file.summary(edit @program, "{@folder}/program", digest_of)
@@ -83,9 +71,38 @@ pub fn Station.visit(edit self) -> Machine {
   machine
 }
 
+// If the log can't be read now, what was begun and tallied at earlier visits still holds.
+fn Station.visit_log(edit self) -> Machine {
+  (locked_log, reading) = (some(@lock_and_read_log()), @log.reading()) catch e {
+    (none, Reading.unknown(:unavailable(e.unquoted())))
+  }
+
+  was_read = locked_log is not none
+  Machine {
+    style: @style,
+    folder: @folder,
+    locked_log,
+    panel: @panel,
+    reading,
+    begun: @log.begun(),
+    tally: @log.tally,
+    history: if was_read { @log.history() } else { History {} },
+    panel_entries: if was_read { @log.panel_entries() } else { :uncertain },
+  }
+}
+
+fn Station.lock_and_read_log(edit self) -> LockedLog {
+  claim before Follower.catch_up(_, _) { io.File.lock returned _ }
+
+  file = file_details.open_regular_file("{@folder}/log")
+  file.lock(lock_wait, shared: true)
+  stat = @log.catch_up(file)
+  LockedLog { file, stat }
+}
+
 // The machine is new to its panel, so what its logs have said so far is of some other work.
 pub fn Station.disown_log(edit self, edit machine: Machine) {
-  claim if old machine.has_panels { machine.reading == :unknown(:inherited_log) }
+  claim if old machine.panel_entries is :present { machine.reading == :unknown(:inherited_log) }
   claim every garment: Garment {
     every existed: Bool {
       @log.tally.leaves(garment, existed) == existed
@@ -95,32 +112,12 @@ pub fn Station.disown_log(edit self, edit machine: Machine) {
 
   @log.forget_panels()
   machine.tally = @log.tally
-  if machine.has_panels { machine.reading = :unknown(:inherited_log) }
+  if machine.panel_entries is :present { machine.reading = :unknown(:inherited_log) }
 }
 
 // The first doubt is the one that's reported.
 fn Machine.add_doubt(edit self, take doubt: Doubt) {
   if @reading is :known(_) { @reading = :unknown(doubt) }
-}
-
-fn Station.lock_and_read_log(edit self) -> Machine {
-  claim before Follower.catch_up(_, _) { io.File.lock returned _ }
-
-  file = file_details.open_regular_file("{@folder}/log")
-  file.lock(lock_wait, shared: true)
-  stat = @log.catch_up(file)
-  Machine {
-    style: @style,
-    folder: @folder,
-    locked_log: LockedLog { file, stat },
-    panel: @panel,
-    reading: @log.reading(),
-    begun: @log.begun(),
-    tally: @log.tally,
-    history: @log.history(),
-    has_panels: @log.has_panels(),
-    is_log_blank: @log.is_blank(),
-  }
 }
 
 // Returns none if any is unknown.
