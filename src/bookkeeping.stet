@@ -1,10 +1,9 @@
 // Begins a style's ledger, and credits it with what the machines' logs say.
-import ./design { Program, Programs }
+import ./design { Program, Programs, digest_of }
 import ./ledger { Ledger }
 import ./ledger_check { has_recorded_revisions, load_ledger }
 import ./machine { Machine, positions_of }
 import ./panel_log { Garment }
-import ./program_file { digest_of }
 import ./records { Records }
 import ./trouble { Trouble }
 

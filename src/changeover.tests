@@ -1,11 +1,11 @@
 // Changeovers, from the edit to the last machine, through the real main.
 import io
 import server/scenarios { main_host, read_file, remove_file, write_file }
+import ./design { digest_of }
 import ./mill {
   knit, ledger_path, log, machines, once, program, report_of, save_design, staged, ticket,
   with_mill,
 }
-import ./program_file { digest_of }
 
 with scenarios
 

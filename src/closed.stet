@@ -1,7 +1,7 @@
 // The owner's list of a style's garments that are sewn up or scrapped.
+import ./disk_file { Cache }
 import ./garments { Garments, Span }
 import ./panel_log { Garment }
-import ./program_file { Cache }
 import ./trouble { Trouble }
 
 type Listing = listed(Garments) | bad_line(number: Int)
@@ -14,7 +14,7 @@ pub fn ClosedList.new(style: Str, path: Path) -> ClosedList {
 
 // Returns the garments that are listed now. A missing file lists none.
 pub fn ClosedList.read(edit self) -> Garments {
-  listing = program_file.summary(edit @cache, @path, parse_listing) catch e {
+  listing = disk_file.summary(edit @cache, @path, parse_listing) catch e {
     fail Trouble { message: "closed/{@style} can't be read ({e.reason})" }
   }
 

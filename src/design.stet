@@ -1,8 +1,12 @@
 // What a knitting program has to match, and which edits can go into a revision together.
+import codec
+import sha256
 import unicode
 
 // A program is known by the SHA-256 of its bytes, in hex.
 pub type Digest = Text where it.size == 64
+
+pub fn digest_of(source: [u8]) -> Digest { codec.hex(sha256.sha256(source)) }
 
 // `terms` are what it has to agree on with the other panels, such as "armhole" and "84 rows".
 pub data Program { digest: Digest, terms: Map<Text, Text> }

@@ -1,8 +1,8 @@
 // A style's design folder, where programmers save their edits.
 import io
-import ./design { Digest, Grouping, Program, Programs }
+import ./design { Digest, Grouping, Program, Programs, digest_of }
+import ./disk_file { Cache }
 import ./factory { Panel }
-import ./program_file { Cache, digest_of }
 import ./trouble { Outdated }
 
 // Why a file in the design folder can't be used.
@@ -34,7 +34,7 @@ fn parse_draft(source: [u8]) -> Draft {
 }
 
 fn load_draft(edit cache: Cache<Draft>, path: Path) -> Draft {
-  draft = program_file.summary(edit cache, path, parse_draft) catch e {
+  draft = disk_file.summary(edit cache, path, parse_draft) catch e {
     return :flawed(:unreadable("{e.reason}"))
   }
 
@@ -93,7 +93,7 @@ pub fn DesignFolder.is_being_written(self, current: Programs) -> Bool {
 pub fn DesignFolder.read_draft(self, panel: Panel, digest: Digest) -> List<u8> {
   claim if succeeds { digest_of(result) == digest }
 
-  found = program_file.read_if_present("{@folder}/{panel.file}") catch e {
+  found = disk_file.read_if_present("{@folder}/{panel.file}") catch e {
     // It keeps being rewritten, or something else has taken its place.
     if e.reason is :changed | :is_folder | :not_file | :not_folder { fail Outdated {} }
     fail e

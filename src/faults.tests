@@ -5,8 +5,8 @@ import server/scenarios {
   check_concurrent, main_host, power_loss, read_file, remove_file, run_command, write_file,
 }
 import ./mill {
-  allowed_revision, replace_with_folder, ledger_path, newest, knit, log, machines, once, program,
-  report_of, save_design, ticket, with_mill, edit_config, start_log_afresh,
+  allowed_revision, edit_config, knit, ledger_path, log, machines, newest, once, program,
+  replace_with_folder, report_of, save_design, start_log_afresh, ticket, with_mill,
 }
 
 with scenarios

@@ -2,14 +2,14 @@
 // what was read from the log stays true.
 import file_details
 import io
-import ./design { Digest }
+import ./design { Digest, digest_of }
+import ./disk_file { Cache, read_if_present }
 import ./factory { Panel }
 import ./follower { Follower, PanelEntries }
 import ./history { History }
 import ./ledger { known_positions }
 import ./newest { Newest, newest_line, parse_newest }
 import ./panel_log { Begun, Doubt, Garment, Position, Reading }
-import ./program_file { Cache, digest_of, read_if_present }
 import ./tally { Tally }
 import ./ticket { Ticket, Wording, parse_ticket }
 import ./trouble { Outdated }
@@ -49,14 +49,14 @@ pub fn Station.new(style: Str, panel: Panel, folder: Path) -> Station {
 pub fn Station.visit(edit self) -> Machine {
   claim if result.reading is :known(_) {
     read_if_present never failed
-      and program_file.summary never failed
+      and disk_file.summary never failed
       and result.newest is not :unreadable
   }
 
   var machine = @visit_log()
   {
     machine.read_ticket()
-    machine.program = program_file.summary(edit @program, "{@folder}/program", digest_of)
+    machine.program = disk_file.summary(edit @program, "{@folder}/program", digest_of)
   } catch e {
     machine.add_doubt(:unavailable(e.unquoted()))
   }

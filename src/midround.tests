@@ -1,8 +1,8 @@
 // Logs and designs that change while a round is under way, through the real main.
 import io
 import server/scenarios { main_host, remove_file, start_command, wait }
+import ./design { digest_of }
 import ./mill { log, machines, once, program, report_of, save_design, ticket, with_mill }
-import ./program_file
 
 with scenarios
 
@@ -90,7 +90,7 @@ test "a copy in the records that goes is an error" {
   with_edit(() => {
     once()
     log("m1", "finished aran 1")
-    path = "mill/records/aran/programs/{program_file.digest_of("front 1")}"
+    path = "mill/records/aran/programs/{digest_of("front 1")}"
     remove_file("mill/machines/m1/staged/revision-1")
     expect once_with(() => remove_file(path), exit_code: 1)[0].starts_with("error: \"{path}\": ")
   })

@@ -2,7 +2,7 @@
 import random
 import server/scenarios { power_loss, read_file, remove_file, start_command, wait, write_file }
 import ./mill {
-  allowed_revision, closed_path, newest, ledger_path, log, once, program, report_of, save_design,
+  allowed_revision, closed_path, ledger_path, log, newest, once, program, report_of, save_design,
   ticket, with_mill,
 }
 

@@ -1,9 +1,9 @@
 // What the watcher keeps for a style: its ledger, and a copy of each program that the ledger names.
 import io
 import json
-import ./design { Digest }
+import ./design { Digest, digest_of }
+import ./disk_file { read_if_present }
 import ./ledger { Ledger }
-import ./program_file { digest_of, read_if_present }
 import ./trouble { Trouble }
 
 // `saved` is the ledger that's known to be on the disk for good.

@@ -2,8 +2,8 @@
 import file_details
 import server/scenarios { main_host, read_file, remove_file, start_command, wait, write_file }
 import ./mill {
-  drop_sleeves, install, knit, newest, replace_with_folder, ledger_path, log, machines, once,
-  program, report_of, save_design, ticket, with_mill,
+  drop_sleeves, install, knit, ledger_path, log, machines, newest, once, program,
+  replace_with_folder, report_of, save_design, ticket, with_mill,
 }
 
 with scenarios

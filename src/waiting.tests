@@ -2,7 +2,7 @@
 import io
 import server/scenarios { main_host, remove_file, write_file }
 import ./mill {
-  drop_sleeves, replace_with_folder, knit, log, machines, once, program, report_of, save_design,
+  drop_sleeves, knit, log, machines, once, program, replace_with_folder, report_of, save_design,
   ticket, with_mill,
 }
 

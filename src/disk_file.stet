@@ -1,10 +1,8 @@
-// Reads programs from the disk, and remembers what it found while a file stays the same.
-import codec
+// Reads a file that may be missing, or may not be a regular file at all, and can remember what was
+// made of it while it stays the same.
 import file_details
 import io
-import sha256
 import system { FileTime }
-import ./design { Digest }
 
 // A file that changed this recently could change again and keep its times. FAT's tick is 2 s.
 const clock_tick = 2s
@@ -14,8 +12,6 @@ data Stamp { stat: io.Stat, changed: FileTime }
 pub type Cache<T> { entry: (Stamp, T)? }
 
 pub fn Cache.new() -> Cache<T> { Cache { entry: none } }
-
-pub fn digest_of(source: [u8]) -> Digest { codec.hex(sha256.sha256(source)) }
 
 // Unlike `io.read`, this doesn't hang on a named pipe.
 pub fn read_if_present(path: Path) -> List<u8>? {
