@@ -63,7 +63,7 @@ pub fn Revision.usable_program(self, panel: Str) -> Digest? {
 }
 
 // Revision 0 is whatever the machines had when they were first seen.
-pub fn Ledger.new(take found: Programs, panels: [Panel] = []) -> Ledger {
+pub fn Ledger.new(take found: Programs, panels: [Panel]) -> Ledger {
   claim every panel in panels { result.needs(0, panel.name) }
 
   Ledger {

@@ -7,7 +7,7 @@ fn Ledger.revise(edit self, positions: [Position]) -> Garment {
 }
 
 test "the machine that's furthest ahead sets the changeover" {
-  var ledger = Ledger.new(Programs())
+  var ledger = Ledger.new(Programs(), [])
   expect ledger.revise([idle(1), idle(1)]) == 1
   expect ledger.revise([idle(3), knitting(7), knitting(5)]) == 8
   expect ledger.revise([idle(9), knitting(7), idle(9)]) == 9
@@ -17,13 +17,13 @@ test "the machine that's furthest ahead sets the changeover" {
 }
 
 test "a revision that nobody has begun is overtaken by the next" {
-  var ledger = Ledger.new(Programs())
+  var ledger = Ledger.new(Programs(), [])
   expect ledger.revise([knitting(4)]) == 5 and ledger.revise([idle(5)]) == 5
   expect ledger.revision_for(4) == 0 and ledger.revision_for(5) == 2
 }
 
 test "a machine that goes back doesn't take the changeover with it" {
-  var ledger = Ledger.new(Programs())
+  var ledger = Ledger.new(Programs(), [])
   ledger.note_begun(50)
   expect ledger.revise([idle(17), knitting(30)]) == 51
 }

@@ -13,7 +13,7 @@ fn load_afresh() -> Ledger? { Records.new("records").load() }
 test "after a save that fails, the ledger that's loaded is the one on the disk" {
   last_failure = 20
   var records = Records.new("records"), is_saved = true
-  first = Ledger.new(Programs())
+  first = Ledger.new(Programs(), [])
   records.save(first)
 
   failure = each(0..=last_failure)
@@ -31,8 +31,8 @@ test "after a save that fails, the ledger that's loaded is the one on the disk" 
 }
 
 test "a ledger that a run wrote and died before it synced is made to last" {
-  Records.new("records").save(Ledger.new(Programs()))
-  io.save("records/new", json.encode(with_revision(Ledger.new(Programs()))))
+  Records.new("records").save(Ledger.new(Programs(), []))
+  io.save("records/new", json.encode(with_revision(Ledger.new(Programs(), []))))
   io.rename("records/new", "records/ledger.json", durable: false)
 
   var records = Records.new("records")

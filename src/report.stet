@@ -80,8 +80,7 @@ pub fn Report.add_mismatches(edit self, ledger: Ledger, closed: Garments) {
 pub fn Report.add_garments(edit self, stretches: [Stretch]) {
   var whole = 0, open = 0
   for stretch in stretches {
-    Span { first, last } = stretch.span
-    garments = if first == last { "garment {first}" } else { "garments {first}-{last}" }
+    garments = describe_garments([stretch.span])
     words = match stretch.verdict {
       :whole => "whole"
       :missing(panels) => "missing {panels.join(", ")}"
@@ -89,8 +88,9 @@ pub fn Report.add_garments(edit self, stretches: [Stretch]) {
     }
 
     @lines.push("{@style}: {garments}, revision {stretch.revision}: {words}")
-    open += last - first + 1
-    if stretch.verdict is :whole { whole += last - first + 1 }
+    count = stretch.span.last - stretch.span.first + 1
+    open += count
+    if stretch.verdict is :whole { whole += count }
   }
 
   @add("whole garments: {whole} of {open}")
