@@ -1,5 +1,5 @@
 // Brings each machine's program, ticket and `newest` into agreement with the ledger.
-import ./design { all_match }
+import ./design { all_match, digest_of }
 import ./ledger { Ledger }
 import ./ledger_check { has_recorded_revisions }
 import ./machine { Machine, is_withdrawn, positions_of }
@@ -111,7 +111,7 @@ fn deliver(edit machine: Machine, ledger: Ledger, records: Records) {
   // What's moved into place was just found, or just staged, with the digest that it should have.
   claim before Machine.replace_program(_, number, digest) {
     last Machine.has_staged(_, number, digest) returned true
-      or last Machine.stage(_, number, source) returned _ and design.digest_of(source) == digest
+      or last Machine.stage(_, number, source) returned _ and digest_of(source) == digest
   }
 
   // No other ticket is left behind, and an idle machine gets its own if there's a program for it.

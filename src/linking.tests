@@ -1,6 +1,6 @@
 // The linking room's view of a troubled day, and of ledgers that are old, through the real main.
 import server/scenarios { read_file, write_file }
-import ./design
+import ./design { digest_of }
 import ./mill {
   closed_path, edit_config, install, knit, ledger_path, log, machines, once, report_of, save_design,
   start_log_afresh, with_mill,
@@ -116,7 +116,7 @@ test "a day of rejects, fresh logs, an overrun, closed garments and new machines
 }
 
 fn saved_program(source: Str, terms: Str) -> Text {
-  "\{\"digest\": \"{design.digest_of(source)}\", \"terms\": \{{terms}}}"
+  "\{\"digest\": \"{digest_of(source)}\", \"terms\": \{{terms}}}"
 }
 
 fn saved_revision(first: Int, edition: Str, front_rows: Int, back_rows: Int) -> Text {

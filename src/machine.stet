@@ -37,6 +37,7 @@ pub type Machine {
 
 pub type TicketFile = missing | present(Text) | unreadable(io.Error)
 
+// The lock lasts for as long as `file` is kept.
 type LockedLog { file: io.File, stat: io.Stat }
 
 pub fn Station.new(style: Str, panel: Panel, folder: Path) -> Station {

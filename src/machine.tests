@@ -76,8 +76,7 @@ test "a ticket that was withdrawn doesn't come back" {
 test "an old ticket is never left beside the new program" {
   set_up_folder()
   if each(false, true) { io.remove("m1/ticket", durable: false) }
-  is_replaced =
-    cut_power_during((edit machine) => machine.replace_program(1, design.digest_of("front 1")))
+  is_replaced = cut_power_during((edit machine) => machine.replace_program(1, digest_of("front 1")))
   if is_replaced or file("program") != "front 0" {
     expect file("program") == "front 1" and file("ticket") is none
   }
@@ -92,7 +91,7 @@ test "a program stays if its log grew or was replaced after the visit" {
     io.save("m1/log", "started aran 6\n")
   }
 
-  expect machine.replace_program(1, design.digest_of("front 1")) fails Outdated {}
+  expect machine.replace_program(1, digest_of("front 1")) fails Outdated {}
   expect file("program") == "front 0"
 }
 
