@@ -58,21 +58,20 @@ pub fn Report.add_edits(edit self, ledger: Ledger, grouping: Grouping) {
   }
 }
 
-// Such as "garment 4", or "garments 6-8, 12".
-fn describe_garments(spans: [Span]) -> Text {
-  if spans is [span] and span.first == span.last { return "garment {span.first}" }
-  ranges = spans.map(span => {
-    if span.first == span.last { "{span.first}" } else { "{span.first}-{span.last}" }
-  })
+fn noun_for(spans: [Span]) -> Str {
+  if spans is [span] and span.first == span.last { "garment" } else { "garments" }
+}
 
-  "garments {ranges.join(", ")}"
+fn describe_range(span: Span) -> Text {
+  if span.first == span.last { "{span.first}" } else { "{span.first}-{span.last}" }
 }
 
 pub fn Report.add_mismatches(edit self, ledger: Ledger, closed: Garments) {
   for panel, _ in ledger.audits {
     wrong = to_knit_again(ledger, closed, panel)
     if wrong.spans.is_empty() { continue }
-    @add("knit again: the {panel} had the wrong program for {describe_garments(wrong.spans)}")
+    ranges = wrong.spans.map(describe_range).join(", ")
+    @add("knit again: the {panel} had the wrong program for {noun_for(wrong.spans)} {ranges}")
   }
 }
 
@@ -80,14 +79,15 @@ pub fn Report.add_mismatches(edit self, ledger: Ledger, closed: Garments) {
 pub fn Report.add_garments(edit self, stretches: [Stretch]) {
   var whole = 0, open = 0
   for stretch in stretches {
-    garments = describe_garments([stretch.span])
+    noun = noun_for([stretch.span])
+    range = describe_range(stretch.span)
     words = match stretch.verdict {
       :whole => "whole"
       :missing(panels) => "missing {panels.join(", ")}"
       :programs_disagree => "programs disagree"
     }
 
-    @lines.push("{@style}: {garments}, revision {stretch.revision}: {words}")
+    @lines.push("{@style}: {noun} {range}, revision {stretch.revision}: {words}")
     count = stretch.span.last - stretch.span.first + 1
     open += count
     if stretch.verdict is :whole { whole += count }
