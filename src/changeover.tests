@@ -3,8 +3,8 @@ import io
 import server/scenarios { main_host, read_file, remove_file, write_file }
 import ./design { digest_of }
 import ./mill {
-  knit, ledger_path, log, machines, once, program, report_of, save_design, staged, ticket,
-  with_mill,
+  deny, edit_config, knit, knit_all, ledger_path, log, machines, once, program, report_of,
+  save_design, saved_ledger, staged, start_log_afresh, ticket, with_mill,
 }
 
 with scenarios
@@ -35,9 +35,7 @@ test "each machine changes over at the first garment that none has begun" {
     expect (program("m1"), ticket("m1")) == ("front 1", "aran revision 1 from 6")
     expect (program("m2"), ticket("m2")) == ("back 0", "aran revision 0 from 1 to 5")
 
-    for machine in ["m2", "m3"] {
-      for garment in 4..=5 { knit(machine, garment) }
-    }
+    for machine in ["m2", "m3"] { knit_all(machine, 4, 5) }
 
     once()
     expect (program("m2"), program("m3")) == ("back 1", "sleeve 0")
@@ -77,7 +75,7 @@ test "the largest garment numbers are counted exactly" {
     expect report_of("once")[0].ends_with("still needed: 3 (front 1, back 1, sleeves 1)")
 
     // No log is long enough to start them all.
-    saved = read_file(ledger_path) else panic("the round saved a ledger")
+    saved = saved_ledger()
     write_file(ledger_path, saved.replace(`"first": 9223372036854775806`, `"first": 1`))
     expect report_of("once")[0]
       .contains("still needed: 27670116110564327418 (front 9223372036854775806, ")
@@ -149,7 +147,7 @@ test "what was begun is remembered when a log is started afresh" {
   with_mill(() => {
     knit("m1", 50)
     once()
-    write_file("mill/machines/m1/log", "ready aran 17\n")
+    start_log_afresh("m1", "ready aran 17")
     save_design("back", "back 1")
     once()
     expect ticket("m2") == "aran revision 0 from 1 to 50"
@@ -204,7 +202,7 @@ test "a file that can't be used holds back the edits that were made with it" {
       0 => remove_file(path)
       1 => write_file(path, "")
       2 => write_file(path, ";;Match armhole")
-      else => main_host().edit_disk(disk => disk.denied = [path])
+      else => deny(path)
     }
 
     expect report_of("once").any(line => line.starts_with("all edits held back: front.k "))
@@ -229,8 +227,7 @@ test "a wider armhole waits for its sleeve" {
 
 test "two panels that share a file are held back together" {
   with_mill(() => {
-    config = read_file("mill/factory.json") else panic("the mill has one")
-    write_file("mill/factory.json", config.replace("back.k", "sleeve.k"))
+    edit_config("back.k", "sleeve.k")
     once()
     save_design("front", ";;Match cuff: 1")
     save_design("sleeve", ";;Match cuff: 2")
@@ -286,7 +283,7 @@ test "one style's unknown machine doesn't hold up another style" {
 test "a machine that takes over a panel gets its garment's revision" {
   with_edits(() => {
     once()
-    write_file("mill/factory.json", (read_file("mill/factory.json") else "").replace("m2", "m7"))
+    edit_config("m2", "m7")
     log("m7", "ready aran 3")
     once()
     expect (program("m7"), ticket("m7")) == ("back 0", "aran revision 0 from 1 to 5")
@@ -295,8 +292,7 @@ test "a machine that takes over a panel gets its garment's revision" {
 
 test "a ledger that's restored from before the newest revision stops deliveries" {
   with_edits(() => {
-    path = "mill/records/aran/ledger.json"
-    backup = read_file(path) else panic("the first round saved a ledger")
+    backup = saved_ledger()
     once()
     log("m1", "finished aran 5")
     once()
@@ -307,7 +303,7 @@ test "a ledger that's restored from before the newest revision stops deliveries"
     if has_gone_back { log("m1", "ready aran 2") }
     once()
     tickets = machines.map(machine => ticket(machine))
-    write_file(path, backup)
+    write_file(ledger_path, backup)
     expect report_of("once", 1)[0]
       == if has_gone_back {
         "error: m1 has a ticket that ends at a changeover, which the ledger lacks"
@@ -315,6 +311,6 @@ test "a ledger that's restored from before the newest revision stops deliveries"
         "error: m1 has a ticket for revision 1, which the ledger lacks"
       }
 
-    expect machines.map(machine => ticket(machine)) == tickets and read_file(path) == backup
+    expect machines.map(machine => ticket(machine)) == tickets and read_file(ledger_path) == backup
   })
 }

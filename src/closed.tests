@@ -1,6 +1,6 @@
-import server/scenarios { becomes_true, main_host, remove_file, start_command, wait, write_file }
+import server/scenarios { becomes_true, remove_file, start_command, wait, write_file }
 import ./mill {
-  closed_path, knit, ledger_path, program, replace_with_folder, report_of, save_design,
+  closed_path, deny, knit_all, ledger_path, program, replace_with_folder, report_of, save_design,
   still_needed, ticket, with_mill,
 }
 
@@ -37,7 +37,7 @@ test "the first line that isn't a garment or a range is named" {
 // Only the front has knitted garments 1 to 3, and it's due a new program.
 fn with_three_fronts(scene: fn()) {
   with_mill(() => {
-    for garment in 1..=3 { knit("m1", garment) }
+    knit_all("m1", 1, 3)
     save_design("front", "front 1")
     scene()
   })
@@ -63,7 +63,7 @@ test "a list that's wrong or unreadable closes nothing, and deliveries go on" {
         "closed/aran can't be read (it's a folder)"
       }
       else => {
-        main_host().edit_disk(disk => disk.denied = [closed_path])
+        deny(closed_path)
         "closed/aran can't be read (access is denied)"
       }
     }

@@ -2,7 +2,7 @@
 import io
 import server/scenarios { main_host, remove_file, start_command, wait, write_file }
 import ./mill {
-  edit_config, knit, log, machines, once, program, report_of, restore_config, save_design,
+  edit_config, knit, knit_all, log, machines, once, program, report_of, restore_config, save_design,
   start_log_afresh, still_needed, ticket, with_mill,
 }
 
@@ -61,7 +61,7 @@ test "a new machine's old log is neither credited nor blamed" {
 test "a watcher forgets what a new machine's old log said, but for the garments it opened" {
   with_back_on_m7(() => {
     log("m7", "spoiled aran 1")
-    for garment in 2..=3 { knit("m7", garment) }
+    knit_all("m7", 2, 3)
     _watcher = start_command("watch mill")
     wait(2s)
     start_log_afresh("m7", "ready aran 2")

@@ -2,7 +2,7 @@
 // the front's log is rewritten in every way and its machine ignores its tickets.
 import random
 import server/scenarios { start_command, wait, write_file }
-import ./mill { knit, once, program, report_of, save_design, with_mill }
+import ./mill { knit, log, once, program, report_of, save_design, with_mill }
 
 with scenarios
 

@@ -1,18 +1,14 @@
 // The linking room's view of a troubled day, and of ledgers that are old, through the real main.
-import server/scenarios { read_file, write_file }
+import server/scenarios { write_file }
 import ./design { digest_of }
 import ./mill {
-  closed_path, edit_config, install, knit, ledger_path, log, machines, once, report_of, save_design,
-  start_log_afresh, with_mill,
+  closed_path, edit_config, install, knit, knit_all, ledger_path, log, machines, once, report_of,
+  save_design, saved_ledger, start_log_afresh, with_mill,
 }
 
 with scenarios
 
 const knit_again = "knit again: the sleeve had the wrong program for garment 5"
-
-fn knit_all(machine: Str, first: Int, last: Int) {
-  for garment in first..=last { knit(machine, garment) }
-}
 
 fn play_morning() {
   edit_config("sleeves", "sleeve")
@@ -171,7 +167,7 @@ test "a backup forgets the panels of logs that have gone, and is mended as READM
   with_mill(() => {
     for machine in machines { knit(machine, 1) }
     once()
-    backup = read_file(ledger_path) else panic("the round saved a ledger")
+    backup = saved_ledger()
     for machine in machines { knit(machine, 2) }
     log("m2", "spoiled aran 1")
     once()

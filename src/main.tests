@@ -1,8 +1,8 @@
 // These tests run the real main on a simulated machine.
 import server/scenarios { CommandResult, read_file, remove_file, run_command, write_file }
 import ./mill {
-  allowed_revision, edit_config, install, log, machines, once, program, report_of, save_design,
-  start_log_afresh, ticket, with_mill,
+  allowed_revision, edit_config, install, ledger_path, log, machines, once, program, report_of,
+  restore_config, save_design, start_log_afresh, ticket, with_mill,
 }
 
 with scenarios
@@ -21,7 +21,7 @@ test "status says where each machine is, and changes nothing" {
 
     log("m3", "ready aran 1")
     _ = report_of("status")
-    expect ticket("m1") is none and read_file("mill/records/aran/ledger.json") is none
+    expect ticket("m1") is none and read_file(ledger_path) is none
   })
 }
 
@@ -98,13 +98,12 @@ test "a program that was changed at the machine loses its ticket while its log i
 test "a machine that missed a changeover loses its ticket while a position is unknown" {
   with_mill(() => {
     once()
-    config = read_file("mill/factory.json") else panic("the mill has one")
-    write_file("mill/factory.json", config.replace("m2", "m7"))
+    edit_config("m2", "m7")
     log("m7", "ready aran 6")
     save_design("back", "back 1")
     once()
 
-    write_file("mill/factory.json", config)
+    restore_config()
     log("m3", "needle broke")
     once()
     expect allowed_revision("m2", 6) is none
@@ -143,13 +142,13 @@ test "any ticket keeps a program from being adopted, even one that names no styl
 test "a ledger that's lost or damaged stops deliveries" {
   with_mill(() => {
     once()
-    remove_file("mill/records/aran/ledger.json")
+    remove_file(ledger_path)
     expect report_of("once", 1)[0]
       == "error: m1 has a ticket for revision 0, which the ledger lacks"
 
-    write_file("mill/records/aran/ledger.json", "[")
+    write_file(ledger_path, "[")
     expect report_of(each("once", "status"), 1)[0].contains("ledger.json is damaged")
-    expect read_file("mill/records/aran/ledger.json") == "["
+    expect read_file(ledger_path) == "["
   })
 }
 

@@ -2,7 +2,7 @@
 import io
 import server/scenarios { main_host, remove_file, start_command, wait }
 import ./design { digest_of }
-import ./mill { log, machines, once, program, report_of, save_design, ticket, with_mill }
+import ./mill { deny, log, machines, once, program, save_design, ticket, with_mill }
 
 with scenarios
 
@@ -81,7 +81,7 @@ test "a swap waits, with no error, if its log changes or goes" {
 test "a log or design that can no longer be looked at is an error" {
   with_edit(() => {
     path = each("mill/machines/m1/log", "mill/designs/aran/front.k")
-    lines = once_with(() => main_host().edit_disk(disk => disk.denied = [path]), exit_code: 1)
+    lines = once_with(() => deny(path), exit_code: 1)
     expect lines[0].starts_with("error: \"{path}\": ") and ticket("m2") == "aran revision 0 from 1"
   })
 }

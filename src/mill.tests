@@ -1,5 +1,5 @@
 // A small factory on a simulated disk, for the tests that run the real main.
-import server/scenarios { read_file, remove_file, run_command, write_file }
+import server/scenarios { main_host, read_file, remove_file, run_command, write_file }
 import ./main
 
 const config = """
@@ -24,7 +24,7 @@ pub const closed_path = "mill/closed/aran"
 // The machines start out idle at garment 1, and have the same programs as the design folder.
 pub fn with_mill(scene: fn()) {
   scenarios.run(main.main, autostart: false, files: [("mill/factory.json", config)], () => {
-    for machine in machines { write_file("mill/machines/{machine}/log", "ready aran 1\n") }
+    for machine in machines { start_log_afresh(machine, "ready aran 1") }
     for (machine, file) in [("m1", "front"), ("m2", "back"), ("m3", "sleeve")] {
       install(machine, file, "{file} 0")
     }
@@ -47,6 +47,10 @@ pub fn replace_with_folder(path: Str) {
   remove_file(path)
   write_file("{path}/stray", "x\n")
 }
+
+// Access to the file is refused until `allow_all`.
+pub fn deny(path: Str) { main_host().edit_disk(disk => disk.denied.push(path)) }
+pub fn allow_all() { main_host().edit_disk(disk => disk.denied = []) }
 
 pub fn report_of(command: Str, exit_code: Int = 0) -> List<Text> {
   outcome = run_command("{command} mill")
@@ -82,6 +86,10 @@ pub fn knit(machine: Str, garment: Int) {
   log(machine, "started aran {garment}\nfinished aran {garment}")
 }
 
+pub fn knit_all(machine: Str, first: Int, last: Int) {
+  for garment in first..=last { knit(machine, garment) }
+}
+
 pub fn save_design(file: Str, source: Str) { write_file("mill/designs/aran/{file}.k", source) }
 
 pub fn staged(machine: Str, revision: Int) -> Text? {
@@ -100,6 +108,8 @@ pub fn restore_config() { write_file("mill/factory.json", config) }
 pub fn start_log_afresh(machine: Str, entry: Str) {
   write_file("mill/machines/{machine}/log", "{entry}\n")
 }
+
+pub fn saved_ledger() -> Text { read_file(ledger_path) else panic("a round saved a ledger") }
 
 // Returns the report's count of old panels, such as "2 (back 2)".
 pub fn still_needed(command: Str) -> Text {

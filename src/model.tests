@@ -2,8 +2,8 @@
 import random
 import server/scenarios { power_loss, read_file, remove_file, start_command, wait, write_file }
 import ./mill {
-  allowed_revision, closed_path, ledger_path, log, newest, once, program, report_of, save_design,
-  ticket, with_mill,
+  allowed_revision, closed_path, install, ledger_path, log, newest, once, program, report_of,
+  save_design, saved_ledger, start_log_afresh, ticket, with_mill,
 }
 
 with scenarios
@@ -205,7 +205,7 @@ fn Model.take_step(edit self, step: Step) {
     :start_afresh(part) => {
       machine = copy @machines[Int(part)]
       if @has_unread_lines or machine.is_knitting { return }
-      write_file("mill/machines/{part.machine}/log", "ready aran {machine.garment}\n")
+      start_log_afresh(part.machine, "ready aran {machine.garment}")
       @machines[Int(part)].is_known = true
       @begun = max(@begun, machine.garment - 1)
     }
@@ -229,11 +229,7 @@ fn Model.take_step(edit self, step: Step) {
 
 fn with_model(scene: fn(edit Model)) {
   with_mill(() => {
-    for part in Part.all {
-      write_file("mill/machines/{part.machine}/program", Source {}.text(part))
-      save_design(part.name, Source {}.text(part))
-    }
-
+    for part in Part.all { install(part.machine, part.name, Source {}.text(part)) }
     once()
     var model = Model {
       drafts: List.filled(3, Source {}),
@@ -330,7 +326,7 @@ fn deliveries() -> List<(Text?, Text?, Text?)> {
 // Restores the ledger from between the two lists of turns. Returns whether it was out of date.
 fn Model.restore_backup(edit self, earlier: [Turn], later: [Turn], has_tickets: Bool) -> Bool {
   @play_with_once(earlier)
-  backup = read_file(ledger_path) else panic("the first round saved a ledger")
+  backup = saved_ledger()
   backed_up = @revisions.size
   @play_with_once(later)
   if not has_tickets {

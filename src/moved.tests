@@ -1,7 +1,8 @@
 // A machine that factory.json moves to another style, through the real main.
-import server/scenarios { main_host, power_loss, remove_file, run_command, write_file }
+import server/scenarios { power_loss, remove_file, run_command, write_file }
 import ./mill {
-  edit_config, log, once, replace_with_folder, report_of, start_log_afresh, ticket, with_mill,
+  allow_all, deny, edit_config, log, once, replace_with_folder, report_of, start_log_afresh, ticket,
+  with_mill,
 }
 
 with scenarios
@@ -61,12 +62,12 @@ test "whatever is in its way, a round withdraws another style's ticket or report
       :damaged_ledger => write_file(cable_ledger, "[")
       :no_log => remove_file("mill/machines/m1/log")
       :bad_program => replace_with_folder("mill/machines/m1/program")
-      :denied_log => main_host().edit_disk(disk => disk.denied = ["mill/machines/m1/log"])
-      :denied_ticket => main_host().edit_disk(disk => disk.denied = ["mill/machines/m1/ticket"])
+      :denied_log => deny("mill/machines/m1/log")
+      :denied_ticket => deny("mill/machines/m1/ticket")
     }
 
     _ = report_of("once", if obstacle is :damaged_ledger | :denied_ticket { 1 } else { 0 })
-    main_host().edit_disk(disk => disk.denied = [])
+    allow_all()
     expect (ticket("m1") is none) == (obstacle is not :denied_ticket)
 
     if obstacle is :bad_program { return }
@@ -91,9 +92,9 @@ test "whatever fails, a moved machine's program never becomes the new style's" {
 test "a ticket isn't withdrawn without a trace because a missing newest couldn't be read" {
   with_m1_moved(() => {
     remove_file("mill/machines/m1/newest")
-    main_host().edit_disk(disk => disk.denied = ["mill/machines/m1/newest"])
+    deny("mill/machines/m1/newest")
     _ = report_of("once", 1)
-    main_host().edit_disk(disk => disk.denied = [])
+    allow_all()
     start_log_afresh("m1", "ready cable 1")
     expect report_of("once").has(no_program) and ticket("m1") is none
   })

@@ -1,13 +1,16 @@
 // Machines that ignore their tickets.
 import server/scenarios { write_file }
-import ./mill { closed_path, knit, log, once, program, report_of, save_design, ticket, with_mill }
+import ./mill {
+  closed_path, knit, knit_all, log, once, program, report_of, save_design, start_log_afresh, ticket,
+  with_mill,
+}
 
 with scenarios
 
 // The front's program changes at garment 6.
 fn with_changeover(scene: fn()) {
   with_mill(() => {
-    for garment in 1..=5 { knit("m1", garment) }
+    knit_all("m1", 1, 5)
     once()
     log("m1", "ready aran 5\nstarted aran 5")
     save_design("front", "front 1")
@@ -23,7 +26,7 @@ fn mismatches(command: Str) -> List<Text> {
 
 test "panels that overran the changeover are listed until they're knitted again" {
   with_changeover(() => {
-    for garment in 6..=7 { knit("m1", garment) }
+    knit_all("m1", 6, 7)
     log("m1", "started aran 8\naborted aran 8\nstarted aran 8")
     listed: List<Text> = ["knit again: the front had the wrong program for garments 6-8"]
     expect mismatches("status") == listed and mismatches("once") == listed
@@ -49,7 +52,7 @@ test "an old panel that's knitted with the new program is listed" {
 
 test "a panel whose program didn't change is never wrong" {
   with_changeover(() => {
-    for garment in 1..=9 { knit("m2", garment) }
+    knit_all("m2", 1, 9)
     expect mismatches("once") == []
   })
 }
@@ -58,7 +61,7 @@ test "old entries in a log that's trimmed aren't taken for new ones" {
   with_changeover(() => {
     once()
     write_file("mill/machines/m1/log", "")
-    for garment in 3..=7 { knit("m1", garment) }
+    knit_all("m1", 3, 7)
     expect mismatches("once") == []
   })
 }
@@ -69,7 +72,7 @@ test "panels that are knitted again are audited in a log that was started afresh
     knit("m1", 7)
     expect mismatches("once") == ["knit again: the front had the wrong program for garments 6-7"]
 
-    write_file("mill/machines/m1/log", "ready aran 6\n")
+    start_log_afresh("m1", "ready aran 6")
     if each(true, false) {
       once()
       knit("m1", 6)
@@ -87,7 +90,7 @@ test "an overrun isn't called whole because its log was garbled and then started
     log("m1", "needle broke")
     expect mismatches("once") == []
 
-    write_file("mill/machines/m1/log", "ready aran 6\n")
+    start_log_afresh("m1", "ready aran 6")
     expect mismatches("once") == ["knit again: the front had the wrong program for garment 6"]
     expect report_of("garments").has("garment 6, revision 1: missing front")
 
@@ -131,9 +134,9 @@ test "just the wrong panels of open garments are listed, whichever are closed" {
 
 test "a wrong panel in progress is listed, though its fresh log repeats the last start" {
   with_changeover(() => {
-    write_file("mill/machines/m1/log", "ready aran 5\nstarted aran 5\nfinished aran 5\n")
+    start_log_afresh("m1", "ready aran 5\nstarted aran 5\nfinished aran 5")
     once()
-    write_file("mill/machines/m1/log", "ready aran 5\nstarted aran 5\n")
+    start_log_afresh("m1", "ready aran 5\nstarted aran 5")
     lines = report_of("once")
     expect lines.has("front on m1: knitting garment 5, but its program isn't revision 0's")
     expect lines.has("knit again: the front had the wrong program for garment 5")

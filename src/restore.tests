@@ -2,8 +2,8 @@
 import file_details
 import server/scenarios { main_host, read_file, remove_file, start_command, wait, write_file }
 import ./mill {
-  drop_sleeves, install, knit, ledger_path, log, machines, newest, once, program,
-  replace_with_folder, report_of, save_design, ticket, with_mill,
+  drop_sleeves, edit_config, install, knit, knit_all, ledger_path, log, machines, newest, once,
+  program, replace_with_folder, report_of, save_design, saved_ledger, ticket, with_mill,
 }
 
 with scenarios
@@ -15,7 +15,7 @@ fn with_backup(scene: fn(Str)) {
     knit("m1", 2)
     save_design("front", "front 1")
     once()
-    backup = read_file(ledger_path) else panic("the first round saved a ledger")
+    backup = saved_ledger()
 
     knit("m1", 4)
     for file in ["front", "back"] { save_design(file, "{file} 2") }
@@ -63,7 +63,7 @@ fn with_two_panels(scene: fn()) {
 
 test "a backup is refused by folders that were first another style's, or had no newest" {
   with_two_panels(() => {
-    for garment in 1..=2 { knit("m1", garment) }
+    knit_all("m1", 1, 2)
     write_file("mill/machines/m2/newest", "cable revision 7\n")
     expect report_of("once") == [
       "revision 1 starts at garment 3; old panels still needed: 2 (back 2)",
@@ -71,9 +71,9 @@ test "a backup is refused by folders that were first another style's, or had no 
       "back on m2: next is garment 1, but revision 0 has no program for this panel",
     ]
 
-    backup = read_file(ledger_path) else panic("the first round saved a ledger")
+    backup = saved_ledger()
     for file in ["front", "back"] { save_design(file, ";;Match armhole: 96\n{file} C\n") }
-    for garment in 3..=4 { knit("m1", garment) }
+    knit_all("m1", 3, 4)
     log("m1", "ready aran 1")
     expect report_of("once") == [
       "revision 2 starts at garment 5; old panels still needed: 4 (back 4)",
@@ -93,7 +93,7 @@ test "a backup is refused by folders that were first another style's, or had no 
 test "status reports a lost ledger in the middle of a changeover" {
   with_two_panels(() => {
     install("m1", "front", ";;Match armhole: 90\nfront B\n")
-    for garment in 1..=3 { knit("m1", garment) }
+    knit_all("m1", 1, 3)
     write_file("mill/machines/m2/newest", "aran revision 1\n")
     expect report_of("status", 1) == [
       "error: m2's folder records revision 1, which the ledger lacks",
@@ -105,7 +105,7 @@ test "status reports a lost ledger in the middle of a changeover" {
 
 test "watch refuses an old ledger, until the newest is restored" {
   with_backup(backup => {
-    latest = read_file(ledger_path) else panic("the rounds saved a ledger")
+    latest = saved_ledger()
     write_file(ledger_path, backup)
     log("m2", "ready aran 5")
     watcher = start_command("watch mill --settle 1s")
@@ -224,7 +224,7 @@ test "a newest that can't be written leaves a right ticket, and not a wrong one"
 
 test "a machine whose folder is missing is no error" {
   with_backup(_ => {
-    write_file("mill/factory.json", (read_file("mill/factory.json") else "").replace("m2", "m7"))
+    edit_config("m2", "m7")
     expect report_of("once").any(line => line.starts_with("back on m7: position unknown"))
     expect newest("m7") is none
   })

@@ -1,17 +1,13 @@
 // What `knit again` lists after a log is emptied, edited or put back, through the real main.
-import server/scenarios { main_host, read_file, write_file }
+import server/scenarios { read_file, write_file }
 import ./mill {
-  closed_path, drop_sleeves, edit_config, install, knit, ledger_path, log, once, report_of,
-  save_design, start_log_afresh, with_mill,
+  allow_all, closed_path, deny, drop_sleeves, edit_config, install, knit, knit_all, ledger_path,
+  log, once, report_of, save_design, saved_ledger, start_log_afresh, with_mill,
 }
 
 with scenarios
 
 const back_log = "mill/machines/m2/log"
-
-fn knit_all(machine: Str, first: Int, last: Int) {
-  for garment in first..=last { knit(machine, garment) }
-}
 
 // Revision 1 starts at garment 4. The back has knitted garment 1, and has revision 0's program.
 fn with_changeover(scene: fn()) {
@@ -180,16 +176,16 @@ test "a note that lacks its newline changes no verdict on the entry that it foll
 test "starts wait to be judged while the program can't be read" {
   with_changeover(() => {
     knit_all("m2", 2, 4)
-    main_host().edit_disk(disk => disk.denied = ["mill/machines/m2/program"])
+    deny("mill/machines/m2/program")
     once()
-    main_host().edit_disk(disk => disk.denied = [])
+    allow_all()
     expect wrong_backs() == "garment 4"
   })
 }
 
 // Leaves the back's audit as an earlier release would have, with garment 4 listed.
 fn age_ledger(line: Int, first: Int, last: Int) {
-  ledger = read_file(ledger_path) else panic("a round saved a ledger")
+  ledger = saved_ledger()
   rest = ledger.cut_text("\n  \"started\"").1 else panic("it has that field")
   run = "\{\"line\": {line}, \"first\": {first}, \"last\": {last}}"
   audits = "\"audits\": \{\"back\": \{\"checked\": {run}, \"mismatched\": [4]}}"
@@ -248,8 +244,6 @@ test "a fresh log that a round catches in the middle of a line counts as read" {
   })
 }
 
-const whole_log = "ready aran 1\nstarted aran 1\nfinished aran 1\n"
-
 // Every machine has knitted garment 1 with revision 0, and has since changed over.
 fn change_over_after_one_garment() {
   edit_config("sleeves", "sleeve")
@@ -298,8 +292,12 @@ fn empty_the_front_and_move_the_back() {
 
 // The front's entries are its old ones. The back's are new, though its last machine had the same.
 fn fill_both_logs() {
-  write_file("mill/machines/m1/log", "# oiled\n{whole_log}")
-  write_file("mill/machines/m7/log", whole_log)
+  log("m1", "# oiled")
+  for machine in ["m1", "m7"] {
+    log(machine, "ready aran 1")
+    knit(machine, 1)
+  }
+
   expect report_of("once") == [
     "revision 1 starts at garment 2; old panels still needed: 1 (back 1)",
     "front on m1: next is garment 2, on revision 1",

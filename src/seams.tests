@@ -14,8 +14,7 @@ const disagreement =
 fn with_three_armholes(scene: fn()) {
   with_mill(() => {
     for (machine, file, rows) in [("m1", "front", 84), ("m2", "back", 85), ("m3", "sleeve", 86)] {
-      write_file("mill/machines/{machine}/program", ";;Match armhole: {rows}")
-      save_design(file, ";;Match armhole: {rows}")
+      install(machine, file, ";;Match armhole: {rows}")
     }
 
     scene()

@@ -1,8 +1,9 @@
 // The panels that exist and those that are missing, through the real main.
 import server/scenarios { read_file, remove_file, start_command, wait, write_file }
 import ./mill {
-  closed_path, drop_sleeves, install, knit, ledger_path, log, machines, once, report_of,
-  restore_config, save_design, start_log_afresh, still_needed, with_mill, without_panel_records,
+  closed_path, drop_sleeves, install, knit, knit_all, ledger_path, log, machines, once, report_of,
+  restore_config, save_design, saved_ledger, start_log_afresh, still_needed, with_mill,
+  without_panel_records,
 }
 
 with scenarios
@@ -10,9 +11,7 @@ with scenarios
 // Garments 1 to 3 are whole, and the front has a new program from garment 4.
 fn with_three_whole(scene: fn()) {
   with_mill(() => {
-    for machine in machines {
-      for garment in 1..=3 { knit(machine, garment) }
-    }
+    for machine in machines { knit_all(machine, 1, 3) }
 
     save_design("front", "front 1")
     expect still_needed("once") == "0"
@@ -62,7 +61,7 @@ test "a log that no round read counts for nothing" {
 
 test "a watcher remembers a spoiled panel if its log goes before the ledger can be saved" {
   with_three_whole(() => {
-    backup = read_file(ledger_path) else panic("the first round saved a ledger")
+    backup = saved_ledger()
     write_file(ledger_path, "[")
     watcher = start_command("watch mill")
     log("m2", "spoiled aran 1")
@@ -85,7 +84,7 @@ test "a watcher remembers a spoiled panel if its log goes before the ledger can 
 }
 
 fn downgrade_ledger() {
-  saved = read_file(ledger_path) else panic("a round saved a ledger")
+  saved = saved_ledger()
   write_file(ledger_path, without_panel_records(saved))
   expect read_file(ledger_path)?.contains("is_original") == false
 }

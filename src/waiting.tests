@@ -2,16 +2,14 @@
 import io
 import server/scenarios { main_host, remove_file, write_file }
 import ./mill {
-  drop_sleeves, knit, log, machines, once, program, replace_with_folder, report_of, save_design,
-  ticket, with_mill,
+  deny, drop_sleeves, knit, ledger_path, log, machines, once, program, replace_with_folder,
+  report_of, save_design, ticket, with_mill,
 }
 
 with scenarios
 
 type Doubt = garbled | emptied | removed | denied | locked
 type Wrong = nothing | changed_program | no_program | denied_program | no_end | other_style
-
-fn deny(path: Str) { main_host().edit_disk(disk => disk.denied.push(path)) }
 
 // Runs a round while the machine's position is unknown.
 fn once_in_doubt(machine: Str, doubt: Doubt) {
@@ -60,7 +58,7 @@ test "a ticket gives away a lost ledger, even if no log can be read" {
   with_mill(() => {
     once()
     for machine in machines { remove_file("mill/machines/{machine}/log") }
-    remove_file("mill/records/aran/ledger.json")
+    remove_file(ledger_path)
     expect report_of("once", 1)[0]
       == "error: m1 has a ticket for revision 0, which the ledger lacks"
   })

@@ -1,10 +1,13 @@
 // The watch command, through the real main.
 import io
 import server/scenarios {
-  CommandResult, HostProcess, becomes_true, consistently, main_host, read_file, remove_file,
-  run_command, start_command, wait, write_file,
+  CommandResult, HostProcess, becomes_true, consistently, main_host, remove_file, run_command,
+  start_command, wait, write_file,
 }
-import ./mill { knit, log, machines, once, program, save_design, ticket, with_mill }
+import ./mill {
+  knit, ledger_path, log, machines, once, program, save_design, saved_ledger, start_log_afresh,
+  ticket, with_mill,
+}
 
 with scenarios
 
@@ -55,21 +58,20 @@ test "a watcher that the kernel gives no watches polls" {
 test "a garment stays begun if its log goes before the ledger can be saved" {
   with_mill(() => {
     once()
-    path = "mill/records/aran/ledger.json"
-    backup = read_file(path) else panic("the first round saved a ledger")
-    write_file(path, "[")
+    backup = saved_ledger()
+    write_file(ledger_path, "[")
     watcher = start_command("watch mill")
     knit("m1", 50)
     wait(2s)
 
     if each(true, false) {
-      write_file("mill/machines/m1/log", "ready aran 17\n")
+      start_log_afresh("m1", "ready aran 17")
     } else {
       remove_file("mill/machines/m1/log")
     }
 
     wait(2s)
-    write_file(path, backup)
+    write_file(ledger_path, backup)
     wait(2s)
     watcher.signal(:term)
     expect watcher.wait_for_exit(2s) == 0
