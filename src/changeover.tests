@@ -10,7 +10,7 @@ import ./mill {
 with scenarios
 
 // The front is at garment 5, the back at 3 and the sleeves at 4. Then two programs are edited.
-fn with_edits(scene: fn()) {
+fn with_two_edits(scene: fn()) {
   with_mill(() => {
     once()
     log("m1", "started aran 5")
@@ -23,7 +23,7 @@ fn with_edits(scene: fn()) {
 }
 
 test "each machine changes over at the first garment that none has begun" {
-  with_edits(() => {
+  with_two_edits(() => {
     once()
     expect machines.all(machine => ticket(machine) == "aran revision 0 from 1 to 5")
     expect (staged("m1", 1), staged("m2", 1), staged("m3", 1)) == ("front 1", "back 1", none)
@@ -44,7 +44,7 @@ test "each machine changes over at the first garment that none has begun" {
 }
 
 test "the report counts down the old panels, including those in progress" {
-  with_edits(() => {
+  with_two_edits(() => {
     start = "revision 1 starts at garment 6; old panels still needed:"
     expect report_of("once") == [
       "{start} 5 (front 2, back 2, sleeves 1)",
@@ -86,7 +86,7 @@ test "the largest garment numbers are counted exactly" {
 }
 
 test "no changeover is chosen while a position is unknown" {
-  with_edits(() => {
+  with_two_edits(() => {
     match each(0..4) {
       0 => remove_file("mill/machines/m3/log")
       1 => write_file("mill/machines/m3/log", "")
@@ -106,7 +106,7 @@ test "no changeover is chosen while a position is unknown" {
 }
 
 test "a changeover that's under way waits while a position is unknown" {
-  with_edits(() => {
+  with_two_edits(() => {
     once()
     log("m1", "finished aran 5")
     log("m3", "needle broke")
@@ -120,7 +120,7 @@ test "a changeover that's under way waits while a position is unknown" {
 }
 
 test "a machine that says it's not finished keeps its program" {
-  with_edits(() => {
+  with_two_edits(() => {
     once()
     log("m1", "not finished aran 5")
     expect report_of("once").any(line => line.starts_with("front on m1: position unknown"))
@@ -129,7 +129,7 @@ test "a machine that says it's not finished keeps its program" {
 }
 
 test "a panel that's knitted again gets its garment's revision" {
-  with_edits(() => {
+  with_two_edits(() => {
     once()
     log("m1", "finished aran 5")
     once()
@@ -155,7 +155,7 @@ test "what was begun is remembered when a log is started afresh" {
 }
 
 test "a revision that nobody has begun gives way to the next" {
-  with_edits(() => {
+  with_two_edits(() => {
     once()
     save_design("front", "front 2")
     once()
@@ -168,7 +168,7 @@ test "a revision that nobody has begun gives way to the next" {
 }
 
 test "a staged program that's damaged or gone is staged again" {
-  with_edits(() => {
+  with_two_edits(() => {
     once()
     path = "mill/machines/m1/staged/revision-1"
     if each(true, false) { write_file(path, "fro") } else { remove_file(path) }
@@ -180,7 +180,7 @@ test "a staged program that's damaged or gone is staged again" {
 }
 
 test "a copy that's damaged in the records never goes to a machine" {
-  with_edits(() => {
+  with_two_edits(() => {
     once()
     copy_path = "mill/records/aran/programs/{digest_of("front 1")}"
     write_file(copy_path, "fro")
@@ -196,7 +196,7 @@ test "a copy that's damaged in the records never goes to a machine" {
 }
 
 test "a file that can't be used holds back the edits that were made with it" {
-  with_edits(() => {
+  with_two_edits(() => {
     path = "mill/designs/aran/front.k"
     match each(0..4) {
       0 => remove_file(path)
@@ -254,7 +254,7 @@ test "edits that are tied by a new ;;Match go out together" {
 }
 
 test "a folder that can't take its program stops the changeover, and not the knitting" {
-  with_edits(() => {
+  with_two_edits(() => {
     write_file("mill/machines/m2/staged", "a file in the way")
     expect report_of("once", 1)[0].starts_with("error: ")
     expect machines.all(machine => ticket(machine) == "aran revision 0 from 1")
@@ -262,7 +262,7 @@ test "a folder that can't take its program stops the changeover, and not the kni
 }
 
 test "a machine that keeps its log locked has no known position" {
-  with_edits(() => main_host().run_function(() => {
+  with_two_edits(() => main_host().run_function(() => {
     _lock = io.lock("mill/machines/m2/log")
     expect report_of("once").any(line => line.starts_with("back on m2: position unknown"))
     expect machines.all(machine => ticket(machine) == "aran revision 0 from 1")
@@ -281,7 +281,7 @@ test "one style's unknown machine doesn't hold up another style" {
 }
 
 test "a machine that takes over a panel gets its garment's revision" {
-  with_edits(() => {
+  with_two_edits(() => {
     once()
     edit_config("m2", "m7")
     log("m7", "ready aran 3")
@@ -291,7 +291,7 @@ test "a machine that takes over a panel gets its garment's revision" {
 }
 
 test "a ledger that's restored from before the newest revision stops deliveries" {
-  with_edits(() => {
+  with_two_edits(() => {
     backup = saved_ledger()
     once()
     log("m1", "finished aran 5")

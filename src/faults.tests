@@ -41,7 +41,7 @@ fn expect_newest_is_recorded() {
 }
 
 // The front has finished garment 5 and the back is knitting it, and every program is edited.
-fn with_edits(scene: fn()) {
+fn with_all_edited(scene: fn()) {
   with_mill(() => {
     once()
     knit("m1", 5)
@@ -54,7 +54,7 @@ fn with_edits(scene: fn()) {
 
 test "no garment can be mixed, whatever fails during a changeover" {
   set_time_limit(120s)
-  with_edits(() => {
+  with_all_edited(() => {
     _ = simulate(() => run_command("once mill"))
     expect_tickets_agree()
     expect_newest_is_recorded()
@@ -133,7 +133,7 @@ fn try_to_start(machine: Str, garment: Int) -> Text? {
 
 test "a machine that starts a panel at any point of a round keeps its program" {
   set_time_limit(120s)
-  with_edits(() => {
+  with_all_edited(() => {
     operation = each(1..=last_operation)
     (_, turn) = sim.pause_at_file_operation(
       operation,
@@ -160,7 +160,7 @@ fn lock_and_read_ticket(machine: Str, garment: Int) -> (io.File, Text, Text?)? {
 
 test "a machine that's slow to log its start keeps the program and revision that it saw" {
   set_time_limit(120s)
-  with_edits(() => {
+  with_all_edited(() => {
     operation = each(1..=last_operation)
     (_, turn) = sim.pause_at_file_operation(
       operation,
@@ -180,7 +180,7 @@ test "a machine that's slow to log its start keeps the program and revision that
 
 test "a machine that ignores the lock but starts on a ticket keeps its program and revision" {
   set_time_limit(120s)
-  with_edits(() => {
+  with_all_edited(() => {
     operation = each(1..=last_operation)
     (_, turn) = sim.pause_at_file_operation(
       operation,
@@ -211,7 +211,7 @@ fn Disturbance.apply(self, path: Str) {
 
 // The round schedules a revision, and swaps the sleeves' program.
 fn expect_no_error_from_disturbing(path: Str) {
-  with_edits(() => {
+  with_all_edited(() => {
     disturbance = each(Disturbance.all)
     operation = each(1..=last_operation)
     (outcome, turn) = sim.pause_at_file_operation(
@@ -239,5 +239,5 @@ test "whatever becomes of a design at any point of a round is no error" {
 
 test "two rounds at once act as if one ran after the other" {
   set_time_limit(120s)
-  with_edits(() => check_concurrent("once mill", "once mill", busy: ["another watcher"]))
+  with_all_edited(() => check_concurrent("once mill", "once mill", busy: ["another watcher"]))
 }

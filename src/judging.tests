@@ -2,7 +2,7 @@
 // the front's log is rewritten in every way and its machine ignores its tickets.
 import random
 import server/scenarios { start_command, wait, write_file }
-import ./mill { knit, log, once, program, report_of, save_design, with_mill }
+import ./mill { knit, knit_again_in, log, once, program, report_of, save_design, with_mill }
 
 with scenarios
 
@@ -122,17 +122,15 @@ fn Model.run_round(edit self, state: Str, source: Str) {
   @was_emptied = false
 }
 
-fn after_prefix(lines: [Text], prefix: Str) -> Text? {
-  lines.filter_map(line => line.strip_prefix(prefix).map(rest => copy rest)).first()
-}
-
-fn listed_in(lines: [Text]) -> Set<Int> {
+// Reads the numbers from lines such as "front: garments 1-2, 4".
+fn garments_in(listed: [Text]) -> Set<Int> {
   var garments = Set<Int>()
-  ranges =
-    after_prefix(lines, "knit again: the front had the wrong program for ") else return garments
-  for range in ranges.words().list()[1..] {
-    ends = range.trim_suffix(",").split('-').map(word => word.to_int() else panic("it's a number"))
-    for garment in ends[0]..=ends[ends.size - 1] { garments.add(garment) }
+  for line in listed {
+    expect line.starts_with("front: ")
+    for range in line.words().list()[2..] {
+      ends = range.trim_suffix(",").split('-').map(end => end.to_int() else panic("it's a number"))
+      for garment in ends[0]..=ends[ends.size - 1] { garments.add(garment) }
+    }
   }
 
   garments
@@ -155,8 +153,9 @@ fn play(steps: [Step], is_watched: Bool) {
       write_file("mill/machines/m1/log", model.lines.map(line => line.written()).join(""))
       if is_watched { wait(2s) }
       lines = report_of(if is_watched { "status" } else { "once" })
-      model.run_round(after_prefix(lines, "front on m1: ") else panic("it's reported"), source)
-      expect listed_in(lines) == model.listed
+      state = lines[1].strip_prefix("front on m1: ") else panic("it follows the headline")
+      model.run_round(state, source)
+      expect garments_in(knit_again_in(lines)) == model.listed
     }
   })
 }

@@ -8,7 +8,7 @@ import ./mill {
 
 with scenarios
 
-const knit_again = "knit again: the sleeve had the wrong program for garment 5"
+const wrong_sleeve = "knit again: the sleeve had the wrong program for garment 5"
 
 fn play_morning() {
   edit_config("sleeves", "sleeve")
@@ -45,7 +45,7 @@ fn play_morning() {
     "front on m1: next is garment 5, on revision 1",
     "back on m2: next is garment 5, on revision 1",
     "sleeve on m3: next is garment 6, on revision 1",
-    knit_again,
+    wrong_sleeve,
   ]
 }
 
@@ -72,7 +72,7 @@ fn play_afternoon() {
     "front on m1: knitting garment 8, on revision 1",
     "back on m2: next is garment 1, on revision 0",
     "sleeve on m3: next is garment 6, on revision 1",
-    knit_again,
+    wrong_sleeve,
   ]
 }
 
@@ -86,7 +86,7 @@ fn play_evening() {
     "back on m2: next is garment 1, on revision 0",
     "sleeve on m4: position unknown (its log is from before it had this panel), "
       + "so changeovers wait",
-    knit_again,
+    wrong_sleeve,
   ]
 
   edit_config(`"sleeve.k"}`, `"sleeve.k"}, {"name": "collar", "machine": "m5", "file": "collar.k"}`)
@@ -99,7 +99,7 @@ fn play_evening() {
     "back on m2: next is garment 1, on revision 0",
     "sleeve on m4: next is garment 5, on revision 1",
     "collar on m5: next is garment 9, on revision 2",
-    knit_again,
+    wrong_sleeve,
   ]
 }
 

@@ -20,7 +20,7 @@ fn once_with(meanwhile: fn(), exit_code: Int = 0) -> List<Text> {
 }
 
 // The front is knitting garment 1, and its design is edited.
-fn with_edit(scene: fn()) {
+fn with_front_edited(scene: fn()) {
   with_mill(() => {
     once()
     log("m1", "started aran 1")
@@ -30,7 +30,7 @@ fn with_edit(scene: fn()) {
 }
 
 test "a revision waits, with no error, if its log or design changes or goes" {
-  with_edit(() => {
+  with_front_edited(() => {
     change = each(0..4)
     lines = once_with(() => match change {
       0 => log("m1", "finished aran 1")
@@ -56,7 +56,7 @@ test "a revision waits, with no error, if its log or design changes or goes" {
 }
 
 test "a swap waits, with no error, if its log changes or goes" {
-  with_edit(() => {
+  with_front_edited(() => {
     once()
     log("m1", "finished aran 1")
     is_gone = each(false, true)
@@ -79,7 +79,7 @@ test "a swap waits, with no error, if its log changes or goes" {
 }
 
 test "a log or design that can no longer be looked at is an error" {
-  with_edit(() => {
+  with_front_edited(() => {
     path = each("mill/machines/m1/log", "mill/designs/aran/front.k")
     lines = once_with(() => deny(path), exit_code: 1)
     expect lines[0].starts_with("error: \"{path}\": ") and ticket("m2") == "aran revision 0 from 1"
@@ -87,7 +87,7 @@ test "a log or design that can no longer be looked at is an error" {
 }
 
 test "a copy in the records that goes is an error" {
-  with_edit(() => {
+  with_front_edited(() => {
     once()
     log("m1", "finished aran 1")
     path = "mill/records/aran/programs/{digest_of("front 1")}"

@@ -111,6 +111,18 @@ pub fn start_log_afresh(machine: Str, entry: Str) {
 
 pub fn saved_ledger() -> Text { read_file(ledger_path) else panic("a round saved a ledger") }
 
+// Returns what a report lists under `knit again`, such as ["back: garments 4-5"].
+pub fn knit_again_in(report: [Text]) -> List<Text> {
+  report.filter(line => line.starts_with("knit again")).map(line => {
+    rest = line.strip_prefix("knit again: the ") else panic("it names a panel")
+    (panel, some(garments)) =
+      rest.cut_text(" had the wrong program for ") else panic("it names the garments")
+    "{panel}: {garments}"
+  })
+}
+
+pub fn knit_again(command: Str) -> List<Text> { knit_again_in(report_of(command)) }
+
 // Returns the report's count of old panels, such as "2 (back 2)".
 pub fn still_needed(command: Str) -> Text {
   report_of(command)[0].cut_text("old panels still needed: ").1 else panic("there's no count")

@@ -1,8 +1,8 @@
 // What `knit again` lists after a log is emptied, edited or put back, through the real main.
 import server/scenarios { read_file, write_file }
 import ./mill {
-  allow_all, closed_path, deny, drop_sleeves, edit_config, install, knit, knit_all, ledger_path,
-  log, once, report_of, save_design, saved_ledger, start_log_afresh, with_mill,
+  allow_all, closed_path, deny, drop_sleeves, edit_config, install, knit, knit_again, knit_all,
+  ledger_path, log, once, report_of, save_design, saved_ledger, start_log_afresh, with_mill,
 }
 
 with scenarios
@@ -10,7 +10,7 @@ with scenarios
 const back_log = "mill/machines/m2/log"
 
 // Revision 1 starts at garment 4. The back has knitted garment 1, and has revision 0's program.
-fn with_changeover(scene: fn()) {
+fn with_back_behind(scene: fn()) {
   with_mill(() => {
     drop_sleeves()
     for (machine, file) in [("m1", "front"), ("m2", "back")] {
@@ -27,59 +27,53 @@ fn with_changeover(scene: fn()) {
 
 fn back_lines() -> Text { read_file(back_log) else panic("the back has a log") }
 
-// Runs a round, and returns the garments that it lists for the back, such as "garments 4-5".
-fn wrong_backs() -> Text? {
-  prefix = "knit again: the back had the wrong program for "
-  report_of("once").filter_map(line => line.strip_prefix(prefix).map(rest => copy rest)).first()
-}
-
 test "putting old lines back changes no verdict" {
-  with_changeover(() => {
+  with_back_behind(() => {
     knit("m1", 4)
     knit_all("m2", 2, 4)
-    expect wrong_backs() == "garment 4"
+    expect knit_again("once") == ["back: garment 4"]
     old_lines = back_lines()
     start_log_afresh("m2", "ready aran 5")
     once()
     write_file(back_log, old_lines + back_lines())
-    expect wrong_backs() == "garment 4"
+    expect knit_again("once") == ["back: garment 4"]
     expect report_of("garments")[..2]
       == ["garments 1-3, revision 0: whole", "garment 4, revision 1: missing back"]
   })
 }
 
 test "correcting a mistyped garment blames no good panel" {
-  with_changeover(() => {
+  with_back_behind(() => {
     knit_all("m2", 2, 3)
     once()
     knit("m2", 4)
     lines = back_lines()
     log("m2", "started aran 1")
-    expect wrong_backs() == "garment 1"
+    expect knit_again("once") == ["back: garment 1"]
     write_file(back_log, "{lines}started aran 5\n")
-    expect wrong_backs() == "garment 1"
+    expect knit_again("once") == ["back: garment 1"]
   })
 }
 
 test "notes above earlier lines blame no good panel" {
-  with_changeover(() => {
+  with_back_behind(() => {
     log("m2", "started aran 2\naborted aran 2\nstarted aran 2\naborted aran 2")
     knit_all("m2", 2, 3)
     once()
     write_file(back_log, "# oiled\n# new needles\n{back_lines()}")
-    expect wrong_backs() is none
+    expect knit_again("once") == []
   })
 }
 
 test "a wrong panel is listed in a log that a round found empty" {
-  with_changeover(() => {
+  with_back_behind(() => {
     knit_all("m2", 2, 3)
     once()
     write_file(back_log, each("", "# new shift\n"))
     once()
     log("m2", "ready aran 2")
     knit("m2", 2)
-    expect wrong_backs() == "garment 2"
+    expect knit_again("once") == ["back: garment 2"]
   })
 }
 
@@ -102,7 +96,7 @@ fn empty_logs_and_put_them_back() {
   write_file("mill/machines/m1/log", "")
   start_log_afresh("m2", "ready aran 6")
   write_file(closed_path, "5\n")
-  expect wrong_backs() == "garment 4"
+  expect knit_again("once") == ["back: garment 4"]
 
   log("m1", "ready aran 1")
   knit_all("m1", 1, 5)
@@ -118,7 +112,7 @@ fn empty_logs_and_put_them_back() {
 fn knit_again_in_emptied_logs() {
   write_file("mill/machines/m1/log", "")
   start_log_afresh("m2", "# new shift")
-  expect wrong_backs() == "garments 4-5"
+  expect knit_again("once") == ["back: garments 4-5"]
 
   log("m1", "ready aran 2")
   knit("m1", 2)
@@ -142,7 +136,7 @@ fn knit_again_in_emptied_logs() {
 }
 
 test "a day of overruns in logs that get notes, are emptied and are put back" {
-  with_changeover(() => {
+  with_back_behind(() => {
     overrun_under_a_note()
     empty_logs_and_put_them_back()
     knit_again_in_emptied_logs()
@@ -150,36 +144,36 @@ test "a day of overruns in logs that get notes, are emptied and are put back" {
 }
 
 test "an edit to earlier lines doesn't clear the panel in progress, but a new start does" {
-  with_changeover(() => {
+  with_back_behind(() => {
     knit_all("m2", 2, 4)
     log("m2", "started aran 5")
-    expect wrong_backs() == "garments 4-5"
+    expect knit_again("once") == ["back: garments 4-5"]
     write_file("mill/machines/m2/program", ";;Match armhole: 90\nback\n")
     write_file(back_log, back_lines().trim_prefix("ready aran 1\n"))
-    expect wrong_backs() == "garments 4-5"
+    expect knit_again("once") == ["back: garments 4-5"]
     start_log_afresh("m2", "ready aran 5\nstarted aran 5")
-    expect wrong_backs() == "garment 4"
+    expect knit_again("once") == ["back: garment 4"]
   })
 }
 
 test "a note that lacks its newline changes no verdict on the entry that it follows" {
-  with_changeover(() => {
+  with_back_behind(() => {
     knit_all("m2", 2, 3)
     once()
     write_file(back_log, "{back_lines().trim_end()} # cone 7")
     once()
     log("m2", "")
-    expect wrong_backs() is none
+    expect knit_again("once") == []
   })
 }
 
 test "starts wait to be judged while the program can't be read" {
-  with_changeover(() => {
+  with_back_behind(() => {
     knit_all("m2", 2, 4)
     deny("mill/machines/m2/program")
     once()
     allow_all()
-    expect wrong_backs() == "garment 4"
+    expect knit_again("once") == ["back: garment 4"]
   })
 }
 
@@ -193,20 +187,20 @@ fn age_ledger(line: Int, first: Int, last: Int) {
 }
 
 test "an earlier release's ledger carries on from where it had read, despite notes" {
-  with_changeover(() => {
+  with_back_behind(() => {
     log("m2", "started aran 2\naborted aran 2\nstarted aran 2\naborted aran 2")
     knit_all("m2", 2, 4)
-    expect wrong_backs() == "garment 4"
+    expect knit_again("once") == ["back: garment 4"]
     age_ledger(line: 8, first: 2, last: 4)
     write_file(back_log, "# oiled\n".repeat(each(0..5)) + back_lines())
-    expect report_of("status").last()?.ends_with("garment 4") == true
+    expect knit_again("status") == ["back: garment 4"]
     for garment in [4, 1] { knit("m2", garment) }
-    expect wrong_backs() == "garment 1"
+    expect knit_again("once") == ["back: garment 1"]
   })
 }
 
 test "an earlier release's ledger knows which starts in a rewritten log are old" {
-  with_changeover(() => {
+  with_back_behind(() => {
     knit_all("m2", 2, 4)
     once()
     old_lines = back_lines()
@@ -214,33 +208,33 @@ test "an earlier release's ledger knows which starts in a rewritten log are old"
     once()
     age_ledger(line: 1, first: 5, last: 5)
     write_file(back_log, old_lines + back_lines())
-    expect wrong_backs() == "garment 4"
+    expect knit_again("once") == ["back: garment 4"]
   })
 }
 
 test "a note changes no verdict, in whichever line a round catches the log being saved" {
   set_time_limit(120s)
-  with_changeover(() => {
+  with_back_behind(() => {
     knit_all("m2", 2, 4)
-    expect wrong_backs() == "garment 4"
+    expect knit_again("once") == ["back: garment 4"]
     text = "# oiled\n{back_lines()}"
     size = each(1..text.size)
     if text[size - 1] == '\n' { return }  // That can't be told from a fresh log.
     for saved in [text[..each(0, 1)], text[..size], text[..text.size - 1], text] {
       write_file(back_log, saved)
-      expect wrong_backs() == "garment 4"
+      expect knit_again("once") == ["back: garment 4"]
     }
   })
 }
 
 test "a fresh log that a round catches in the middle of a line counts as read" {
-  with_changeover(() => {
+  with_back_behind(() => {
     knit_all("m2", 2, 3)
     once()
     write_file(back_log, "ready aran 2\nstarted ar")
     once()
     log("m2", "an 2\nfinished aran 2")
-    expect wrong_backs() == "garment 2"
+    expect knit_again("once") == ["back: garment 2"]
   })
 }
 
