@@ -1,6 +1,5 @@
 // The linking room's view of a troubled day, and of ledgers that are old, through the real main.
 import server/scenarios { write_file }
-import ./design { digest_of }
 import ./mill {
   closed_path, edit_config, install, knit, knit_all, ledger_path, log, machines, once, report_of,
   save_design, saved_ledger, start_log_afresh, with_mill,
@@ -108,58 +107,6 @@ test "a day of rejects, fresh logs, an overrun, closed garments and new machines
     play_morning()
     play_afternoon()
     play_evening()
-  })
-}
-
-fn saved_program(source: Str, terms: Str) -> Text {
-  "\{\"digest\": \"{digest_of(source)}\", \"terms\": \{{terms}}}"
-}
-
-fn saved_revision(first: Int, edition: Str, front_rows: Int, back_rows: Int) -> Text {
-  programs = [("front", front_rows), ("back", back_rows)].map(((panel, rows)) => {
-    source = ";;Match armhole: {rows}\n{panel} {edition}\n"
-    "\"{panel}\": {saved_program(source, "\"armhole\": \"{rows}\"")}"
-  })
-
-  "\{\"first_garment\": {first}, \"programs\": \{{programs.join(", ")}}}"
-}
-
-test "an earlier release's ledgers give garments, from the logs that are there" {
-  with_mill(() => {
-    edit_config(
-      ",\n  \{\"name\": \"sleeves\", \"machine\": \"m3\", \"file\": \"sleeve.k\"}",
-      `]}, {"name": "cable", "panels": [{"name": "scarf", "machine": "m3", "file": "scarf.k"}`,
-    )
-
-    for (machine, file) in [("m1", "front"), ("m2", "back")] {
-      install(machine, file, ";;Match armhole: 90\n{file} B\n")
-      write_file("mill/machines/{machine}/log", "")
-      knit_all(machine, 1, 4)
-      write_file("mill/machines/{machine}/newest", "aran revision 1\n")
-      write_file("mill/machines/{machine}/ticket", "aran revision 1 from 3\n")
-    }
-
-    audit = `{"checked": {"line": 1, "first": 1, "last": 4}, "mismatched": []}`
-    write_file(ledger_path, """
-      \{"begun": 4, "audits": \{"front": {audit}, "back": {audit}},
-      "revisions": [{saved_revision(1, "A", 84, 85)}, {saved_revision(3, "B", 90, 90)}]}
-      """)
-
-    start_log_afresh("m3", "ready cable 41")
-    write_file(
-      "mill/records/cable/ledger.json",
-      """
-        \{"begun": 40, "audits": \{"scarf": \{"mismatched": []}},
-        "revisions": [\{"first_garment": 1, "programs": \{"scarf": {saved_program("sleeve 0", "")}}}]}
-        """,
-    )
-
-    expect report_of("garments") == [
-      "garments 1-2, revision 0: programs disagree",
-      "garments 3-4, revision 1: whole",
-      "whole garments: 2 of 4",
-      "cable: whole garments: 0 of 0",
-    ]
   })
 }
 

@@ -127,6 +127,3 @@ pub fn knit_again(command: Str) -> List<Text> { knit_again_in(report_of(command)
 pub fn still_needed(command: Str) -> Text {
   report_of(command)[0].cut_text("old panels still needed: ").1 else panic("there's no count")
 }
-
-// Returns the ledger as an earlier release would have saved it.
-pub fn without_panel_records(ledger: Str) -> Text { "{ledger.cut_text(",\n  \"started\"").0}}" }

@@ -1,9 +1,10 @@
 // What `knit again` lists after a log is emptied, edited or put back, through the real main.
 import server/scenarios { read_file, write_file }
 import ./mill {
-  allow_all, closed_path, deny, drop_sleeves, edit_config, install, knit, knit_again, knit_all,
-  ledger_path, log, once, report_of, save_design, saved_ledger, start_log_afresh, with_mill,
+  allow_all, closed_path, deny, drop_sleeves, edit_config, install, knit, knit_again, knit_all, log,
+  once, report_of, save_design, start_log_afresh, with_mill,
 }
+import ./old_ledger { drop_bookmarks }
 
 with scenarios
 
@@ -177,21 +178,12 @@ test "starts wait to be judged while the program can't be read" {
   })
 }
 
-// Leaves the back's audit as an earlier release would have, with garment 4 listed.
-fn age_ledger(line: Int, first: Int, last: Int) {
-  ledger = saved_ledger()
-  rest = ledger.cut_text("\n  \"started\"").1 else panic("it has that field")
-  run = "\{\"line\": {line}, \"first\": {first}, \"last\": {last}}"
-  audits = "\"audits\": \{\"back\": \{\"checked\": {run}, \"mismatched\": [4]}}"
-  write_file(ledger_path, "{ledger.cut_text("\"audits\"").0}{audits}, \"started\"{rest}")
-}
-
 test "an earlier release's ledger carries on from where it had read, despite notes" {
   with_back_behind(() => {
     log("m2", "started aran 2\naborted aran 2\nstarted aran 2\naborted aran 2")
     knit_all("m2", 2, 4)
     expect knit_again("once") == ["back: garment 4"]
-    age_ledger(line: 8, first: 2, last: 4)
+    drop_bookmarks(line: 8, first: 2, last: 4)
     write_file(back_log, "# oiled\n".repeat(each(0..5)) + back_lines())
     expect knit_again("status") == ["back: garment 4"]
     for garment in [4, 1] { knit("m2", garment) }
@@ -206,7 +198,7 @@ test "an earlier release's ledger knows which starts in a rewritten log are old"
     old_lines = back_lines()
     start_log_afresh("m2", "started aran 5\nfinished aran 5")
     once()
-    age_ledger(line: 1, first: 5, last: 5)
+    drop_bookmarks(line: 1, first: 5, last: 5)
     write_file(back_log, old_lines + back_lines())
     expect knit_again("once") == ["back: garment 4"]
   })

@@ -3,8 +3,8 @@ import server/scenarios { read_file, remove_file, start_command, wait, write_fil
 import ./mill {
   closed_path, drop_sleeves, install, knit, knit_all, ledger_path, log, machines, once, report_of,
   restore_config, save_design, saved_ledger, start_log_afresh, still_needed, with_mill,
-  without_panel_records,
 }
+import ./old_ledger { drop_panel_records }
 
 with scenarios
 
@@ -83,18 +83,12 @@ test "a watcher remembers a spoiled panel if its log goes before the ledger can 
   })
 }
 
-fn downgrade_ledger() {
-  saved = saved_ledger()
-  write_file(ledger_path, without_panel_records(saved))
-  expect read_file(ledger_path)?.contains("is_original") == false
-}
-
 test "a panel whose machine came with no program is still needed" {
   with_mill(() => {
     remove_file("mill/machines/m3/program")
     for machine in ["m1", "m2"] { knit(machine, 1) }
     expect still_needed("once") == "1 (sleeves 1)"
-    if each(false, true) { downgrade_ledger() }
+    if each(false, true) { drop_panel_records() }
     expect still_needed("once") == "1 (sleeves 1)"
   })
 }
@@ -110,9 +104,9 @@ test "a panel isn't needed by the revisions from before it was added" {
       once()
       restore_config()
       once()
-      if is_ledger_old { downgrade_ledger() }
+      if is_ledger_old { drop_panel_records() }
     } else {
-      if is_ledger_old { downgrade_ledger() }
+      if is_ledger_old { drop_panel_records() }
       restore_config()
     }
 
