@@ -1,26 +1,13 @@
 // Changeovers, from the edit to the last machine, through the real main.
 import io
-import server/scenarios { main_host, read_file, remove_file, write_file }
+import server/scenarios { main_host, remove_file, write_file }
 import ./design { digest_of }
 import ./mill {
   deny, edit_config, knit, knit_all, ledger_path, log, machines, once, program, report_of,
-  save_design, saved_ledger, staged, start_log_afresh, ticket, with_mill,
+  save_design, saved_ledger, staged, start_log_afresh, ticket, with_mill, with_two_edits,
 }
 
 with scenarios
-
-// The front is at garment 5, the back at 3 and the sleeves at 4. Then two programs are edited.
-fn with_two_edits(scene: fn()) {
-  with_mill(() => {
-    once()
-    log("m1", "started aran 5")
-    log("m2", "started aran 3")
-    knit("m3", 3)
-    save_design("front", "front 1")
-    save_design("back", "back 1")
-    scene()
-  })
-}
 
 test "each machine changes over at the first garment that none has begun" {
   with_two_edits(() => {
@@ -287,30 +274,5 @@ test "a machine that takes over a panel gets its garment's revision" {
     log("m7", "ready aran 3")
     once()
     expect (program("m7"), ticket("m7")) == ("back 0", "aran revision 0 from 1 to 5")
-  })
-}
-
-test "a ledger that's restored from before the newest revision stops deliveries" {
-  with_two_edits(() => {
-    backup = saved_ledger()
-    once()
-    log("m1", "finished aran 5")
-    once()
-    log("m1", "started aran 6\nfinished aran 6")
-
-    // A machine that goes back leaves no ticket that names revision 1, though garment 6 has it.
-    has_gone_back = each(false, true)
-    if has_gone_back { log("m1", "ready aran 2") }
-    once()
-    tickets = machines.map(machine => ticket(machine))
-    write_file(ledger_path, backup)
-    expect report_of("once", 1)[0]
-      == if has_gone_back {
-        "error: m1 has a ticket that ends at a changeover, which the ledger lacks"
-      } else {
-        "error: m1 has a ticket for revision 1, which the ledger lacks"
-      }
-
-    expect machines.map(machine => ticket(machine)) == tickets and read_file(ledger_path) == backup
   })
 }

@@ -1,8 +1,8 @@
-// The linking room's view of a troubled day, and of ledgers that are old, through the real main.
+// The linking room's view of a troubled day, through the real main.
 import server/scenarios { write_file }
 import ./mill {
-  closed_path, edit_config, install, knit, knit_all, ledger_path, log, machines, once, report_of,
-  save_design, saved_ledger, start_log_afresh, with_mill,
+  closed_path, edit_config, install, knit, knit_all, log, report_of, save_design, start_log_afresh,
+  with_mill,
 }
 
 with scenarios
@@ -107,29 +107,5 @@ test "a day of rejects, fresh logs, an overrun, closed garments and new machines
     play_morning()
     play_afternoon()
     play_evening()
-  })
-}
-
-test "a backup forgets the panels of logs that have gone, and is mended as README.md says" {
-  with_mill(() => {
-    for machine in machines { knit(machine, 1) }
-    once()
-    backup = saved_ledger()
-    for machine in machines { knit(machine, 2) }
-    log("m2", "spoiled aran 1")
-    once()
-    listed = report_of("garments")
-
-    write_file(ledger_path, backup)
-    expect report_of("garments") == listed
-    for machine in machines { start_log_afresh(machine, "ready aran 1") }
-    expect report_of("garments") == ["garment 1, revision 0: whole", "whole garments: 1 of 1"]
-
-    mended = backup.replace(`"begun": 1`, `"begun": 2`).replace(`"last": 1`, `"last": 2`)
-    write_file(ledger_path, mended)
-    log("m2", "spoiled aran 1")
-    expect report_of("garments") == listed
-    save_design("front", "front 1")
-    expect report_of("once")[0].starts_with("revision 1 starts at garment 3;")
   })
 }

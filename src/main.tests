@@ -139,19 +139,6 @@ test "any ticket keeps a program from being adopted, even one that names no styl
   })
 }
 
-test "a ledger that's lost or damaged stops deliveries" {
-  with_mill(() => {
-    once()
-    remove_file(ledger_path)
-    expect report_of("once", 1)[0]
-      == "error: m1 has a ticket for revision 0, which the ledger lacks"
-
-    write_file(ledger_path, "[")
-    expect report_of(each("once", "status"), 1)[0].contains("ledger.json is damaged")
-    expect read_file(ledger_path) == "["
-  })
-}
-
 test "a factory.json that's missing or wrong is refused" {
   with_mill(() => {
     expect run_command("status nowhere") == CommandResult {

@@ -33,6 +33,19 @@ pub fn with_mill(scene: fn()) {
   })
 }
 
+// The front is at garment 5, the back at 3 and the sleeves at 4. Then two programs are edited.
+pub fn with_two_edits(scene: fn()) {
+  with_mill(() => {
+    once()
+    log("m1", "started aran 5")
+    log("m2", "started aran 3")
+    knit("m3", 3)
+    save_design("front", "front 1")
+    save_design("back", "back 1")
+    scene()
+  })
+}
+
 // Takes the sleeves out of factory.json.
 pub fn drop_sleeves() { write_file("mill/factory.json", config_without_sleeves) }
 

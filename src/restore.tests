@@ -3,10 +3,59 @@ import file_details
 import server/scenarios { main_host, read_file, remove_file, start_command, wait, write_file }
 import ./mill {
   drop_sleeves, edit_config, install, knit, knit_all, ledger_path, log, machines, newest, once,
-  program, replace_with_folder, report_of, save_design, saved_ledger, ticket, with_mill,
+  program, replace_with_folder, report_of, save_design, saved_ledger, start_log_afresh, ticket,
+  with_mill, with_two_edits,
 }
 
 with scenarios
+
+test "a ledger that's lost or damaged stops deliveries" {
+  with_mill(() => {
+    once()
+    remove_file(ledger_path)
+    expect report_of("once", 1)[0]
+      == "error: m1 has a ticket for revision 0, which the ledger lacks"
+
+    write_file(ledger_path, "[")
+    expect report_of(each("once", "status"), 1)[0].contains("ledger.json is damaged")
+    expect read_file(ledger_path) == "["
+  })
+}
+
+test "a ticket gives away a lost ledger, even if no log can be read" {
+  with_mill(() => {
+    once()
+    for machine in machines { remove_file("mill/machines/{machine}/log") }
+    remove_file(ledger_path)
+    expect report_of("once", 1)[0]
+      == "error: m1 has a ticket for revision 0, which the ledger lacks"
+  })
+}
+
+test "a ledger that's restored from before the newest revision stops deliveries" {
+  with_two_edits(() => {
+    backup = saved_ledger()
+    once()
+    log("m1", "finished aran 5")
+    once()
+    log("m1", "started aran 6\nfinished aran 6")
+
+    // A machine that goes back leaves no ticket that names revision 1, though garment 6 has it.
+    has_gone_back = each(false, true)
+    if has_gone_back { log("m1", "ready aran 2") }
+    once()
+    tickets = machines.map(machine => ticket(machine))
+    write_file(ledger_path, backup)
+    expect report_of("once", 1)[0]
+      == if has_gone_back {
+        "error: m1 has a ticket that ends at a changeover, which the ledger lacks"
+      } else {
+        "error: m1 has a ticket for revision 1, which the ledger lacks"
+      }
+
+    expect machines.map(machine => ticket(machine)) == tickets and read_file(ledger_path) == backup
+  })
+}
 
 // Revision 1 starts at garment 3 and revision 2 at 5. The front has knitted garment 5 and gone back
 // to 1, so no ticket names revision 2. The scene is given a backup from revision 1.
@@ -227,6 +276,30 @@ test "a machine whose folder is missing is no error" {
     edit_config("m2", "m7")
     expect report_of("once").any(line => line.starts_with("back on m7: position unknown"))
     expect newest("m7") is none
+  })
+}
+
+test "a backup forgets the panels of logs that have gone, and is mended as README.md says" {
+  with_mill(() => {
+    for machine in machines { knit(machine, 1) }
+    once()
+    backup = saved_ledger()
+    for machine in machines { knit(machine, 2) }
+    log("m2", "spoiled aran 1")
+    once()
+    listed = report_of("garments")
+
+    write_file(ledger_path, backup)
+    expect report_of("garments") == listed
+    for machine in machines { start_log_afresh(machine, "ready aran 1") }
+    expect report_of("garments") == ["garment 1, revision 0: whole", "whole garments: 1 of 1"]
+
+    mended = backup.replace(`"begun": 1`, `"begun": 2`).replace(`"last": 1`, `"last": 2`)
+    write_file(ledger_path, mended)
+    log("m2", "spoiled aran 1")
+    expect report_of("garments") == listed
+    save_design("front", "front 1")
+    expect report_of("once")[0].starts_with("revision 1 starts at garment 3;")
   })
 }
 

@@ -2,8 +2,8 @@
 import io
 import server/scenarios { main_host, remove_file, write_file }
 import ./mill {
-  deny, drop_sleeves, knit, ledger_path, log, machines, once, program, replace_with_folder,
-  report_of, save_design, ticket, with_mill,
+  deny, drop_sleeves, knit, log, once, program, replace_with_folder, report_of, save_design, ticket,
+  with_mill,
 }
 
 with scenarios
@@ -51,16 +51,6 @@ test "a ticket stays just if it's right, whoever's position is unknown and why" 
     expect ticket("m2") == "aran revision 1 from 6"
       and ticket("m3") == "aran revision 0 from 1 to 5"
     if wrong is :changed_program { expect program("m1") == "tweaked" }
-  })
-}
-
-test "a ticket gives away a lost ledger, even if no log can be read" {
-  with_mill(() => {
-    once()
-    for machine in machines { remove_file("mill/machines/{machine}/log") }
-    remove_file(ledger_path)
-    expect report_of("once", 1)[0]
-      == "error: m1 has a ticket for revision 0, which the ledger lacks"
   })
 }
 
