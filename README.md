@@ -125,6 +125,33 @@ If the ledger lacks a revision that a machine's ticket or `newest` names, nothin
 
 **This forgets which revision each garment had.** Revision 0 is whatever each machine has then, which in the middle of a changeover is a mix of revisions, and only `;;Match` lines can show that. So a garment below N that's unfinished, or has a panel knitted again, may not match, and the report won't say so. The `knit again` list is lost too, and so are the panels that the logs no longer show. Finish those garments by hand or scrap them, and list them in closed/STYLE, since `garments` could call them whole. If you skip step 4 and a log was restarted, a new revision may also take over garments that were already begun.
 
+## Limits
+A garment can be called whole when it shouldn't be:
+
+- A reject that can't be read, such as `spoiled aran 1 hole`, is forgotten at the machine's next start. One that an empty note swallows is never reported.
+- A panel whose revision has no program for it counts, whatever it was knitted with.
+- A panel that's renamed in factory.json is a new panel, so earlier garments no longer need it.
+
+A machine can get the wrong program, or get one at the wrong time:
+
+- An entry that's commented out with no space still counts if it has a time, as in `#06:10 finished aran 3`.
+- A `started` for another style goes unnoticed if a note swallows it, so the machine can count as idle.
+- A `;;Match` that isn't recognized, such as `;Match` or one in UTF-16 with no byte order mark, agrees with everything.
+- An empty `program` becomes revision 0, though an empty design file is held back.
+- A design file can go out half written if it's a link, or if it's another user's and the watcher isn't root.
+- While the ledger can't be saved, a program that's changed at the machine keeps its ticket.
+- Nothing notices if one machine's folder is a link to another's.
+- A swap doesn't keep the old program's permissions or group.
+- Removing records/.lock lets a second `watch` or `once` run beside the first.
+
+Work can be held up or wasted:
+
+- If a note swallows a `finished`, the machine is still reported as knitting, and nothing points to that line.
+- A note whose time is only digits can join an entry that was cut short, and make a huge garment number count as begun.
+- Good panels are listed under `knit again` if their program is removed before a round has read their starts.
+- A new panel whose `;;Match` conflicts holds back all of its style's edits, and the report names only the conflict.
+- A lost copy in records/ isn't made again from the design file. If its staged copy is gone too, its machine and later edits wait until you put it back.
+
 ## What's proved
 A **round** is one look at a style's logs and files, and the deliveries that follow from it. `once` runs one, and `watch` repeats them. The proofs are about one round, and the positions, programs and ledger that it has read. The rules below share these gaps, which are only tested:
 
